@@ -20,6 +20,8 @@ pub data Sample {
 // The car stands on the ground, so that's where each wedge's ground starts.
 pub const under_car = Sample { range: 0, height: 0 }
 
+pub type Class = ground | obstacle | overhead
+
 pub data Limits { slope: Slope, step: Length, headroom: Length }
 
 // Whether a rise is both taller than the step allowance and steeper than the slope limit.

@@ -1,0 +1,144 @@
+import random
+import ./fixtures { profile_of, random_limits, road_limits, rough_profile }
+
+// Draws the classes of a profile, with _ for ground, # for an obstacle and ^ for overhead.
+fn sketch(pairs: [(Int, Int)]) -> Text {
+  var text = ""
+  for class in classify(profile_of(pairs), road_limits) {
+    text.add(match class {
+      :ground => "_"
+      :obstacle => "#"
+      :overhead => "^"
+    })
+  }
+
+  text
+}
+
+test "the ground is followed over a hill and down into a valley" {
+  expect sketch([(5000, 0), (15_000, 1400), (25_000, 2900), (45_000, 0), (55_000, -1500)])
+    == "_____"
+}
+
+test "a curb is ground up to the step allowance" {
+  expect sketch([(5000, 0), (5000, 150), (5500, 150)]) == "___"
+  expect sketch([(5000, 0), (5000, 151), (5500, 151)]) == "_##"
+}
+
+test "the first return is measured from the road under the car" {
+  expect sketch([(2000, 300)]) == "_"
+  expect sketch([(2000, 301)]) == "#"
+  expect sketch([(500, -151)]) == "#"
+}
+
+test "the top of a platform doesn't become ground further on" {
+  expect sketch([(5000, 0), (5000, 500), (9000, 500), (30_000, 500)]) == "_###"
+}
+
+test "the road resumes behind a car, but not on the next car's roof" {
+  expect sketch([(9000, 0), (10_000, 800), (25_000, 1400), (60_000, 0)]) == "_##_"
+}
+
+test "a hill resumes behind a car that's on it" {
+  expect sketch([(10_000, 0), (15_000, 500), (20_000, 1000), (20_500, 2000), (40_000, 3000)])
+    == "___#_"
+}
+
+test "a distant car's bumper isn't ground, though the climb to it is gentle" {
+  expect sketch([(30_000, 0), (40_000, 400), (40_020, 700)]) == "_##"
+}
+
+test "a ditch is an obstacle" {
+  expect sketch([(5000, 0), (7000, -600), (7100, -600)]) == "_##"
+}
+
+test "a return is overhead only above the headroom" {
+  expect sketch([(5000, 0), (6000, 2500), (6000, 2501), (7000, 0)]) == "_#^_"
+}
+
+test "a distant gantry isn't ground, though the climb to it is gentle" {
+  expect sketch([(30_000, 0), (80_000, 5000)]) == "_^"
+}
+
+test "a beam is an obstacle if the road climbs under it" {
+  expect sketch([(10_000, 0), (19_000, 3000), (20_000, 1000)]) == "_#_"
+  expect sketch([(10_000, 1000), (20_000, 4000)]) == "_#"
+}
+
+// A slow version that works everything out afresh for each sample.
+fn classify_plainly(samples: [Sample], limits: Limits) -> List<Class> {
+  var classes = List<Class>(), ground: List<Sample> = [Sample { range: 0, height: 0 }]
+  for at, sample in samples {
+    is_raised = climbs_steeply(ground[0], sample, limits) or samples.any(foot => {
+      not is_far_beyond(sample, foot, limits) and climbs_steeply(foot, sample, limits)
+    })
+
+    is_sunken = ground.any(edge => climbs_steeply(sample, edge, limits))
+    ahead = samples[at + 1..]
+    nearby = ahead.first_items(ahead.count(next => not is_far_beyond(sample, next, limits)) + 1)
+    is_doubtful = classes.last_where(class => class != :overhead) is some(:obstacle)
+      or nearby.any(top => {
+        top.height - sample.height <= limits.headroom and climbs_steeply(sample, top, limits)
+      })
+
+    excess = sample.height - expected_height(ground, sample.range)
+    if excess > limits.headroom {
+      classes.push(:overhead)
+    } else if is_raised or is_sunken or (is_doubtful and excess > limits.step) {
+      classes.push(:obstacle)
+    } else {
+      classes.push(:ground)
+      ground.push(sample)
+    }
+  }
+
+  for at, sample in samples {
+    offset = classes[at..].find(:ground) else continue
+    room = sample.height - samples[at + offset].height
+    if classes[at] == :overhead and room <= limits.headroom { classes[at] = :obstacle }
+  }
+
+  classes
+}
+
+fn climbs_steeply(from: Sample, to: Sample, limits: Limits) -> Bool {
+  to.height - from.height
+    > max(limits.step, limits.slope * (to.range - from.range).abs() / 1_000_000)
+}
+
+fn is_far_beyond(from: Sample, to: Sample, limits: Limits) -> Bool {
+  limits.slope * (to.range - from.range) > limits.step * 1_000_000
+}
+
+fn expected_height(ground: [Sample], range: Int) -> Int {
+  last = ground[ground.size - 1]
+  first = ground.last_where(sample => last.range - sample.range >= 5000) else ground[0]
+  climb = max(last.height - first.height, 0)
+  last.height + climb * (range - last.range) / max(last.range - first.range, 5000)
+}
+
+test "it agrees with the plain version" (seed: u64) {
+  var rng = random.new(seed)
+  limits = random_limits(edit rng)
+  samples = rough_profile(edit rng)
+  expect classify(samples, limits) == classify_plainly(samples, limits)
+}
+
+test "there's no steep rise or drop between any two ground returns" (seed: u64) {
+  var rng = random.new(seed)
+  limits = random_limits(edit rng)
+  samples = rough_profile(edit rng)
+  classes = classify(samples, limits)
+  for i, from in samples {
+    for j, to in samples {
+      if classes[i] == :ground and classes[j] == :ground {
+        expect not climbs_steeply(from, to, limits)
+      }
+    }
+  }
+}
+
+test "it agrees at the extremes of every range" (unsorted: List<Sample>, limits: Limits) {
+  samples = unsorted.sorted_by(sample => sample.range)
+  expect classify(samples, limits) == classify_plainly(samples, limits)
+}
