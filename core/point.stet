@@ -1,0 +1,12 @@
+// One laser return. It's in meters from the scanner, along the car's axes: x forward, y to the left
+// and z up.
+pub data Point {
+  x: F32,
+  y: F32,
+  z: F32,
+  // When it was measured, in seconds after the instant that the sweep is corrected to. It's
+  // negative if it was measured before.
+  time: F32,
+  // This is the caller's own, such as an index into its log. It's carried along and never read.
+  id: u32,
+}
