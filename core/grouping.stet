@@ -1,0 +1,47 @@
+// Regroups a sweep by class.
+
+import ./point { Point }
+import ./profile { Class }
+
+// The sizes of the three groups, which lie in this order in the array.
+pub data Counts { ground: Size, obstacle: Size, overhead: Size }
+
+// The points that have one class, in their original order.
+pub spec fn members(points: [Point], classes: [Class], wanted: Class) -> [Point] {
+  last = points.last() else return []
+  earlier = members(points[..points.size - 1], classes, wanted)
+  if classes.get(points.size - 1) == some(wanted) { earlier + [last] } else { earlier }
+}
+
+// Fills `grouped` with the ground, then the obstacles and then the overhead points.
+pub fn regroup(points: [Point], classes: [Class], edit grouped: [Point]) -> Counts {
+  require classes.size == points.size, grouped.size == points.size
+
+  // **Each point once, in order.**
+  spec obstacles_from = result.ground
+  spec overhead_from = result.ground + result.obstacle
+  claim result.ground + result.obstacle + result.overhead == points.size
+  claim identical(grouped[..obstacles_from], members(points, classes, :ground))
+  claim identical(grouped[obstacles_from..overhead_from], members(points, classes, :obstacle))
+  claim identical(grouped[overhead_from..], members(points, classes, :overhead))
+
+  ground = copy_members(points, classes, :ground, edit grouped)
+  obstacle = copy_members(points, classes, :obstacle, edit grouped[ground..])
+  overhead = copy_members(points, classes, :overhead, edit grouped[ground + obstacle..])
+  Counts { ground, obstacle, overhead }
+}
+
+// Copies one class's points to the start of `into`, and returns how many there were.
+fn copy_members(points: [Point], classes: [Class], wanted: Class, edit into: [Point]) -> Size {
+  require classes.size == points.size
+
+  var count: Size = 0
+  for at, point in points {
+    if classes[at] == wanted {
+      into[count] = point
+      count += 1
+    }
+  }
+
+  count
+}
