@@ -1,0 +1,62 @@
+import random
+import ./fixtures { random_limits, road_limits, rough_profile }
+
+fn spot_of(x: F32, y: F32, z: F32, wedge_count: Size = 4) -> Spot? {
+  locate(Point { x, y, z, time: 0.0, id: 0 }, 1.8, wedge_count)
+}
+
+fn wedge_of(x: F32, y: F32, wedge_count: Size) -> Size? { spot_of(x, y, -1.0, wedge_count)?.wedge }
+
+test wedge_of {
+  5.0, 4.9, 4   => some(0)
+  5.0, -4.9, 4  => some(0)
+  5.0, 5.1, 4   => some(1)
+  -5.0, 0.0, 4  => some(2)
+  -5.0, -0.0, 4 => some(2)
+  5.0, -5.1, 4  => some(3)
+  -5.0, 0.0, 1  => some(0)
+  -5.0, -0.0, 1 => some(0)
+  0.0, 0.0, 4   => some(0)
+}
+
+test "range is horizontal, and height is from the road" {
+  expect spot_of(3.0, -4.0, -1.5)?.sample == Sample { range: 5000, height: 300 }
+}
+
+test "a point that isn't finite or is absurdly far has no place" {
+  bad = each(F32.nan(), F32.infinity(), F32(-1_000_002))
+  expect spot_of(bad, 0.0, 0.0) is none
+  expect spot_of(0.0, bad, 0.0) is none
+  expect spot_of(0.0, 0.0, bad) is none
+}
+
+test "an obstacle blocks only its own wedge" {
+  found = survey(
+    [
+      Spot { wedge: 0, sample: Sample { range: 6000, height: 1000 } },
+      Spot { wedge: 2, sample: Sample { range: 9000, height: 1000 } },
+      Spot { wedge: 0, sample: Sample { range: 5000, height: 0 } },
+    ],
+    3,
+    road_limits,
+  )
+
+  expect found.classes == [:obstacle, :ground, :ground]
+  expect found.clearances.map(clearance => clearance.verdict()) == [:blocked, :unknown, :clear]
+}
+
+test "the order that the scanner fires in makes no difference" (seed: u64) {
+  var rng = random.new(seed), spots = List<Spot>()
+  limits = random_limits(edit rng)
+  for wedge in 0..3 {
+    for sample in rough_profile(edit rng) { spots.push(Spot { wedge, sample }) }
+  }
+
+  var order = List.filled_by(spots.size, index => index)
+  rng.shuffle(edit order)
+
+  found = survey(spots, 3, limits)
+  shuffled = survey(order.map(index => spots[index]), 3, limits)
+  expect shuffled.classes == order.map(index => found.classes[index])
+  expect shuffled.clearances == found.clearances
+}
