@@ -1,3 +1,5 @@
+// The points that a caller passes in.
+
 // One laser return. It's in meters from the scanner, along the car's axes: x forward, y to the left
 // and z up.
 pub data Point {
@@ -10,3 +12,6 @@ pub data Point {
   // This is the caller's own, such as an index into its log. It's carried along and never read.
   id: u32,
 }
+
+// Some drivers write (0, 0, 0) for a beam that had no return.
+pub fn Point.is_placeholder(self) -> Bool { @x == 0.0 and @y == 0.0 and @z == 0.0 }

@@ -1,0 +1,88 @@
+const car = Settings {
+  scanner: Vector { x: 1.0, z: 2.0 },
+  slope_limit: 0.15,
+  step_allowance: 0.15,
+  headroom: 2.5,
+}
+
+// A road ahead with a box on it, a road to the left, and only a sign behind.
+fn street() -> List<Point> {
+  [
+    Point { x: -9.0, y: 0.0, z: 3.0, time: 0.0, id: 0 },
+    Point { x: 12.0, y: 0.0, z: -1.0, time: -0.125, id: 1 },
+    Point { x: 0.0, y: 20.0, z: -2.0, time: 0.0, id: 2 },
+    Point { x: 8.0, y: 0.0, z: -2.0, time: -0.125, id: 3 },
+  ]
+}
+
+test "a sweep is corrected, regrouped and measured" {
+  var points = street(), directions = [Direction {}; 4]
+  counts = split(car, Motion { velocity: Vector { x: 16.0 } }, edit points, edit directions)
+
+  expect counts == Counts { ground: 2, obstacle: 1, overhead: 1 }
+  expect points.map(point => point.id) == [2, 3, 1, 0]
+  expect points[2] == Point { x: 10.0, y: 0.0, z: -1.0, time: -0.125, id: 1 }
+  expect directions == [
+    Direction { verdict: :blocked, clear_distance: 6.0, obstacle_distance: 10.0 },
+    Direction { verdict: :clear, clear_distance: 20.0 },
+    Direction { verdict: :unknown },
+    Direction { verdict: :unknown },
+  ]
+}
+
+const stale = Direction { verdict: :clear, clear_distance: 50.0 }
+const unknown = Direction { verdict: :unknown, clear_distance: 0.0, obstacle_distance: none }
+
+test "an empty sweep leaves nothing clear" {
+  var points = List<Point>(), directions = [stale; 2]
+  counts = split(car, Motion {}, edit points, edit directions)
+  expect counts == Counts { ground: 0, obstacle: 0, overhead: 0 }
+  expect directions == [unknown; 2]
+}
+
+fn expect_refusal(problem: Problem, settings: Settings, motion: Motion, sweep: [Point]) {
+  var points = copy sweep, directions = [stale; 2]
+  expect split(settings, motion, edit points, edit directions) fails problem
+  expect points.map(point => (point.id, point.x.bits()))
+    == sweep.map(point => (point.id, point.x.bits()))
+  expect directions == [unknown; 2]
+}
+
+test "bad settings are refused" {
+  bad = each(-0.1, F64.nan(), F64.infinity())
+  expect_refusal(:bad_scanner, Settings { ..car, scanner: Vector { z: bad } }, Motion {}, street())
+  expect_refusal(:bad_slope_limit, Settings { ..car, slope_limit: bad }, Motion {}, street())
+  expect_refusal(:bad_step_allowance, Settings { ..car, step_allowance: bad }, Motion {}, street())
+  expect_refusal(:bad_headroom, Settings { ..car, headroom: bad }, Motion {}, street())
+  expect_refusal(:bad_headroom, Settings { ..car, headroom: 0.15 }, Motion {}, street())
+}
+
+test "bad motion is refused" {
+  bad = Vector { y: each(F64.nan(), F64.infinity()) }
+  expect_refusal(:bad_motion, car, Motion { velocity: bad }, street())
+  expect_refusal(:bad_motion, car, Motion { turn_rate: bad }, street())
+}
+
+test "a point that isn't a measurement is refused by its index" {
+  bad = each(
+    Point { x: F32.nan(), y: 1.0, z: 1.0, time: 0.0, id: 4 },
+    Point { x: 1.0, y: 1.0, z: 1.0, time: F32.nan(), id: 4 },
+    Point { x: 1.0, y: 1.0, z: 1.0, time: F32.infinity(), id: 4 },
+    Point { x: 1.0, y: 2e6, z: 1.0, time: 0.0, id: 4 },
+    Point { x: 0.0, y: 0.0, z: 0.0, time: -0.1, id: 4 },
+  )
+
+  motion = each(Motion {}, Motion { velocity: Vector { x: 16.0 }, turn_rate: Vector { z: 0.3 } })
+  expect_refusal(:bad_point(4), car, motion, street() + [bad])
+}
+
+test "there has to be a direction" {
+  var points = street(), directions = List<Direction>()
+  expect split(car, Motion {}, edit points, edit directions) fails :no_directions
+}
+
+test "no numbers at all make it panic or lose a point" (motion: Motion, sweep: List<Point>) {
+  var points = copy sweep, directions = [stale; 3]
+  _ = split(car, motion, edit points, edit directions) catch _ {}
+  expect points.map(point => point.id).sorted() == sweep.map(point => point.id).sorted()
+}
