@@ -1,0 +1,16 @@
+#!/bin/sh
+set -e
+# Builds the library, and runs its C++ callers. It starts in the package's folder.
+
+stet build --lib c roadsplit.stet -o dist/c
+
+compile() {
+  c++ -std=c++20 -O2 -Wall -Wextra -Werror -fvisibility=hidden -Idist/c \
+    "hosts/cpp/$1.cpp" dist/c/libroadsplit.a -pthread -o "dist/$1"
+}
+
+compile replay
+
+# By the last sweep, the scanner is 20.8 m from the van.
+dist/replay > dist/replay.txt
+tail -n 1 dist/replay.txt | grep 'obstacle at 20.8 m'
