@@ -2,9 +2,7 @@
 
 import ./profile { Class, Limits, Sample, is_outward, slope_scale, under_car }
 import ./rises { find_raised, towers_over }
-
-// The ground's grade is measured over at least 5 m, so that a curb doesn't look like a hill.
-const grade_baseline = 5000
+import ./trend { Trend }
 
 // Whether a car could go either way between two samples without breaking the limits.
 pub spec fn is_drivable(a: Sample, b: Sample, limits: Limits) -> Bool {
@@ -32,18 +30,21 @@ pub fn classify(samples: [Sample], limits: Limits) -> List<Class> {
 
 fn follow_ground(samples: [Sample], limits: Limits) -> List<Class> {
   raised = find_raised(samples, limits)
-  var classes = List<Class>(), trail = Trail {}, is_behind_obstacle = false
+  var classes = List<Class>(), trail = Trail {}, trend = Trend()
   for at, sample in samples {
     trail.advance_to(sample, limits)
-    class: Class = if trail.is_above_trend(sample, limits.headroom) {
+    has_room_under = sample.height - trail.last().height > limits.headroom
+      and trend.passes_under(sample, limits.headroom)
+
+    class: Class = if has_room_under {
       :overhead
     } else if raised[at] or limits.is_too_steep(sample.height.abs(), sample.range) {
       :obstacle
     } else if trail.drops_steeply_to(sample, limits) {
       :obstacle
-    } else if not trail.is_above_trend(sample, limits.step) {
+    } else if not trend.passes_under(sample, limits.step) {
       :ground
-    } else if is_behind_obstacle or starts_face(sample, samples[at + 1..], limits) {
+    } else if trend.is_behind_obstacle() or starts_face(sample, samples[at + 1..], limits) {
       // After a long gap, even a bumper or a car's roof is within the slope limit.
       :obstacle
     } else {
@@ -52,10 +53,10 @@ fn follow_ground(samples: [Sample], limits: Limits) -> List<Class> {
 
     match class {
       :ground => {
-        trail.extend_to(sample)
-        is_behind_obstacle = false
+        trail.ground.push(sample)
+        trend.add_ground(sample, limits)
       }
-      :obstacle => is_behind_obstacle = true
+      :obstacle => trend.add_obstacle(sample, limits)
       :overhead => {}
     }
 
@@ -96,15 +97,11 @@ fn recheck_overhead(samples: [Sample], limits: Limits, edit classes: [Class]) {
 // The ground that has been accepted so far, nearest first.
 type Trail {
   ground: List<Sample> = [under_car],
-  grade_start: Size = 0,  // The last sample that's a whole baseline before the end, or the first.
-  passed: Size = 0,  // How many samples are more than a short run behind.
+  passed: Size = 0,                          // How many samples are more than a short run behind.
   highest_intercept: Int = Int.min_value(),  // Of the samples that were passed.
 }
 
-fn Trail.extend_to(edit self, sample: Sample) {
-  @ground.push(sample)
-  while sample.range - @ground[@grade_start + 1].range >= grade_baseline { @grade_start += 1 }
-}
+fn Trail.last(self) -> Sample { @ground[@ground.size - 1] }
 
 fn Trail.advance_to(edit self, sample: Sample, limits: Limits) {
   while @passed < @ground.size and not limits.is_short(sample.range - @ground[@passed].range) {
@@ -122,16 +119,4 @@ fn Trail.drops_steeply_to(self, sample: Sample, limits: Limits) -> Bool {
 // limit. The fall from one sample to another is over the limit when this goes down.
 fn falling_intercept(sample: Sample, limits: Limits) -> Int {
   sample.height * slope_scale + limits.slope * sample.range
-}
-
-// Whether a sample is more than `margin` above where the ground is expected. Ground that was
-// climbing is expected to go on climbing, and ground that was falling to level out.
-fn Trail.is_above_trend(self, sample: Sample, margin: Int) -> Bool {
-  last = @ground[@ground.size - 1]
-  excess = sample.height - last.height - margin
-  if excess <= 0 { return false }
-
-  first = @ground[@grade_start]
-  baseline = max(last.range - first.range, grade_baseline)
-  excess * baseline > (last.height - first.height) * (sample.range - last.range)
 }

@@ -35,6 +35,14 @@ test "the top of a platform doesn't become ground further on" {
   expect sketch([(5000, 0), (5000, 500), (9000, 500), (30_000, 500)]) == "_###"
 }
 
+test "the bottom of a face doesn't lead the ground up onto its top" {
+  expect sketch([(3000, 0), (5000, 140), (5001, 0), (5002, 280), (9000, 280)]) == "___##"
+}
+
+test "nor does it count as the road behind the obstacle, if noise puts it last" {
+  expect sketch([(5000, 0), (7000, 900), (7010, 50), (20_000, 1500)]) == "_#_#"
+}
+
 test "the road resumes behind a car, but not on the next car's roof" {
   expect sketch([(9000, 0), (10_000, 800), (25_000, 1400), (60_000, 0)]) == "_##_"
 }
@@ -76,13 +84,16 @@ fn classify_plainly(samples: [Sample], limits: Limits) -> List<Class> {
     is_sunken = ground.any(edge => climbs_steeply(sample, edge, limits))
     ahead = samples[at + 1..]
     nearby = ahead.first_items(ahead.count(next => not is_far_beyond(sample, next, limits)) + 1)
-    is_doubtful = classes.last_where(class => class != :overhead) is some(:obstacle)
-      or nearby.any(top => {
-        top.height - sample.height <= limits.headroom and climbs_steeply(sample, top, limits)
-      })
+    open = open_ground(samples[..at], classes, limits)
+    is_behind_obstacle = classes.find_last_where(class => class == :obstacle) is some(latest)
+      and not open.any(each => is_far_beyond(samples[latest], each, limits))
 
-    excess = sample.height - expected_height(ground, sample.range)
-    if excess > limits.headroom {
+    is_doubtful = is_behind_obstacle or nearby.any(top => {
+      top.height - sample.height <= limits.headroom and climbs_steeply(sample, top, limits)
+    })
+
+    excess = sample.height - expected_height(open, sample.range)
+    if min(excess, sample.height - ground[ground.size - 1].height) > limits.headroom {
       classes.push(:overhead)
     } else if is_raised or is_sunken or (is_doubtful and excess > limits.step) {
       classes.push(:obstacle)
@@ -108,6 +119,20 @@ fn climbs_steeply(from: Sample, to: Sample, limits: Limits) -> Bool {
 
 fn is_far_beyond(from: Sample, to: Sample, limits: Limits) -> Bool {
   limits.slope * (to.range - from.range) > limits.step * 1_000_000
+}
+
+fn open_ground(samples: [Sample], classes: [Class], limits: Limits) -> List<Sample> {
+  obstacles = List.filled_by(samples.size, at => at).filter(at => classes[at] == :obstacle)
+  var open: List<Sample> = [Sample { range: 0, height: 0 }]
+  for at, sample in samples {
+    is_apart = obstacles.all(other => {
+      is_far_beyond(sample, samples[other], limits) or is_far_beyond(samples[other], sample, limits)
+    })
+
+    if classes[at] == :ground and is_apart { open.push(sample) }
+  }
+
+  open
 }
 
 fn expected_height(ground: [Sample], range: Int) -> Int {
