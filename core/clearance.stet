@@ -1,6 +1,6 @@
 // Says how far one wedge is clear.
 
-import ./profile { Class, Length, Sample, is_outward }
+import ./profile { Class, Length, Limits, Sample, is_outward, under_car }
 
 pub type Verdict =
   // Neither ground nor an obstacle was seen. This is first so that zeroed memory says it.
@@ -20,9 +20,9 @@ pub fn Clearance.verdict(self) -> Verdict {
   if @ground_end is not none { :clear } else { :unknown }
 }
 
-// The clear stretch ends at the last ground and not at the obstacle. The road between them wasn't
-// seen, and if the obstacle is the far side of a hole, there isn't any.
-pub fn measure(samples: [Sample], classes: [Class]) -> Clearance {
+// The clear stretch ends at the last ground and not at the obstacle, since the road between
+// them wasn't seen.
+pub fn measure(samples: [Sample], classes: [Class], limits: Limits) -> Clearance {
   require classes.size == samples.size
   proved require is_outward(samples)
 
@@ -38,14 +38,23 @@ pub fn measure(samples: [Sample], classes: [Class]) -> Clearance {
     }
   }
 
-  var ground_end: Length? = none
-  for at, sample in samples {
-    match classes[at] {
-      :ground => ground_end = sample.range
-      :obstacle => return Clearance { ground_end, obstacle: sample.range }
-      :overhead => {}
-    }
-  }
+  first = classes.find(:obstacle)
+    else return Clearance { ground_end: last_ground(samples, classes)?.range, obstacle: none }
 
-  Clearance { ground_end, obstacle: none }
+  // If the obstacle is the far wall of a hole, the bottom of what's seen of it can pass for ground.
+  // So when a return beside it is sunken, the clear stretch ends at the ground before all of those.
+  obstacle = samples[first].range
+  start = samples[..first].partition_point(each => not limits.is_short(obstacle - each.range))
+  end = first + samples[first..].partition_point(each => limits.is_short(each.range - obstacle))
+  rim = last_ground(samples[..start], classes) else under_car
+  is_hole = samples[start..end].any(each => rim.height - each.height > limits.step)
+
+  approach = samples[..if is_hole { start } else { first }]
+  Clearance { ground_end: last_ground(approach, classes)?.range, obstacle }
+}
+
+fn last_ground(samples: [Sample], classes: [Class]) -> Sample? {
+  require samples.size <= classes.size
+
+  samples[try classes[..samples.size].find_last_where(class => class is :ground)]
 }

@@ -39,7 +39,7 @@ pub fn survey(spots: [Spot], wedge_count: Size, limits: Limits) -> Survey {
   for members in sort_into_wedges(spots, wedge_count) {
     samples = members.map(member => member.sample)
     wedge_classes = classify(samples, limits)
-    clearances.push(measure(samples, wedge_classes))
+    clearances.push(measure(samples, wedge_classes, limits))
     for at, member in members { classes[member.index] = wedge_classes[at] }
   }
 

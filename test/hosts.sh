@@ -9,7 +9,10 @@ compile() {
     "hosts/cpp/$1.cpp" dist/c/libroadsplit.a -pthread -o "dist/$1"
 }
 
+compile tests
 compile replay
+
+dist/tests
 
 # By the last sweep, the scanner is 20.8 m from the van.
 dist/replay > dist/replay.txt

@@ -1,0 +1,185 @@
+// Scans simulated scenes, and compares the library's answers with what the beams really hit.
+#include <cstdio>
+#include <cstdlib>
+#include <cstring>
+#include <span>
+#include <thread>
+
+#include "roadsplit.h"
+#include "simulator.hpp"
+
+#define CHECK(condition) check(condition, #condition, __func__, __LINE__)
+
+static void check(bool holds, const char *condition, const char *test, int line) {
+  if (holds) return;
+  std::fprintf(stderr, "tests.cpp:%d: %s: expected %s\n", line, test, condition);
+  std::_Exit(1);
+}
+
+using Points = std::span<const roadsplit_Point>;
+
+// A sweep that has been split. Making one checks that each point came back once, and in order.
+struct Split : sim::Sweep {
+  std::vector<roadsplit_Direction> directions;
+  roadsplit_Counts counts;
+
+  Split(const sim::Scene &scene, const sim::Car &car, size_t wedges = 360)
+      : Sweep(sim::scan(scene, car)), directions(wedges) {
+    const roadsplit_Motion motion = car.motion();
+    const auto result = roadsplit_split(&car.settings, &motion, {points.data(), points.size()},
+                                        {directions.data(), directions.size()});
+    CHECK(result.kind == roadsplit_CountsOrProblem_ok);
+    counts = result.ok;
+    CHECK(counts.ground + counts.obstacle + counts.overhead == std::ssize(points));
+
+    std::vector<int> times_seen(points.size());
+    for (const auto &point : points) CHECK(++times_seen.at(point.id) == 1);
+    for (Points group : {ground(), obstacles(), overhead()}) {
+      CHECK(std::ranges::is_sorted(group, {}, &roadsplit_Point::id));
+    }
+  }
+
+  Points ground() const { return Points(points).first(counts.ground); }
+  Points obstacles() const { return Points(points).subspan(counts.ground, counts.obstacle); }
+  Points overhead() const { return Points(points).last(counts.overhead); }
+  double true_height(const roadsplit_Point &point) const { return hits[point.id].position[2]; }
+};
+
+static const sim::Car swerving = {.speed = 25, .yaw_rate = 0.3};
+static const double highest_step = swerving.settings.step_allowance + swerving.noise;
+
+static sim::Scene ramp(double start, double grade) {
+  return {.road = {{-1000, 0}, {start, 0}, {start + 200, 200 * grade}}, .boxes = {}};
+}
+
+static void points_come_back_where_they_really_are() {
+  const sim::Car car = {.speed = 40, .yaw_rate = -1.2, .noise = 0};
+  const Split split({.boxes = {{{30, -20, 0}, {31, 20, 5}}}}, car);
+  const sim::Vec scanner = car.scanner_at(0);
+  for (const auto &point : split.points) {
+    const sim::Vec real = split.hits[point.id].position;
+    CHECK(std::hypot(scanner[0] + point.x - real[0], scanner[1] + point.y - real[1],
+                     scanner[2] + point.z - real[2]) < 1e-4);
+  }
+}
+
+static void rolling_hills_are_all_ground() {
+  const std::vector<sim::Knot> road = {{-200, 8}, {-40, -1}, {-10, 0}, {8, 0},
+                                       {30, 2.2}, {50, 2.8}, {200, 20}};
+  const Split split({.road = road, .boxes = {}}, swerving);
+  CHECK(split.ground().size() == split.points.size());
+  CHECK(split.directions[0].verdict == roadsplit_Verdict_clear);
+  CHECK(split.directions[0].clear_distance > 100);
+}
+
+static void steep_ramps_are_not_ground() {
+  for (double grade : {0.2, 0.4, 1.0}) {
+    for (double start : {8, 20, 40}) {
+      const Split split(ramp(start, grade), swerving);
+      CHECK(split.directions[0].verdict == roadsplit_Verdict_blocked);
+
+      // A wedge that crosses the ramp at a slant climbs it more gently, so look only ahead.
+      for (const auto &point : split.ground()) {
+        if (std::abs(point.y) < point.x / 10) CHECK(split.true_height(point) <= highest_step);
+      }
+    }
+  }
+}
+
+static void faces_and_tops_of_boxes_are_not_ground() {
+  for (double height : {0.3, 0.6, 1.5, 6.0}) {
+    for (double x : {6, 8, 12, 20}) {
+      const Split split({.boxes = {{{x, -2, 0}, {x + 15, 2, height}}}}, swerving);
+      for (const auto &point : split.ground()) CHECK(split.true_height(point) <= highest_step);
+
+      const roadsplit_Direction ahead = split.directions[0];
+      CHECK(ahead.verdict == roadsplit_Verdict_blocked && ahead.obstacle_distance.is_some);
+      CHECK(std::abs(ahead.obstacle_distance.value - (x - swerving.settings.scanner.x)) < 0.03);
+      CHECK(0 < ahead.clear_distance && ahead.clear_distance <= ahead.obstacle_distance.value);
+    }
+  }
+}
+
+static void a_curb_is_ground() {
+  const Split split({.boxes = {{{-100, 4, 0}, {100, 50, 0.12}}}}, swerving);
+  CHECK(split.ground().size() == split.points.size());
+}
+
+static void the_road_is_not_clear_across_a_trench() {
+  const std::vector<sim::Knot> road = {{-200, 0},   {10, 0}, {10.01, -2},
+                                       {11.99, -2}, {12, 0}, {200, 0}};
+  const Split split({.road = road, .boxes = {}}, swerving);
+  CHECK(split.directions[0].verdict == roadsplit_Verdict_blocked);
+  CHECK(split.directions[0].clear_distance <= 10 - swerving.settings.scanner.x);
+}
+
+static void only_a_low_bridge_blocks_the_road() {
+  const Split high({.boxes = {{{20, -9, 2.7}, {26, 9, 5}}}}, swerving);
+  CHECK(high.obstacles().empty() && !high.overhead().empty());
+  CHECK(high.directions[0].clear_distance > 100);
+
+  const Split low({.boxes = {{{20, -9, 2.2}, {26, 9, 5}}}}, swerving);
+  CHECK(low.directions[0].verdict == roadsplit_Verdict_blocked);
+  for (const auto &point : low.overhead()) {
+    CHECK(low.true_height(point) > swerving.settings.headroom - swerving.noise);
+  }
+}
+
+static void directions_with_no_returns_are_unknown() {
+  const Split half({.road = {{3, 0}, {200, 0}}, .boxes = {}}, swerving);
+  CHECK(half.directions[0].verdict == roadsplit_Verdict_clear);
+  for (int behind = 90; behind <= 270; ++behind) {
+    CHECK(half.directions[behind].verdict == roadsplit_Verdict_unknown);
+    CHECK(half.directions[behind].clear_distance == 0);
+  }
+
+  const Split empty({.road = {}, .boxes = {}}, swerving);
+  for (const auto &direction : empty.directions) CHECK(direction.verdict == roadsplit_Verdict_unknown);
+}
+
+static void a_refused_sweep_is_untouched() {
+  Split split({}, swerving);
+  split.points[70].time = NAN;
+  const auto before = split.points;
+  const roadsplit_Motion motion = swerving.motion();
+  const auto result = roadsplit_split(&swerving.settings, &motion, {split.points.data(), before.size()},
+                                      {split.directions.data(), split.directions.size()});
+
+  CHECK(result.kind == roadsplit_CountsOrProblem_failed);
+  CHECK(result.failed.kind == roadsplit_Problem_bad_point && result.failed.bad_point == 70);
+  CHECK(std::memcmp(split.points.data(), before.data(), Points(before).size_bytes()) == 0);
+  for (const auto &direction : split.directions) CHECK(direction.verdict == roadsplit_Verdict_unknown);
+}
+
+static void threads_can_split_at_once() {
+  const Split alone(ramp(8, 0.4), swerving);
+  std::vector<std::jthread> threads;
+  for (int i = 0; i < 4; ++i) {
+    threads.emplace_back([&] {
+      const Split split(ramp(8, 0.4), swerving);
+      CHECK(std::ranges::equal(as_bytes(Points(split.points)), as_bytes(Points(alone.points))));
+    });
+  }
+}
+
+// This would take hours if any stage compared every pair of points in a wedge.
+static void millions_of_points_fit_in_one_wedge() {
+  const Split split(ramp(8, 0.4), {.beams = 512, .columns = 8192}, 1);
+  CHECK(split.points.size() > 3'000'000);
+  CHECK(split.directions[0].verdict == roadsplit_Verdict_blocked);
+}
+
+int main() {
+  points_come_back_where_they_really_are();
+  rolling_hills_are_all_ground();
+  steep_ramps_are_not_ground();
+  faces_and_tops_of_boxes_are_not_ground();
+  a_curb_is_ground();
+  the_road_is_not_clear_across_a_trench();
+  only_a_low_bridge_blocks_the_road();
+  directions_with_no_returns_are_unknown();
+  a_refused_sweep_is_untouched();
+  threads_can_split_at_once();
+  millions_of_points_fit_in_one_wedge();
+  std::puts("The C++ tests passed.");
+}
