@@ -29,6 +29,8 @@ pub fn classify(samples: [Sample], limits: Limits) -> List<Class> {
 }
 
 fn follow_ground(samples: [Sample], limits: Limits) -> List<Class> {
+  proved require is_outward(samples)
+
   raised = find_raised(samples, limits)
   var classes = List<Class>(), trail = Trail {}, trend = Trend()
   for at, sample in samples {

@@ -25,6 +25,7 @@ pub fn regroup(points: [Point], classes: [Class], edit grouped: [Point]) -> Coun
   claim identical(grouped[obstacles_from..overhead_from], members(points, classes, :obstacle))
   claim identical(grouped[overhead_from..], members(points, classes, :overhead))
 
+  proof members_add_up(points, classes)
   ground = copy_members(points, classes, :ground, edit grouped)
   obstacle = copy_members(points, classes, :obstacle, edit grouped[ground..])
   overhead = copy_members(points, classes, :overhead, edit grouped[ground + obstacle..])
@@ -34,9 +35,13 @@ pub fn regroup(points: [Point], classes: [Class], edit grouped: [Point]) -> Coun
 // Copies one class's points to the start of `into`, and returns how many there were.
 fn copy_members(points: [Point], classes: [Class], wanted: Class, edit into: [Point]) -> Size {
   require classes.size == points.size
+  claim result <= into.size and identical(into[..result], members(points, classes, wanted))
 
   var count: Size = 0
   for at, point in points {
+    invariant count <= into.size
+      and identical(into[..count], members(points[..at], classes, wanted))
+
     if classes[at] == wanted {
       into[count] = point
       count += 1
@@ -44,4 +49,14 @@ fn copy_members(points: [Point], classes: [Class], wanted: Class, edit into: [Po
   }
 
   count
+}
+
+proof fn members_add_up(points: [Point], classes: [Class]) {
+  require points.size <= classes.size
+  claim members(points, classes, :ground).size
+      + members(points, classes, :obstacle).size
+      + members(points, classes, :overhead).size
+    == points.size
+
+  if points.size > 0 { members_add_up(points[..points.size - 1], classes) }
 }

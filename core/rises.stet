@@ -29,18 +29,42 @@ pub fn find_raised(samples: [Sample], limits: Limits) -> List<Bool> {
   var window = Window { lowest_from: List.filled(samples.size, Height(0)) }
   var lowest_intercept = Int.max_value()
   var raised = List<Bool>()
-  for sample in samples {
+  for at, sample in samples {
+    invariant window.is_valid(samples) and window.start <= at <= window.end
+    invariant every left in 0..window.start { lowest_intercept <= intercept(samples[left], limits) }
+    invariant raised.size == at
+    invariant every done in 0..at {
+      raised[done] or every foot in samples { not towers_over(samples[done], foot, limits) }
+    }
+
     while window.end < samples.size and limits.is_short(samples[window.end].range - sample.range) {
+      invariant window.is_valid(samples) and window.start <= at <= window.end
+
       window.add_next(samples)
     }
 
     while not limits.is_short(sample.range - samples[window.start].range) {
+      invariant window.is_valid(samples) and window.start <= at < window.end
+      invariant every left in 0..window.start {
+        lowest_intercept <= intercept(samples[left], limits)
+      }
+
       lowest_intercept = min(lowest_intercept, intercept(samples[window.start], limits))
       window.drop_first(samples)
     }
 
     is_too_tall = sample.height - window.lowest() > limits.step
-    raised.push(is_too_tall or intercept(sample, limits) > lowest_intercept)
+    is_too_steep = intercept(sample, limits) > lowest_intercept
+    prove every foot in 0..window.start {
+      is_too_steep or not towers_over(sample, samples[foot], limits)
+    }
+
+    prove every foot in window.start..window.end {
+      is_too_tall or not towers_over(sample, samples[foot], limits)
+    }
+
+    prove every foot in window.end..samples.size { not towers_over(sample, samples[foot], limits) }
+    raised.push(is_too_tall or is_too_steep)
   }
 
   raised
@@ -62,15 +86,32 @@ type Window {
   lowest_after_middle: Height = max_length,
 }
 
+spec fn Window.is_valid(self, samples: [Sample]) -> Bool {
+  @start <= @middle <= @end <= samples.size
+    and @lowest_from.size == samples.size
+    and every at in @middle..@end { @lowest_after_middle <= samples[at].height }
+    and every from in @start..@middle {
+      every at in from..@middle { @lowest_from[from] <= samples[at].height }
+    }
+}
+
 fn Window.add_next(edit self, samples: [Sample]) {
   @lowest_after_middle = min(@lowest_after_middle, samples[@end].height)
   @end += 1
 }
 
 fn Window.drop_first(edit self, samples: [Sample]) {
+  proved require @is_valid(samples) and @start < @end
+  claim @is_valid(samples) and @start == old @start + 1 and @end == old @end
+
   if @start == @middle {
     var lowest: Height = max_length
     for at in reverse @middle..@end {
+      invariant every done in at..@end { lowest <= samples[done].height }
+      invariant every from in at..@end {
+        every done in from..@end { @lowest_from[from] <= samples[done].height }
+      }
+
       lowest = min(lowest, samples[at].height)
       @lowest_from[at] = lowest
     }
