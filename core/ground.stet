@@ -1,14 +1,9 @@
 // Follows the ground outward along one wedge, and gives each return its class.
 
 import ./profile { Class, Limits, Sample, is_outward, slope_scale, under_car }
-import ./rises { find_raised, towers_over }
+import ./rises { find_raised }
+import ./rules
 import ./trend { Trend }
-
-// Whether a car could go either way between two samples without breaking the limits.
-pub spec fn is_drivable(a: Sample, b: Sample, limits: Limits) -> Bool {
-  rise = (a.height - b.height).abs()
-  rise <= limits.step or rise * slope_scale <= limits.slope * (a.range - b.range).abs()
-}
 
 // Returns the class of each sample.
 pub fn classify(samples: [Sample], limits: Limits) -> List<Class> {
@@ -16,12 +11,12 @@ pub fn classify(samples: [Sample], limits: Limits) -> List<Class> {
   claim result.size == samples.size
 
   // **No steep ground.**
-  claim every at, sample in samples {
-    if result[at] is :ground {
-      is_drivable(under_car, sample, limits)
-        and every other in samples { not towers_over(sample, other, limits) }
-    }
-  }
+  claim rules.no_ground_towers(samples, result, limits)
+  claim rules.ground_is_drivable(samples, result, limits)
+
+  // **Nothing low is overhead.**
+  claim rules.overhead_clears_ground_before(samples, result, limits)
+  claim rules.overhead_clears_ground_after(samples, result, limits)
 
   var classes = follow_ground(samples, limits)
   recheck_overhead(samples, limits, edit classes)
@@ -30,12 +25,30 @@ pub fn classify(samples: [Sample], limits: Limits) -> List<Class> {
 
 fn follow_ground(samples: [Sample], limits: Limits) -> List<Class> {
   proved require is_outward(samples)
+  claim result.size == samples.size
+  claim rules.no_ground_towers(samples, result, limits)
+  claim rules.ground_is_drivable(samples, result, limits)
+  claim rules.overhead_clears_ground_before(samples, result, limits)
 
   raised = find_raised(samples, limits)
   var classes = List<Class>(), trail = Trail {}, trend = Trend()
+  spec var last_at = -1
   for at, sample in samples {
-    trail.advance_to(sample, limits)
-    has_room_under = sample.height - trail.last().height > limits.headroom
+    invariant classes.size == at and -1 <= last_at < at
+    invariant trail.covers_passed_ground(samples, classes, limits)
+    invariant if last_at < 0 {
+      trail.last == under_car
+    } else {
+      trail.last == samples[last_at] and classes[last_at] is :ground
+    }
+
+    invariant rules.has_no_ground(classes, last_at + 1, at)
+    invariant rules.no_ground_towers(samples, classes, limits)
+    invariant rules.ground_is_drivable(samples, classes, limits)
+    invariant rules.overhead_clears_ground_before(samples, classes, limits)
+
+    trail.advance_to(sample, samples, classes, limits)
+    has_room_under = sample.height - trail.last.height > limits.headroom
       and trend.passes_under(sample, limits.headroom)
 
     class: Class = if has_room_under {
@@ -55,7 +68,16 @@ fn follow_ground(samples: [Sample], limits: Limits) -> List<Class> {
 
     match class {
       :ground => {
-        trail.ground.push(sample)
+        prove every near in 0..trail.passed {
+          if classes[near] is :ground { rules.is_drivable(samples[near], sample, limits) }
+        }
+
+        prove every near in trail.passed..at {
+          if classes[near] is :ground { rules.is_drivable(samples[near], sample, limits) }
+        }
+
+        spec last_at = at
+        trail.last = sample
         trend.add_ground(sample, limits)
       }
       :obstacle => trend.add_obstacle(sample, limits)
@@ -85,9 +107,25 @@ fn starts_face(foot: Sample, beyond: [Sample], limits: Limits) -> Bool {
 // it may show that there isn't room under it after all.
 fn recheck_overhead(samples: [Sample], limits: Limits, edit classes: [Class]) {
   require classes.size == samples.size
+  claim every at, class in classes {
+    class == (old classes)[at] or (class is :obstacle and (old classes)[at] is :overhead)
+  }
+
+  claim rules.overhead_clears_ground_after(samples, classes, limits)
 
   var needed_height = Int.min_value()
   for at, sample in reverse samples {
+    invariant every i, class in classes {
+      class == (old classes)[i] or (class is :obstacle and (old classes)[i] is :overhead)
+    }
+
+    invariant rules.next_ground_is_below(samples, classes, at, needed_height - limits.headroom + 1)
+    invariant every done in at..samples.size {
+      if classes[done] is :overhead {
+        rules.next_ground_is_below(samples, classes, done, samples[done].height - limits.headroom)
+      }
+    }
+
     match classes[at] {
       :ground => needed_height = sample.height + limits.headroom
       :overhead => if sample.height <= needed_height { classes[at] = :obstacle }
@@ -96,18 +134,40 @@ fn recheck_overhead(samples: [Sample], limits: Limits, edit classes: [Class]) {
   }
 }
 
-// The ground that has been accepted so far, nearest first.
+// Sums up the ground that has been accepted so far.
 type Trail {
-  ground: List<Sample> = [under_car],
+  last: Sample = under_car,
   passed: Size = 0,                          // How many samples are more than a short run behind.
-  highest_intercept: Int = Int.min_value(),  // Of the samples that were passed.
+  highest_intercept: Int = Int.min_value(),  // Of the ground among those.
 }
 
-fn Trail.last(self) -> Sample { @ground[@ground.size - 1] }
+spec fn Trail.covers_passed_ground(
+  self,
+  samples: [Sample],
+  classes: [Class],
+  limits: Limits,
+) -> Bool {
+  @passed <= classes.size and every at in 0..@passed {
+    if classes[at] is :ground { falling_intercept(samples[at], limits) <= @highest_intercept }
+  }
+}
 
-fn Trail.advance_to(edit self, sample: Sample, limits: Limits) {
-  while @passed < @ground.size and not limits.is_short(sample.range - @ground[@passed].range) {
-    @highest_intercept = max(@highest_intercept, falling_intercept(@ground[@passed], limits))
+fn Trail.advance_to(
+  edit self,
+  sample: Sample,
+  samples: [Sample],
+  classes: [Class],
+  limits: Limits,
+) {
+  proved require classes.size <= samples.size and @covers_passed_ground(samples, classes, limits)
+
+  while @passed < classes.size and not limits.is_short(sample.range - samples[@passed].range) {
+    invariant @covers_passed_ground(samples, classes, limits)
+
+    if classes[@passed] is :ground {
+      @highest_intercept = max(@highest_intercept, falling_intercept(samples[@passed], limits))
+    }
+
     @passed += 1
   }
 }

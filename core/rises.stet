@@ -6,15 +6,7 @@
 // nearer than its foot.
 
 import ./profile { Height, Limits, Sample, is_outward, max_length, slope_scale }
-
-// Whether `top` is too steeply above `foot`, which is nearer or at most a short run beyond.
-pub spec fn towers_over(top: Sample, foot: Sample, limits: Limits) -> Bool {
-  rise = top.height - foot.height
-  run = top.range - foot.range
-  rise > limits.step
-    and rise * slope_scale > limits.slope * run
-    and limits.slope * -run <= limits.step * slope_scale
-}
+import ./rules { towers_over }
 
 // Says for each sample whether it towers over another.
 pub fn find_raised(samples: [Sample], limits: Limits) -> List<Bool> {

@@ -1,0 +1,88 @@
+// The terms that the claims about one wedge are stated in. They call none of the code that they
+// judge. In each, `classes` has the class of each of the first samples.
+
+import ./profile { Class, Limits, Sample, slope_scale, under_car }
+
+// Whether `top` is too steeply above `foot`, which is nearer or at most a short run beyond.
+pub spec fn towers_over(top: Sample, foot: Sample, limits: Limits) -> Bool {
+  rise = top.height - foot.height
+  run = top.range - foot.range
+  rise > limits.step
+    and rise * slope_scale > limits.slope * run
+    and limits.slope * -run <= limits.step * slope_scale
+}
+
+// Whether a car could go either way between two samples without breaking the limits.
+pub spec fn is_drivable(a: Sample, b: Sample, limits: Limits) -> Bool {
+  rise = (a.height - b.height).abs()
+  rise <= limits.step or rise * slope_scale <= limits.slope * (a.range - b.range).abs()
+}
+
+// No ground towers over any return, of whatever class.
+pub spec fn no_ground_towers(samples: [Sample], classes: [Class], limits: Limits) -> Bool {
+  every at, class in classes {
+    if class is :ground {
+      every foot in samples { not towers_over(samples[at], foot, limits) }
+    }
+  }
+}
+
+// There's no steep rise or drop between any two ground returns, or from the road under the car.
+pub spec fn ground_is_drivable(samples: [Sample], classes: [Class], limits: Limits) -> Bool {
+  every far, class in classes {
+    if class is :ground {
+      is_drivable(under_car, samples[far], limits) and every near in 0..far {
+        if classes[near] is :ground { is_drivable(samples[near], samples[far], limits) }
+      }
+    }
+  }
+}
+
+// What's overhead is more than the headroom above the last ground before it. If there's none,
+// that's the road under the car.
+pub spec fn overhead_clears_ground_before(
+  samples: [Sample],
+  classes: [Class],
+  limits: Limits,
+) -> Bool {
+  every at, class in classes {
+    if class is :overhead {
+      (not has_no_ground(classes, 0, at) or samples[at].height > limits.headroom)
+        and every near in 0..at {
+          if classes[near] is :ground and has_no_ground(classes, near + 1, at) {
+            samples[at].height - samples[near].height > limits.headroom
+          }
+        }
+    }
+  }
+}
+
+// What's overhead is more than the headroom above the first ground after it.
+pub spec fn overhead_clears_ground_after(
+  samples: [Sample],
+  classes: [Class],
+  limits: Limits,
+) -> Bool {
+  every at, class in classes {
+    if class is :overhead {
+      next_ground_is_below(samples, classes, at, samples[at].height - limits.headroom)
+    }
+  }
+}
+
+pub spec fn next_ground_is_below(
+  samples: [Sample],
+  classes: [Class],
+  from: Int,
+  height: Int,
+) -> Bool {
+  every far in from..classes.size {
+    if classes[far] is :ground and has_no_ground(classes, from, far) {
+      samples[far].height < height
+    }
+  }
+}
+
+pub spec fn has_no_ground(classes: [Class], from: Int, to: Int) -> Bool {
+  every at in from..to { classes[at] is not :ground }
+}
