@@ -4,7 +4,8 @@ import math { tau }
 import ./clearance { Clearance, measure }
 import ./ground { classify }
 import ./point { Point }
-import ./profile { Class, Limits, Sample, max_length }
+import ./profile { Class, Limits, Sample, is_outward, max_length, under_car }
+import ./rules { is_drivable, towers_over }
 
 // Where a point is: its wedge, and its place in that wedge's profile.
 pub data Spot { wedge: Size, sample: Sample }
@@ -35,29 +36,153 @@ fn wedge_at(bearing: F64, wedge_count: Size) -> Size {
 
 // Classes every spot, and measures every wedge.
 pub fn survey(spots: [Spot], wedge_count: Size, limits: Limits) -> Survey {
+  claim result.classes.size == spots.size and result.clearances.size == wedge_count
+
+  // **No steep ground.**
+  claim every wedge in 0..wedge_count { has_no_steep_ground(spots, result.classes, wedge, limits) }
+
+  // **Clear means seen,** and **no obstacle is missed.**
+  claim every wedge, clearance in result.clearances {
+    is_borne_out(clearance, spots, result.classes, wedge)
+  }
+
   var classes = List.filled(spots.size, Class.obstacle), clearances = List<Clearance>()
-  for members in sort_into_wedges(spots, wedge_count) {
+  for wedge, members in sort_into_wedges(spots, wedge_count) {
+    invariant classes.size == spots.size and clearances.size == wedge
+    invariant every done in 0..wedge { has_no_steep_ground(spots, classes, done, limits) }
+    invariant every done in 0..wedge { is_borne_out(clearances[done], spots, classes, done) }
+
     samples = members.map(member => member.sample)
     wedge_classes = classify(samples, limits)
-    clearances.push(measure(samples, wedge_classes, limits))
-    for at, member in members { classes[member.index] = wedge_classes[at] }
+    clearance = measure(samples, wedge_classes, limits)
+    scatter(wedge_classes, members, edit classes)
+    prove has_no_steep_ground(spots, classes, wedge, limits)
+    prove is_borne_out(clearance, spots, classes, wedge)
+    clearances.push(clearance)
   }
 
   Survey { classes, clearances }
 }
 
+// No ground in the wedge towers over any return there, or is too far above or below other ground.
+pub spec fn has_no_steep_ground(
+  spots: [Spot],
+  classes: [Class],
+  wedge: Int,
+  limits: Limits,
+) -> Bool {
+  every i, spot in spots {
+    if spot.wedge == wedge and classes[i] is :ground {
+      is_drivable(under_car, spot.sample, limits) and every j, other in spots {
+        if other.wedge == wedge {
+          not towers_over(spot.sample, other.sample, limits)
+            and (classes[j] is not :ground or is_drivable(spot.sample, other.sample, limits))
+        }
+      }
+    }
+  }
+}
+
+// Each of a clearance's ranges is that of a return in the wedge, and no obstacle there is nearer.
+pub spec fn is_borne_out(
+  clearance: Clearance,
+  spots: [Spot],
+  classes: [Class],
+  wedge: Int,
+) -> Bool {
+  (if clearance.ground_end is some(range) { was_seen(spots, classes, wedge, :ground, range) })
+    and (if clearance.obstacle is some(range) { was_seen(spots, classes, wedge, :obstacle, range) })
+    and every i, spot in spots {
+      if spot.wedge == wedge and classes[i] is :obstacle {
+        clearance.obstacle is some(nearest)
+          and (clearance.ground_end else 0) <= nearest <= spot.sample.range
+      }
+    }
+}
+
+pub spec fn was_seen(
+  spots: [Spot],
+  classes: [Class],
+  wedge: Int,
+  class: Class,
+  range: Int,
+) -> Bool {
+  any i, spot in spots {
+    spot.wedge == wedge and classes[i] == class and spot.sample.range == range
+  }
+}
+
 // A spot's sample and its index in the sweep.
 data Member { sample: Sample, index: Size }
 
+spec fn are_distinct(members: [Member]) -> Bool {
+  every i in 0..members.size {
+    every j in 0..i { members[i].index != members[j].index }
+  }
+}
+
+// The members are the wedge's spots, each of them once.
+spec fn lists_wedge(members: [Member], spots: [Spot], wedge: Int) -> Bool {
+  are_distinct(members)
+    and every member in members {
+      member.index < spots.size
+        and spots[member.index].wedge == wedge
+        and spots[member.index].sample == member.sample
+    }
+    and every index, spot in spots {
+      if spot.wedge == wedge {
+        any member in members { member.index == index }
+      }
+    }
+}
+
 // Lists each wedge's members from the scanner outward, and upward where their ranges tie.
 fn sort_into_wedges(spots: [Spot], wedge_count: Size) -> List<List<Member>> {
+  claim result.size == wedge_count
+  claim every wedge, members in result {
+    lists_wedge(members, spots, wedge) and is_outward(members.map(member => member.sample))
+  }
+
   var wedges = List.filled(wedge_count, List<Member>())
   for index, spot in spots {
+    invariant every wedge, members in wedges { lists_wedge(members, spots[..index], wedge) }
+
     wedges[spot.wedge].push(Member { sample: spot.sample, index })
   }
 
-  for edit members in wedges { members.sort_by_int(member => outward_key(member.sample)) }
+  for at in 0..wedge_count {
+    invariant every wedge, members in wedges { lists_wedge(members, spots, wedge) }
+    invariant every done in 0..at { is_outward(wedges[done].map(member => member.sample)) }
+
+    wedges[at].sort_by_int(member => outward_key(member.sample))
+  }
+
   wedges
 }
 
 fn outward_key(sample: Sample) -> Int { sample.range * (1 << 32) + sample.height }
+
+// Stores each member's class at its index in the sweep.
+fn scatter(wedge_classes: [Class], members: [Member], edit classes: [Class]) {
+  require wedge_classes.size == members.size
+  proved require are_distinct(members)
+  claim every at, member in members {
+    member.index < classes.size and classes[member.index] == wedge_classes[at]
+  }
+
+  claim every index, class in classes {
+    class == (old classes)[index] or any member in members { member.index == index }
+  }
+
+  for at, member in members {
+    invariant every done in 0..at {
+      members[done].index < classes.size and classes[members[done].index] == wedge_classes[done]
+    }
+
+    invariant every index, class in classes {
+      class == (old classes)[index] or any other in members { other.index == index }
+    }
+
+    classes[member.index] = wedge_classes[at]
+  }
+}
