@@ -3,10 +3,10 @@
 pub module
 
 import ./core/clearance { Clearance }
-import ./core/grouping { regroup }
+import ./core/grouping { is_regrouping, regroup }
 import ./core/motion as motions
 import ./core/point as laser
-import ./core/profile { Limits, max_length, max_slope, slope_scale }
+import ./core/profile { Class, Limits, max_length, max_slope, slope_scale }
 import ./core/wedges { Spot, locate, survey, to_millimeters }
 
 pub type Point = laser.Point
@@ -66,6 +66,20 @@ export fn split(
   edit points: [Point],
   edit directions: [Direction],
 ) -> Counts fails Problem {
+  spec moved = (old points).map(point => motion.at(settings.scanner).correct(point))
+
+  // **Each point once, in order.**
+  claim if succeeds {
+    any classes: List<Class> { is_regrouping(points, result, moved, classes) }
+  }
+
+  // **No returns means unknown.**
+  claim every wedge, direction in directions {
+    identical(direction, Direction {}) or any point in moved {
+      locate(point, settings.scanner.z, directions.size)?.wedge == some(wedge)
+    }
+  }
+
   // **A refusal is safe.**
   claim if fails { identical(points, old points) }
   claim if fails {
@@ -82,16 +96,43 @@ export fn split(
 
   scanner_motion = motion.at(settings.scanner)
   corrected = points.map(point => scanner_motion.correct(point))
-  var spots = List<Spot>()
-  spots.reserve(points.size)
-  for index, point in corrected {
-    if points[index].is_placeholder() { fail :bad_point(index) }
-    spots.push(locate(point, settings.scanner.z, directions.size) else fail :bad_point(index))
+  spots = locate_all(points, corrected, settings.scanner.z, directions.size)
+  found = survey(spots, directions.size, limits)
+  for wedge, measured in found.clearances {
+    invariant every done in 0..wedge { identical(directions[done], report(found.clearances[done])) }
+
+    directions[wedge] = report(measured)
   }
 
-  found = survey(spots, directions.size, limits)
-  for wedge, measured in found.clearances { directions[wedge] = report(measured) }
   regroup(corrected, found.classes, edit points)
+}
+
+fn locate_all(
+  raw: [Point],
+  corrected: [Point],
+  scanner_height: F64,
+  wedge_count: Size,
+) -> List<Spot> fails Problem {
+  require raw.size == corrected.size, wedge_count > 0
+  claim if succeeds {
+    result.size == corrected.size and every index, spot in result {
+      locate(corrected[index], scanner_height, wedge_count) == some(spot)
+    }
+  }
+
+  var spots = List<Spot>()
+  spots.reserve(corrected.size)
+  for index, point in corrected {
+    invariant spots.size == index
+    invariant every done, spot in spots {
+      locate(corrected[done], scanner_height, wedge_count) == some(spot)
+    }
+
+    if raw[index].is_placeholder() { fail :bad_point(index) }
+    spots.push(locate(point, scanner_height, wedge_count) else fail :bad_point(index))
+  }
+
+  spots
 }
 
 fn Settings.limits(self) -> Limits fails Problem {

@@ -13,17 +13,27 @@ pub spec fn members(points: [Point], classes: [Class], wanted: Class) -> [Point]
   if classes.get(points.size - 1) == some(wanted) { earlier + [last] } else { earlier }
 }
 
+// `grouped` is the members of each class in turn, and `counts` says where they meet.
+pub spec fn is_regrouping(
+  grouped: [Point],
+  counts: Counts,
+  points: [Point],
+  classes: [Class],
+) -> Bool {
+  overhead_from = counts.ground + counts.obstacle
+  classes.size == points.size
+    and overhead_from + counts.overhead == grouped.size
+    and identical(grouped[..counts.ground], members(points, classes, :ground))
+    and identical(grouped[counts.ground..overhead_from], members(points, classes, :obstacle))
+    and identical(grouped[overhead_from..], members(points, classes, :overhead))
+}
+
 // Fills `grouped` with the ground, then the obstacles and then the overhead points.
 pub fn regroup(points: [Point], classes: [Class], edit grouped: [Point]) -> Counts {
   require classes.size == points.size, grouped.size == points.size
 
   // **Each point once, in order.**
-  spec obstacles_from = result.ground
-  spec overhead_from = result.ground + result.obstacle
-  claim result.ground + result.obstacle + result.overhead == points.size
-  claim identical(grouped[..obstacles_from], members(points, classes, :ground))
-  claim identical(grouped[obstacles_from..overhead_from], members(points, classes, :obstacle))
-  claim identical(grouped[overhead_from..], members(points, classes, :overhead))
+  claim is_regrouping(grouped, result, points, classes)
 
   proof members_add_up(points, classes)
   ground = copy_members(points, classes, :ground, edit grouped)
