@@ -2,6 +2,9 @@
 
 pub module
 
+// A panic would abort the C++ program, so each index and sum has to be proved.
+must only panic explicitly
+
 import ./core/clearance { Clearance }
 import ./core/grouping { is_regrouping, regroup }
 import ./core/motion as motions

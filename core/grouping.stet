@@ -45,6 +45,7 @@ pub fn regroup(points: [Point], classes: [Class], edit grouped: [Point]) -> Coun
 // Copies one class's points to the start of `into`, and returns how many there were.
 fn copy_members(points: [Point], classes: [Class], wanted: Class, edit into: [Point]) -> Size {
   require classes.size == points.size
+  proved require members(points, classes, wanted).size <= into.size
   claim result <= into.size and identical(into[..result], members(points, classes, wanted))
 
   var count: Size = 0
@@ -53,6 +54,7 @@ fn copy_members(points: [Point], classes: [Class], wanted: Class, edit into: [Po
       and identical(into[..count], members(points[..at], classes, wanted))
 
     if classes[at] == wanted {
+      proof prefix_has_no_more(points, classes, wanted, at + 1)
       into[count] = point
       count += 1
     }
@@ -69,4 +71,13 @@ proof fn members_add_up(points: [Point], classes: [Class]) {
     == points.size
 
   if points.size > 0 { members_add_up(points[..points.size - 1], classes) }
+}
+
+proof fn prefix_has_no_more(points: [Point], classes: [Class], wanted: Class, end: Int) {
+  require 0 <= end <= points.size
+  claim members(points[..end], classes, wanted).size <= members(points, classes, wanted).size
+
+  if end < points.size {
+    prefix_has_no_more(points[..points.size - 1], classes, wanted, end)
+  }
 }

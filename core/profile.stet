@@ -10,6 +10,7 @@ pub const max_slope = 1000 * slope_scale
 
 pub type Length = Int where 0 <= it <= max_length
 pub type Height = Int where -max_length <= it <= max_length
+pub type Difference = Int where -2 * max_length <= it <= 2 * max_length
 pub type Slope = Int where 0 <= it <= max_slope
 
 pub data Sample {
@@ -25,13 +26,13 @@ pub type Class = ground | obstacle | overhead
 pub data Limits { slope: Slope, step: Length, headroom: Length }
 
 // Whether a rise is both taller than the step allowance and steeper than the slope limit.
-pub fn Limits.is_too_steep(self, rise: Int, run: Int) -> Bool {
+pub fn Limits.is_too_steep(self, rise: Difference, run: Difference) -> Bool {
   rise > @step and rise * slope_scale > @slope * run
 }
 
 // Whether a run is so short that any rise over the step allowance is too steep. With a step of
 // 15 cm and a slope of 15%, that's up to a meter.
-pub fn Limits.is_short(self, run: Int) -> Bool { @slope * run <= @step * slope_scale }
+pub fn Limits.is_short(self, run: Difference) -> Bool { @slope * run <= @step * slope_scale }
 
 pub spec fn is_outward(samples: [Sample]) -> Bool {
   every far in 0..samples.size {

@@ -88,6 +88,8 @@ spec fn Window.is_valid(self, samples: [Sample]) -> Bool {
 }
 
 fn Window.add_next(edit self, samples: [Sample]) {
+  require @end < samples.size
+
   @lowest_after_middle = min(@lowest_after_middle, samples[@end].height)
   @end += 1
 }
@@ -116,6 +118,8 @@ fn Window.drop_first(edit self, samples: [Sample]) {
 }
 
 fn Window.lowest(self) -> Height {
+  proved require @start <= @middle <= @lowest_from.size
+
   if @start == @middle { return @lowest_after_middle }
   min(@lowest_from[@start], @lowest_after_middle)
 }

@@ -18,6 +18,7 @@ pub data Survey {
 // Returns none for a point that isn't finite, or is beyond `max_length`.
 pub fn locate(point: Point, scanner_height: F64, wedge_count: Size) -> Spot? {
   require wedge_count > 0
+  claim if result is some(spot) { spot.wedge < wedge_count }
 
   (x, y) = (F64(point.x), F64(point.y))
   range = try to_millimeters((x * x + y * y).sqrt()).to_int(0, max_length)
@@ -29,6 +30,8 @@ pub fn to_millimeters(meters: F64) -> F64 { (meters * 1000.0).round() }
 
 // Wedge 0 is centered straight ahead, and the numbers go up to the left.
 fn wedge_at(bearing: F64, wedge_count: Size) -> Size {
+  require wedge_count > 0
+
   nearest = (bearing * (F64(wedge_count) / tau) + 0.5).floor().to_int()
     else panic("a finite point has a bearing")
   nearest.floor_mod(wedge_count)
@@ -36,6 +39,7 @@ fn wedge_at(bearing: F64, wedge_count: Size) -> Size {
 
 // Classes every spot, and measures every wedge.
 pub fn survey(spots: [Spot], wedge_count: Size, limits: Limits) -> Survey {
+  proved require every spot in spots { spot.wedge < wedge_count }
   claim result.classes.size == spots.size and result.clearances.size == wedge_count
 
   // **No steep ground.**
@@ -138,6 +142,7 @@ spec fn lists_wedge(members: [Member], spots: [Spot], wedge: Int) -> Bool {
 
 // Lists each wedge's members from the scanner outward, and upward where their ranges tie.
 fn sort_into_wedges(spots: [Spot], wedge_count: Size) -> List<List<Member>> {
+  proved require every spot in spots { spot.wedge < wedge_count }
   claim result.size == wedge_count
   claim every wedge, members in result {
     lists_wedge(members, spots, wedge) and is_outward(members.map(member => member.sample))
@@ -165,19 +170,15 @@ fn outward_key(sample: Sample) -> Int { sample.range * (1 << 32) + sample.height
 // Stores each member's class at its index in the sweep.
 fn scatter(wedge_classes: [Class], members: [Member], edit classes: [Class]) {
   require wedge_classes.size == members.size
-  proved require are_distinct(members)
-  claim every at, member in members {
-    member.index < classes.size and classes[member.index] == wedge_classes[at]
-  }
+  proved require are_distinct(members) and every member in members { member.index < classes.size }
+  claim every at, member in members { classes[member.index] == wedge_classes[at] }
 
   claim every index, class in classes {
     class == (old classes)[index] or any member in members { member.index == index }
   }
 
   for at, member in members {
-    invariant every done in 0..at {
-      members[done].index < classes.size and classes[members[done].index] == wedge_classes[done]
-    }
+    invariant every done in 0..at { classes[members[done].index] == wedge_classes[done] }
 
     invariant every index, class in classes {
       class == (old classes)[index] or any other in members { other.index == index }
