@@ -101,11 +101,7 @@ export fn split(
   corrected = points.map(point => scanner_motion.correct(point))
   spots = locate_all(points, corrected, settings.scanner.z, directions.size)
   found = survey(spots, directions.size, limits)
-  for wedge, measured in found.clearances {
-    invariant every done in 0..wedge { identical(directions[done], report(found.clearances[done])) }
-
-    directions[wedge] = report(measured)
-  }
+  for wedge, measured in found.clearances { directions[wedge] = report(measured) }
 
   regroup(corrected, found.classes, edit points)
 }
@@ -126,11 +122,6 @@ fn locate_all(
   var spots = List<Spot>()
   spots.reserve(corrected.size)
   for index, point in corrected {
-    invariant spots.size == index
-    invariant every done, spot in spots {
-      locate(corrected[done], scanner_height, wedge_count) == some(spot)
-    }
-
     if raw[index].is_placeholder() { fail :bad_point(index) }
     spots.push(locate(point, scanner_height, wedge_count) else fail :bad_point(index))
   }

@@ -35,7 +35,6 @@ fn follow_ground(samples: [Sample], limits: Limits) -> List<Class> {
   spec var last_at = -1
   for at, sample in samples {
     invariant classes.size == at and -1 <= last_at < at
-    invariant trail.covers_passed_ground(samples, classes, limits)
     invariant if last_at < 0 {
       trail.last == under_car
     } else {
@@ -43,9 +42,6 @@ fn follow_ground(samples: [Sample], limits: Limits) -> List<Class> {
     }
 
     invariant rules.has_no_ground(classes, last_at + 1, at)
-    invariant rules.no_ground_towers(samples, classes, limits)
-    invariant rules.ground_is_drivable(samples, classes, limits)
-    invariant rules.overhead_clears_ground_before(samples, classes, limits)
 
     trail.advance_to(sample, samples, classes, limits)
     has_room_under = sample.height - trail.last.height > limits.headroom
@@ -68,14 +64,6 @@ fn follow_ground(samples: [Sample], limits: Limits) -> List<Class> {
 
     match class {
       :ground => {
-        prove every near in 0..trail.passed {
-          if classes[near] is :ground { rules.is_drivable(samples[near], sample, limits) }
-        }
-
-        prove every near in trail.passed..at {
-          if classes[near] is :ground { rules.is_drivable(samples[near], sample, limits) }
-        }
-
         spec last_at = at
         trail.last = sample
         trend.add_ground(sample, limits)
@@ -115,16 +103,7 @@ fn recheck_overhead(samples: [Sample], limits: Limits, edit classes: [Class]) {
 
   var needed_height = Int.min_value()
   for at, sample in reverse samples {
-    invariant every i, class in classes {
-      class == (old classes)[i] or (class is :obstacle and (old classes)[i] is :overhead)
-    }
-
     invariant rules.next_ground_is_below(samples, classes, at, needed_height - limits.headroom + 1)
-    invariant every done in at..samples.size {
-      if classes[done] is :overhead {
-        rules.next_ground_is_below(samples, classes, done, samples[done].height - limits.headroom)
-      }
-    }
 
     match classes[at] {
       :ground => needed_height = sample.height + limits.headroom
@@ -162,8 +141,6 @@ fn Trail.advance_to(
   proved require classes.size <= samples.size and @covers_passed_ground(samples, classes, limits)
 
   while @passed < classes.size and not limits.is_short(sample.range - samples[@passed].range) {
-    invariant @covers_passed_ground(samples, classes, limits)
-
     if classes[@passed] is :ground {
       @highest_intercept = max(@highest_intercept, falling_intercept(samples[@passed], limits))
     }

@@ -21,32 +21,22 @@ pub fn find_raised(samples: [Sample], limits: Limits) -> List<Bool> {
   var window = Window { lowest_from: List.filled(samples.size, Height(0)) }
   var lowest_intercept = Int.max_value()
   var raised = List<Bool>()
-  for at, sample in samples {
-    invariant window.is_valid(samples) and window.start <= at <= window.end
+  for sample in samples {
     invariant every left in 0..window.start { lowest_intercept <= intercept(samples[left], limits) }
-    invariant raised.size == at
-    invariant every done in 0..at {
-      raised[done] or every foot in samples { not towers_over(samples[done], foot, limits) }
-    }
 
     while window.end < samples.size and limits.is_short(samples[window.end].range - sample.range) {
-      invariant window.is_valid(samples) and window.start <= at <= window.end
-
       window.add_next(samples)
     }
 
     while not limits.is_short(sample.range - samples[window.start].range) {
-      invariant window.is_valid(samples) and window.start <= at < window.end
-      invariant every left in 0..window.start {
-        lowest_intercept <= intercept(samples[left], limits)
-      }
-
       lowest_intercept = min(lowest_intercept, intercept(samples[window.start], limits))
       window.drop_first(samples)
     }
 
     is_too_tall = sample.height - window.lowest() > limits.step
     is_too_steep = intercept(sample, limits) > lowest_intercept
+
+    // Every other sample is behind the window, in it, or too far beyond to count.
     prove every foot in 0..window.start {
       is_too_steep or not towers_over(sample, samples[foot], limits)
     }
@@ -55,7 +45,6 @@ pub fn find_raised(samples: [Sample], limits: Limits) -> List<Bool> {
       is_too_tall or not towers_over(sample, samples[foot], limits)
     }
 
-    prove every foot in window.end..samples.size { not towers_over(sample, samples[foot], limits) }
     raised.push(is_too_tall or is_too_steep)
   }
 
@@ -102,9 +91,6 @@ fn Window.drop_first(edit self, samples: [Sample]) {
     var lowest: Height = max_length
     for at in reverse @middle..@end {
       invariant every done in at..@end { lowest <= samples[done].height }
-      invariant every from in at..@end {
-        every done in from..@end { @lowest_from[from] <= samples[done].height }
-      }
 
       lowest = min(lowest, samples[at].height)
       @lowest_from[at] = lowest

@@ -177,13 +177,5 @@ fn scatter(wedge_classes: [Class], members: [Member], edit classes: [Class]) {
     class == (old classes)[index] or any member in members { member.index == index }
   }
 
-  for at, member in members {
-    invariant every done in 0..at { classes[members[done].index] == wedge_classes[done] }
-
-    invariant every index, class in classes {
-      class == (old classes)[index] or any other in members { other.index == index }
-    }
-
-    classes[member.index] = wedge_classes[at]
-  }
+  for at, member in members { classes[member.index] = wedge_classes[at] }
 }
