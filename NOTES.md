@@ -19,3 +19,22 @@
 5. Nothing that's low enough to hit is called overhead.
 6. Something that stands still is reported in one place, however the car moved during the sweep.
 7. A sweep that's refused is left as it was, and leaves no direction clear.
+
+## Other rules
+README.md says what a *short run* is.
+- The ground is expected to keep the grade of its last 5 m or more if it was climbing, and otherwise
+  to stay level. Ground within a short run of an obstacle doesn't count toward that.
+- Behind an obstacle, or at the foot of a steep face, a return is ground only if it's at most a step
+  above the expected ground. So roofs and platforms aren't ground, and nor is a hill that starts out
+  of sight behind an obstacle.
+- The bottom of a face, up to the step allowance, may be ground.
+- Road is an obstacle if a return within a short run beyond it is more than a step lower.
+- A return is overhead if it's more than the headroom above the expected ground, and above the
+  ground before and after it. That includes the upper part of a wall.
+- A direction with only overhead returns is unknown.
+- If a return within a short run of the first obstacle is more than a step below the ground before
+  that stretch, it's taken for a hole, and the clear distance ends at that ground.
+- A point's wedge and distance are from where the scanner is at time 0. The order of the points makes
+  no difference to their classes.
+- Lengths are rounded to millimeters and the slope limit to millionths. Lengths over 1,000 km and a
+  slope limit over 1,000 are refused, so that the arithmetic on them is exact.

@@ -1,3 +1,86 @@
 # roadsplit
 
-A library for C++ that splits a laser sweep into ground, obstacles and overhead structures.
+A library for C++ that splits one sweep of a spinning laser scanner into **ground**, **obstacles**
+and **overhead** structures. One call corrects the points for the car's motion, follows the ground
+outward in each wedge, regroups the array in place, and says how far each direction is clear.
+
+## Using it
+
+Put this in example.cpp:
+
+```cpp
+#include <cstdio>
+#include <vector>
+
+#include "roadsplit.h"
+
+int main() {
+  const roadsplit_Settings car = {
+      .scanner = {1.2, 0, 1.8}, .slope_limit = 0.15, .step_allowance = 0.15, .headroom = 2.5};
+  const roadsplit_Motion motion = {.velocity = {20, 0, 0}, .turn_rate = {0, 0, 0}};
+  std::vector<roadsplit_Point> points = {
+      {.x = 13, .y = 0, .z = -0.8f, .time = -0.05f, .id = 0},  // a box
+      {.x = 9, .y = 0, .z = 3.0f, .time = -0.05f, .id = 1},    // a sign
+      {.x = 11, .y = 0, .z = -1.8f, .time = -0.05f, .id = 2},  // the road
+  };
+  std::vector<roadsplit_Direction> directions(360);
+
+  const auto result = roadsplit_split(&car, &motion, {points.data(), points.size()},
+                                      {directions.data(), directions.size()});
+  if (result.kind != roadsplit_CountsOrProblem_ok) return 1;  // result.failed says why.
+
+  // This prints "first obstacle: point 0, clear ahead: 10.0 m".
+  std::printf("first obstacle: point %u, clear ahead: %.1f m\n", points[result.ok.ground].id,
+              directions[0].clear_distance);
+}
+```
+
+```sh
+stet release roadsplit.stet --lib c -o out
+c++ -std=c++20 -O2 -fvisibility=hidden -Iout example.cpp out/libroadsplit.a -pthread -o out/example
+out/example
+```
+
+Build hosts/cpp/replay.cpp the same way for a caller that replays a simulated drive.
+out/roadsplit.h describes every field and failure.
+
+- **Points** are in meters from the scanner, with x forward, y left and z up. They come back
+  corrected to time 0, which is an instant of your choice, such as the sweep's end. Ground comes
+  first, then obstacles, then overhead. Leave out beams that had no return.
+- **Directions** set the number of wedges. The first is centered straight ahead, and they go round to
+  the left. Each is `unknown`, `clear` or `blocked`. Its `clear_distance` reaches the last ground
+  that was seen before any obstacle, and is 0 if there was none. A blocked one also has an
+  `obstacle_distance`.
+- **Calls** keep no state, so threads can make them at once. A sweep of 200,000 points takes about
+  12 ms on one core. A call borrows about 100 bytes a point from malloc, and aborts if it can't.
+
+## What one sweep can't show
+
+Slopes are measured between returns, along a wedge, to the millimeter. So a distant object that only
+one beam hits can look like a gentle rise and pass for ground, and so can a bank that a wedge crosses
+at a slant. The road between two ground returns, and before the first, is taken to be there. The
+tests use 64 beams and wedges of one degree.
+
+## What's proved
+
+- Every point comes back exactly once, in its original order within its group.
+- No ground point is above another return in its wedge by a rise that's both steeper than the slope
+  limit and taller than the step allowance. That covers every nearer return, and those up to a
+  *short run* beyond it, which is the step allowance divided by the slope limit (1 m above). Nor is
+  there such a rise between any two ground points of a wedge, or from the road under the car.
+- A direction with no returns is unknown, with a clear distance of 0.
+- A clear stretch ends at a ground return in its wedge, and no obstacle in the wedge is nearer.
+- Along a wedge, an overhead point is more than the headroom above the ground before and after it.
+- A refused sweep is untouched, and leaves every direction unknown.
+- No index is out of range and no integer overflows.
+
+The rules on slopes, clear stretches and headroom are proved of whole millimeters, in core/.
+
+## What's only tested
+
+The motion correction, the choice of a point's wedge, the conversions to and from millimeters, which
+inputs are refused, and that `split` hands on the classes and distances that core/ found. So is the
+other side of each rule: that real road is ground, a real bridge is overhead, and the clear distance
+isn't too short. The tests compare the code with slow, plain versions, and hosts/cpp/tests.cpp
+compares it with what the beams really hit in ray-cast scenes. That a finite point has a bearing is
+checked at run time.
