@@ -1,6 +1,9 @@
 # Notes
 
 ## Open questions
+- **Is a rise judged by the returns, or by the real surface?** By the returns, which are all that the
+  library has. A far or low object that only one beam hits looks like a gentle change of slope, and
+  is accepted as one. README.md has the distances at which that starts.
 - **Should the points come back corrected?** They do, since a tracker wants them all as of one
   instant. Each keeps its time and id. A caller that logs raw points has to do that first.
 - **What about a point that isn't a measurement,** such as the NaN or (0, 0, 0) that some drivers

@@ -50,16 +50,17 @@ out/roadsplit.h describes every field and failure.
 - **Directions** set the number of wedges. The first is centered straight ahead, and they go round to
   the left. Each is `unknown`, `clear` or `blocked`. Its `clear_distance` reaches the last ground
   that was seen before any obstacle, and is 0 if there was none. A blocked one also has an
-  `obstacle_distance`.
+  `obstacle_distance`. Pass the array zeroed or as a call left it, since garbage in it aborts.
 - **Calls** keep no state, so threads can make them at once. A sweep of 200,000 points takes about
-  12 ms on one core. A call borrows about 100 bytes a point from malloc, and aborts if it can't.
+  12 ms on one core. A call borrows under 100 bytes a point from malloc, and aborts if it can't.
 
 ## What one sweep can't show
 
 Slopes are measured between returns, along a wedge, to the millimeter. So a distant object that only
 one beam hits can look like a gentle rise and pass for ground, and so can a bank that a wedge crosses
 at a slant. The road between two ground returns, and before the first, is taken to be there. The
-tests use 64 beams and wedges of one degree.
+tests use 64 beams and wedges of one degree. With those, a 20 cm platform starts to be missed at
+about 14 m, a 30 cm one at 22 m, a trench 1 m wide at 6 m and one 2 m wide at 11 m.
 
 ## What's proved
 
