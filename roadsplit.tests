@@ -86,3 +86,65 @@ test "no numbers at all make it panic or lose a point" (motion: Motion, sweep: L
   _ = split(car, motion, edit points, edit directions) catch _ {}
   expect points.map(point => point.id).sorted() == sweep.map(point => point.id).sorted()
 }
+
+// Splits returns that are straight ahead of a parked car, each given as a distance and a height
+// above the road. Returns their classes, in the order given, and what's said of that direction.
+fn split_ahead(returns: [(F64, F64)]) -> (List<Class>, Direction) {
+  parked = Settings { ..car, scanner: Vector { z: 1.8 } }
+  var points = List<Point>(), directions = [Direction {}; 360]
+  for id, (distance, height) in returns {
+    z = F32(height - parked.scanner.z)
+    points.push(Point { x: F32(distance), y: 0.0, z, time: 0.0, id: u32(id) })
+  }
+
+  counts = split(parked, Motion {}, edit points, edit directions)
+  var classes = List.filled(points.size, Class.obstacle)
+  for point in points.first_items(counts.ground) { classes[point.id] = :ground }
+  for point in points.last_items(counts.overhead) { classes[point.id] = :overhead }
+  (classes, directions[0])
+}
+
+// Returns the classes of returns beyond a car that's 15 m ahead. They mustn't change anything else.
+fn beyond_a_car(returns: [(F64, F64)]) -> List<Class> {
+  approach: List<(F64, F64)> = [(10.0, 0.0), (14.0, 0.0), (15.0, 0.5), (15.0, 1.4)]
+  (classes, ahead) = split_ahead(approach + returns)
+  expect classes[..approach.size] == [:ground, :ground, :obstacle, :obstacle]
+  expect ahead == Direction { verdict: :blocked, clear_distance: 14.0, obstacle_distance: 15.0 }
+  classes[approach.size..]
+}
+
+test "a car that has stopped on a hidden hill is an obstacle" {
+  expect beyond_a_car([(60.0, 2.1), (78.0, 3.18), (80.0, 3.7), (80.0, 4.6)])
+    == [:obstacle, :obstacle, :obstacle, :obstacle]
+}
+
+test "road that's seen under the car ahead leaves the rest hidden" {
+  expect beyond_a_car([(17.0, 0.0), (80.0, 3.7), (80.0, 4.6)]) == [:ground, :obstacle, :obstacle]
+}
+
+test "exactly the headroom above the steepest hidden road isn't enough" {
+  expect beyond_a_car([(24.0, 4.0)]) == [:obstacle]
+  expect beyond_a_car([(24.0, 4.001)]) == [:overhead]
+}
+
+test "the road is hidden only more than a short run beyond the obstacle" {
+  expect beyond_a_car([(16.0, 2.6)]) == [:overhead]
+  expect beyond_a_car([(16.001, 2.6)]) == [:obstacle]
+}
+
+test "a bridge behind a car is overhead only if road is seen beyond it" {
+  expect beyond_a_car([(60.0, 5.0), (100.0, 0.0)]) == [:overhead, :ground]
+  expect beyond_a_car([(60.0, 5.0)]) == [:obstacle]
+}
+
+test "with no ground, the hidden road starts under the car" {
+  (classes, ahead) = split_ahead([(3.0, 1.0), (20.0, 5.5), (20.0, 5.501)])
+  expect classes == [:obstacle, :obstacle, :overhead]
+  expect ahead == Direction { verdict: :blocked, clear_distance: 0.0, obstacle_distance: 3.0 }
+}
+
+test "a gantry beyond the last ground is overhead if no obstacle comes first" {
+  (classes, ahead) = split_ahead([(30.0, 0.0), (80.0, 5.0)])
+  expect classes == [:ground, :overhead]
+  expect ahead == Direction { verdict: :clear, clear_distance: 30.0 }
+}

@@ -125,6 +125,39 @@ static void only_a_low_bridge_blocks_the_road() {
   }
 }
 
+static void a_car_on_a_hidden_hill_is_not_overhead() {
+  const sim::Box low_car = {{16, -0.9, 0}, {20.5, 0.9, 1.4}};
+  const sim::Box high_car = {{16, -0.9, 0.3}, {20.5, 0.9, 1.4}};  // Road is seen under this one.
+  const sim::Box pedestrian = {{16, -0.25, 0}, {16.3, 0.25, 1.7}};
+  const sim::Box cone = {{16, -0.15, 0}, {16.3, 0.15, 0.7}};
+  const double hill_start = 25;
+  for (const sim::Box &in_front : {low_car, high_car, pedestrian, cone}) {
+    for (double grade : {0.04, 0.06, 0.08, 0.1}) {
+      for (double x : {60, 80, 100}) {
+        const double road = (x - hill_start) * grade;
+        sim::Scene scene = ramp(hill_start, grade);
+        scene.boxes = {in_front, {{x, -0.9, road + 0.3}, {x + 4.5, 0.9, road + 1.5}}};
+        const Split split(scene, {.speed = 20});
+
+        // A pedestrian or a cone only hides the wedge that's straight ahead.
+        const auto is_ahead = [](const roadsplit_Point &point) {
+          return std::abs(std::atan2(point.y, point.x)) < sim::pi / 360;
+        };
+        CHECK(std::ranges::none_of(split.overhead(), is_ahead));
+
+        const auto is_on_stopped_car = [&](const roadsplit_Point &point) {
+          const sim::Hit &hit = split.hits[point.id];
+          return is_ahead(point) && !hit.is_road && hit.position[0] > hill_start;
+        };
+        CHECK(std::ranges::any_of(split.points, is_on_stopped_car));
+
+        // Farther out, only one beam may hit it, and then it can pass for ground.
+        if (x == 60) CHECK(std::ranges::none_of(split.ground(), is_on_stopped_car));
+      }
+    }
+  }
+}
+
 static void directions_with_no_returns_are_unknown() {
   const Split half({.road = {{3, 0}, {200, 0}}, .boxes = {}}, swerving);
   CHECK(half.directions[0].verdict == roadsplit_Verdict_clear);
@@ -177,6 +210,7 @@ int main() {
   a_curb_is_ground();
   the_road_is_not_clear_across_a_trench();
   only_a_low_bridge_blocks_the_road();
+  a_car_on_a_hidden_hill_is_not_overhead();
   directions_with_no_returns_are_unknown();
   a_refused_sweep_is_untouched();
   threads_can_split_at_once();
