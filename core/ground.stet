@@ -17,6 +17,7 @@ pub fn classify(samples: [Sample], limits: Limits) -> List<Class> {
   // **Nothing low is overhead.**
   claim rules.overhead_clears_ground_before(samples, result, limits)
   claim rules.overhead_clears_ground_after(samples, result, limits)
+  claim rules.overhead_clears_hidden_road(samples, result, limits)
 
   var classes = follow_ground(samples, limits)
   recheck_overhead(samples, limits, edit classes)

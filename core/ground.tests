@@ -73,6 +73,38 @@ test "a beam is an obstacle if the road climbs under it" {
   expect sketch([(10_000, 1000), (20_000, 4000)]) == "_#"
 }
 
+test "nothing that could be hit from a road behind an obstacle is overhead" (seed: u64) {
+  var rng = random.new(seed), road = Sample { range: 16_000, height: 0 }
+  var samples = profile_of([(10_000, 0), (14_000, 0), (15_000, 500), (15_000, 1400)])
+
+  // The road climbs at any grades within the limit, and has things of any low height on it.
+  for _ in 0..rng.below(20) {
+    run = 1 + rng.below(20_000)
+    grade = 10_000 * rng.below(16)
+    road = Sample { range: road.range + run, height: road.height + grade * run / slope_scale }
+    if rng.below(2) == 0 { samples.push(road) }
+    samples.push(Sample { ..road, height: road.height + 100 * rng.below(26) })
+  }
+
+  classes = classify(samples, road_limits)
+  last = classes.find_last_where(class => class == :ground) else panic("the first two are ground")
+  expect not classes[last..].has(:overhead)
+}
+
+test "a bridge with road beyond it is overhead, whatever stands before it" (seed: u64) {
+  var rng = random.new(seed), pairs = List<(Int, Int)>(), range = 0
+  for _ in 0..rng.below(10) {
+    range += 2000 + rng.below(10_000)
+    pairs.push((range, 0))
+    if rng.below(2) == 0 { pairs.push((range, road_limits.step + 1 + rng.below(4000))) }
+  }
+
+  range += rng.below(60_000)
+  pairs.push((range, road_limits.headroom + 1 + 500 * rng.below(6)))
+  pairs.push((range + 1 + 10_000 * rng.below(4), 0))
+  expect sketch(pairs).ends_with("^_")
+}
+
 // A slow version that works everything out afresh for each sample.
 fn classify_plainly(samples: [Sample], limits: Limits) -> List<Class> {
   var classes = List<Class>(), ground: List<Sample> = [Sample { range: 0, height: 0 }]

@@ -83,6 +83,57 @@ pub spec fn next_ground_is_below(
   }
 }
 
+// Where the road is hidden, there's room under what's overhead however that road climbs.
+pub spec fn overhead_clears_hidden_road(
+  samples: [Sample],
+  classes: [Class],
+  limits: Limits,
+) -> Bool {
+  every at, class in classes {
+    if class is :overhead and is_road_hidden(samples[at], samples, classes, limits) {
+      clears_steepest_road(samples[at], samples, classes, limits)
+    }
+  }
+}
+
+// Whether `sample` is more than a short run beyond an obstacle, with no ground farther out.
+pub spec fn is_road_hidden(
+  sample: Sample,
+  samples: [Sample],
+  classes: [Class],
+  limits: Limits,
+) -> Bool {
+  is_behind_obstacle = any at, class in classes {
+    class is :obstacle
+      and limits.slope * (sample.range - samples[at].range) > limits.step * slope_scale
+  }
+
+  is_behind_obstacle and every at, class in classes {
+    if class is :ground { samples[at].range <= sample.range }
+  }
+}
+
+// Whether `sample` is more than the headroom above a road that climbs at the slope limit from the
+// last ground. If there's none, that road starts under the car.
+pub spec fn clears_steepest_road(
+  sample: Sample,
+  samples: [Sample],
+  classes: [Class],
+  limits: Limits,
+) -> Bool {
+  (not has_no_ground(classes, 0, classes.size) or clears_climb(sample, under_car, limits))
+    and every at, class in classes {
+      if class is :ground and has_no_ground(classes, at + 1, classes.size) {
+        clears_climb(sample, samples[at], limits)
+      }
+    }
+}
+
+spec fn clears_climb(sample: Sample, start: Sample, limits: Limits) -> Bool {
+  road = start.height * slope_scale + limits.slope * (sample.range - start.range)
+  sample.height * slope_scale > road + limits.headroom * slope_scale
+}
+
 pub spec fn has_no_ground(classes: [Class], from: Int, to: Int) -> Bool {
   every at in from..to { classes[at] is not :ground }
 }
