@@ -22,9 +22,14 @@
 5. Nothing that's low enough to hit is called overhead.
 6. Something that stands still is reported in one place, however the car moved during the sweep.
 7. A sweep that's refused is left as it was, and leaves no direction clear.
+8. Where an obstacle hides the road, nothing is overhead unless the car could pass under it even if
+   that road climbed at the slope limit.
+9. A bridge with room under it, and with the road seen beyond it, is overhead even behind an obstacle.
+
+Rules 5 and 9 judge room by the returns, as below. README.md says what those can't show.
 
 ## Other rules
-README.md says what a *short run* is.
+README.md says what a *short run* is, and when the road is *hidden*.
 - The ground is expected to keep the grade of its last 5 m or more if it was climbing, and otherwise
   to stay level. Ground within a short run of an obstacle doesn't count toward that.
 - Behind an obstacle, or at the foot of a steep face, a return is ground only if it's at most a step
@@ -33,7 +38,9 @@ README.md says what a *short run* is.
 - The bottom of a face, up to the step allowance, may be ground.
 - Road is an obstacle if a return within a short run beyond it is more than a step lower.
 - A return is overhead if it's more than the headroom above the expected ground, and above the
-  ground before and after it. That includes the upper part of a wall.
+  ground before and after it. That includes the upper part of a wall. Over a hidden road, it has to
+  meet rule 8 as well.
+- Any obstacle can hide the road, including a drop, or a beam that's too low to pass under.
 - A direction with only overhead returns is unknown.
 - If a return within a short run of the first obstacle is more than a step below the ground before
   that stretch, it's taken for a hole, and the clear distance ends at that ground.

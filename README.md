@@ -62,26 +62,42 @@ at a slant. The road between two ground returns, and before the first, is taken 
 tests use 64 beams and wedges of one degree. With those, a 20 cm platform starts to be missed at
 about 14 m, a 30 cm one at 22 m, a trench 1 m wide at 6 m and one 2 m wide at 11 m.
 
+Nor can one sweep always tell a car on a hill from a bridge. The road under a return is *hidden* if
+no ground in its wedge is farther out, and the return is more than a *short run* beyond the wedge's
+nearest obstacle. A short run is the step allowance divided by the slope limit (1 m above). Such a
+return is overhead only if it's also more than the headroom above a road that climbs at the slope
+limit from the wedge's last ground, or from under the car if there's none. One that fails just that
+test is an obstacle. This leaves two limits:
+
+- A real bridge behind an obstacle may be called an obstacle, if no road is seen beyond it.
+- Where no obstacle comes first, a hill that starts beyond the last ground seen can still pass for
+  overhead, and so can whatever stands on it.
+
 ## What's proved
 
 - Every point comes back exactly once, in its original order within its group.
 - No ground point is above another return in its wedge by a rise that's both steeper than the slope
   limit and taller than the step allowance. That covers every nearer return, and those up to a
-  *short run* beyond it, which is the step allowance divided by the slope limit (1 m above). Nor is
-  there such a rise between any two ground points of a wedge, or from the road under the car.
+  short run beyond it. Nor is there such a rise between any two ground points of a wedge, or from
+  the road under the car.
 - A direction with no returns is unknown, with a clear distance of 0.
 - A clear stretch ends at a ground return in its wedge, and no obstacle in the wedge is nearer.
 - Along a wedge, an overhead point is more than the headroom above the ground before and after it.
+  Where the road is hidden, it's also more than the headroom above one that climbs at the slope limit
+  from the last ground.
+- The check for a hidden road only turns overhead points into obstacles, and only those that lack
+  that room. So it never changes a bridge with ground seen beyond it.
 - A refused sweep is untouched, and leaves every direction unknown.
 - No index is out of range and no integer overflows.
 
-The rules on slopes, clear stretches and headroom are proved of whole millimeters, in core/.
+The rules on slopes, clear stretches and headroom are proved of whole millimeters, in core/, and
+those on headroom of one wedge at a time.
 
 ## What's only tested
 
 The motion correction, the choice of a point's wedge, the conversions to and from millimeters, which
-inputs are refused, and that `split` hands on the classes and distances that core/ found. So is the
-other side of each rule: that real road is ground, a real bridge is overhead, and the clear distance
-isn't too short. The tests compare the code with slow, plain versions, and hosts/cpp/tests.cpp
-compares it with what the beams really hit in ray-cast scenes. That a finite point has a bearing is
-checked at run time.
+inputs are refused, and that `split` hands on the classes and distances found in each wedge. So is
+the other side of each rule: that real road is ground, a real bridge with road seen beyond it is
+overhead, and the clear distance isn't too short. The tests compare the code with slow, plain
+versions, and hosts/cpp/tests.cpp compares it with what the beams really hit in ray-cast scenes. That
+a finite point has a bearing is checked at run time.

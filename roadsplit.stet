@@ -26,7 +26,7 @@ pub data Settings {
   slope_limit: F64,
   // The tallest sudden rise that's still ground. It has to cover the scanner's noise too.
   step_allowance: F64,
-  // The room that the car needs above the ground. Anything higher is overhead.
+  // The room that the car needs above the ground. Only what's higher can be overhead.
   headroom: F64,
 }
 

@@ -1,6 +1,6 @@
 // Says how far one wedge is clear.
 
-import ./profile { Class, Length, Limits, Sample, is_outward, under_car }
+import ./profile { Class, Length, Limits, Sample, is_outward, last_ground, under_car }
 
 pub type Verdict =
   // Neither ground nor an obstacle was seen. This is first so that zeroed memory says it.
@@ -51,10 +51,4 @@ pub fn measure(samples: [Sample], classes: [Class], limits: Limits) -> Clearance
 
   approach = samples[..if is_hole { start } else { first }]
   Clearance { ground_end: last_ground(approach, classes)?.range, obstacle }
-}
-
-fn last_ground(samples: [Sample], classes: [Class]) -> Sample? {
-  require samples.size <= classes.size
-
-  samples[try classes[..samples.size].find_last_where(class => class is :ground)]
 }

@@ -1,6 +1,6 @@
 // Follows the ground outward along one wedge, and gives each return its class.
 
-import ./profile { Class, Limits, Sample, is_outward, slope_scale, under_car }
+import ./profile { Class, Limits, Sample, is_outward, last_ground, slope_scale, under_car }
 import ./rises { find_raised }
 import ./rules
 import ./trend { Trend }
@@ -21,6 +21,7 @@ pub fn classify(samples: [Sample], limits: Limits) -> List<Class> {
 
   var classes = follow_ground(samples, limits)
   recheck_overhead(samples, limits, edit classes)
+  recheck_over_hidden_road(samples, limits, edit classes)
   classes
 }
 
@@ -111,6 +112,35 @@ fn recheck_overhead(samples: [Sample], limits: Limits, edit classes: [Class]) {
       :overhead => if sample.height <= needed_height { classes[at] = :obstacle }
       :obstacle => {}
     }
+  }
+}
+
+// Behind an obstacle and past the last ground, the road may climb unseen, and then a car on it
+// looks like a bridge. So that road is taken to climb at the slope limit.
+//
+// This has to come last, since `recheck_overhead` may find the nearest obstacle.
+fn recheck_over_hidden_road(samples: [Sample], limits: Limits, edit classes: [Class]) {
+  require classes.size == samples.size
+  proved require is_outward(samples)
+
+  // **Nothing else changes,** so a bridge with ground seen beyond it stays overhead.
+  claim every at, sample in samples {
+    may_be_low = (old classes)[at] is :overhead
+      and rules.is_road_hidden(sample, samples, old classes, limits)
+      and not rules.clears_steepest_road(sample, samples, old classes, limits)
+
+    classes[at] == if may_be_low { :obstacle } else { (old classes)[at] }
+  }
+
+  nearest_obstacle = samples[classes.find(:obstacle) else return]
+  last = last_ground(samples, classes) else under_car
+  for at, sample in samples {
+    if classes[at] is not :overhead { continue }
+
+    run = sample.range - last.range
+    is_hidden = run >= 0 and not limits.is_short(sample.range - nearest_obstacle.range)
+    spare_room = sample.height - last.height - limits.headroom
+    if is_hidden and spare_room * slope_scale <= limits.slope * run { classes[at] = :obstacle }
   }
 }
 

@@ -73,6 +73,15 @@ test "a beam is an obstacle if the road climbs under it" {
   expect sketch([(10_000, 1000), (20_000, 4000)]) == "_#"
 }
 
+test "a beam that's too low hides the road like any other obstacle" {
+  expect sketch([(10_000, 0), (19_000, 3000), (20_000, 1000), (60_000, 8000)]) == "_#_#"
+  expect sketch([(10_000, 0), (19_000, 4000), (20_000, 1000), (60_000, 8000)]) == "_^_^"
+}
+
+test "an obstacle doesn't hide the road before it" {
+  expect sketch([(10_000, 0), (40_000, 5000), (50_000, 1000), (50_000, 1500)]) == "_^##"
+}
+
 test "nothing that could be hit from a road behind an obstacle is overhead" (seed: u64) {
   var rng = random.new(seed), road = Sample { range: 16_000, height: 0 }
   var samples = profile_of([(10_000, 0), (14_000, 0), (15_000, 500), (15_000, 1400)])
@@ -139,6 +148,18 @@ fn classify_plainly(samples: [Sample], limits: Limits) -> List<Class> {
     offset = classes[at..].find(:ground) else continue
     room = sample.height - samples[at + offset].height
     if classes[at] == :overhead and room <= limits.headroom { classes[at] = :obstacle }
+  }
+
+  last = ground[ground.size - 1]
+  for at, sample in samples {
+    is_hidden = classes.find(:obstacle) is some(nearest)
+      and is_far_beyond(samples[nearest], sample, limits)
+      and not ground.any(each => each.range > sample.range)
+
+    road = last.height + limits.slope * (sample.range - last.range) / 1_000_000
+    if classes[at] == :overhead and is_hidden and sample.height - road <= limits.headroom {
+      classes[at] = :obstacle
+    }
   }
 
   classes

@@ -39,3 +39,9 @@ pub spec fn is_outward(samples: [Sample]) -> Bool {
     every near in 0..far { samples[near].range <= samples[far].range }
   }
 }
+
+pub fn last_ground(samples: [Sample], classes: [Class]) -> Sample? {
+  require samples.size <= classes.size
+
+  samples[try classes[..samples.size].find_last_where(class => class is :ground)]
+}
