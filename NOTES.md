@@ -1,17 +1,7 @@
 # Notes
 
 ## Open questions
-- **Is a rise judged by the returns, or by the real surface?** By the returns, which are all that the
-  library has. A far or low object that only one beam hits looks like a gentle change of slope, and
-  is accepted as one. README.md has the distances at which that starts.
-- **Should the points come back corrected?** They do, since a tracker wants them all as of one
-  instant. Each keeps its time and id. A caller that logs raw points has to do that first.
-- **What about a point that isn't a measurement,** such as the NaN or (0, 0, 0) that some drivers
-  write for a beam with no return? It fits none of the three classes, and skipping it could hide an
-  obstacle, so the sweep is refused. The caller leaves such beams out.
-- **Is a steep drop an obstacle?** The spec only speaks of rises. A ditch is no safer than a wall,
-  so it is one. The price is that a false return from under the road, as off a puddle, blocks its
-  direction too.
+None.
 
 ## Rules that must always hold
 1. Every point comes back exactly once, in its original order within its class.
@@ -30,6 +20,12 @@ Rules 5 and 9 judge room by the returns, as below. README.md says what those can
 
 ## Other rules
 README.md says what a *short run* is, and when the road is *hidden*.
+- A rise is judged by the returns, and not by the real surface. So a far or low object that only one
+  beam hits is accepted as a gentle change of slope.
+- Points come back corrected, each with its time and id. A caller that logs raw points does so first.
+- A point that isn't a measurement, such as a NaN or (0, 0, 0), refuses the whole sweep.
+- A steep drop is an obstacle. So a false return from under the road, as off a puddle, blocks its
+  direction too.
 - The ground is expected to keep the grade of its last 5 m or more if it was climbing, and otherwise
   to stay level. Ground within a short run of an obstacle doesn't count toward that.
 - Behind an obstacle, or at the foot of a steep face, a return is ground only if it's at most a step
