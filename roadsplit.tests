@@ -148,3 +148,9 @@ test "a gantry beyond the last ground is overhead if no obstacle comes first" {
   expect classes == [:ground, :overhead]
   expect ahead == Direction { verdict: :clear, clear_distance: 30.0 }
 }
+
+test "two returns at the same range and height have one class, whichever comes first" {
+  // A beam over a climbing road. It has 2.46 m under it.
+  (beam, _) = split_ahead([(10.0, 0.0), (20.0, 1.0), (20.9, 3.55), (20.9, 3.55)])
+  expect beam == [:ground, :ground, :obstacle, :obstacle]
+}

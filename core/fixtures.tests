@@ -31,3 +31,22 @@ pub fn rough_profile(edit rng: random.Rng) -> List<Sample> {
 
   samples
 }
+
+// A short run is a meter, and the headroom is only three steps, so that a few returns can bring
+// several rules into play at once.
+pub const tight_limits = Limits { slope: 100_000, step: 100, headroom: 300 }
+
+// Makes a few returns on or near a road that keeps to `tight_limits`, at whole short runs and half
+// steps.
+pub fn small_profile(edit rng: random.Rng) -> List<Sample> {
+  var samples = List<Sample>(), range = 0, road = 0
+  for _ in 0..rng.below(9) {
+    meters = rng.below(if rng.below(2) == 0 { 7 } else { 3 })
+    range += 1000 * meters
+    road += 100 * (rng.below(2 * meters + 1) - meters)
+    stray = if rng.below(2) == 0 { 50 * (rng.below(18) - 4) } else { 0 }
+    samples.push(Sample { range, height: road + stray })
+  }
+
+  samples.sorted_by(sample => (sample.range, sample.height))
+}

@@ -1,6 +1,6 @@
 // Follows the ground outward along one wedge, and gives each return its class.
 
-import ./profile { Class, Limits, Sample, is_outward, last_ground, slope_scale, under_car }
+import ./profile { Class, Height, Limits, Sample, is_outward, last_ground, slope_scale, under_car }
 import ./rises { find_raised }
 import ./rules
 import ./trend { Trend }
@@ -19,6 +19,9 @@ pub fn classify(samples: [Sample], limits: Limits) -> List<Class> {
   claim rules.overhead_clears_ground_after(samples, result, limits)
   claim rules.overhead_clears_hidden_road(samples, result, limits)
 
+  // **One place, one class.**
+  claim rules.repeats_share_class(samples, result)
+
   var classes = follow_ground(samples, limits)
   recheck_overhead(samples, limits, edit classes)
   recheck_over_hidden_road(samples, limits, edit classes)
@@ -31,6 +34,7 @@ fn follow_ground(samples: [Sample], limits: Limits) -> List<Class> {
   claim rules.no_ground_towers(samples, result, limits)
   claim rules.ground_is_drivable(samples, result, limits)
   claim rules.overhead_clears_ground_before(samples, result, limits)
+  claim rules.repeats_share_class(samples, result)
 
   raised = find_raised(samples, limits)
   var classes = List<Class>(), trail = Trail {}, trend = Trend()
@@ -44,6 +48,14 @@ fn follow_ground(samples: [Sample], limits: Limits) -> List<Class> {
     }
 
     invariant rules.has_no_ground(classes, last_at + 1, at)
+
+    // An obstacle changes the trend, so a second return from the same place could be judged
+    // differently. Which of them is second depends on the order of the sweep.
+    if at > 0 and sample == samples[at - 1] {
+      spec last_at = if classes[at - 1] is :ground { at } else { last_at }
+      classes.push(classes[at - 1])
+      continue
+    }
 
     trail.advance_to(sample, samples, classes, limits)
     has_room_under = sample.height - trail.last.height > limits.headroom
@@ -97,15 +109,21 @@ fn starts_face(foot: Sample, beyond: [Sample], limits: Limits) -> Bool {
 // it may show that there isn't room under it after all.
 fn recheck_overhead(samples: [Sample], limits: Limits, edit classes: [Class]) {
   require classes.size == samples.size
-  claim every at, class in classes {
-    class == (old classes)[at] or (class is :obstacle and (old classes)[at] is :overhead)
+  claim every at, sample in samples {
+    is_low = (old classes)[at] is :overhead
+      and not rules.next_ground_is_below(samples, old classes, at, sample.height - limits.headroom)
+
+    classes[at] == if is_low { :obstacle } else { (old classes)[at] }
   }
 
   claim rules.overhead_clears_ground_after(samples, classes, limits)
 
   var needed_height = Int.min_value()
   for at, sample in reverse samples {
-    invariant rules.next_ground_is_below(samples, classes, at, needed_height - limits.headroom + 1)
+    invariant every height: Height {
+      (height > needed_height)
+        == rules.next_ground_is_below(samples, old classes, at, height - limits.headroom)
+    }
 
     match classes[at] {
       :ground => needed_height = sample.height + limits.headroom

@@ -1,5 +1,7 @@
 import random
-import ./fixtures { profile_of, random_limits, road_limits, rough_profile }
+import ./fixtures {
+  profile_of, random_limits, road_limits, rough_profile, small_profile, tight_limits,
+}
 
 // Draws the classes of a profile, with _ for ground, # for an obstacle and ^ for overhead.
 fn sketch(pairs: [(Int, Int)]) -> Text {
@@ -219,4 +221,13 @@ test "there's no steep rise or drop between any two ground returns" (seed: u64) 
 test "it agrees at the extremes of every range" (unsorted: List<Sample>, limits: Limits) {
   samples = unsorted.sorted_by(sample => sample.range)
   expect classify(samples, limits) == classify_plainly(samples, limits)
+}
+
+test "seeing every return twice changes no class" (seed: u64) {
+  var rng = random.new(seed)
+  for _ in 0..50 {
+    samples = small_profile(edit rng)
+    expect classify(samples.flat_map(sample => [sample, sample]), tight_limits)
+      == classify(samples, tight_limits).flat_map(class => [class, class])
+  }
 }

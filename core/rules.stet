@@ -134,6 +134,13 @@ spec fn clears_climb(sample: Sample, start: Sample, limits: Limits) -> Bool {
   sample.height * slope_scale > road + limits.headroom * slope_scale
 }
 
+// A return that's at the same range and height as the one before it has the same class.
+pub spec fn repeats_share_class(samples: [Sample], classes: [Class]) -> Bool {
+  every at in 1..classes.size {
+    if samples[at] == samples[at - 1] { classes[at] == classes[at - 1] }
+  }
+}
+
 pub spec fn has_no_ground(classes: [Class], from: Int, to: Int) -> Bool {
   every at in from..to { classes[at] is not :ground }
 }
