@@ -1,5 +1,6 @@
 // Says how far one wedge is clear.
 
+import ./exact
 import ./profile { Class, Length, Limits, Sample, is_outward, last_ground, under_car }
 
 pub type Verdict =
@@ -38,6 +39,9 @@ pub fn measure(samples: [Sample], classes: [Class], limits: Limits) -> Clearance
     }
   }
 
+  // **All that's clear is reported.**
+  claim exact.is_clearance(result, samples, classes, limits)
+
   first = classes.find(:obstacle)
     else return Clearance { ground_end: last_ground(samples, classes)?.range, obstacle: none }
 
@@ -49,6 +53,18 @@ pub fn measure(samples: [Sample], classes: [Class], limits: Limits) -> Clearance
   rim = last_ground(samples[..start], classes) else under_car
   is_hole = samples[start..end].any(each => rim.height - each.height > limits.step)
 
+  prove every at, sample in samples {
+    (start <= at < end) == exact.are_near(sample, samples[first], limits)
+  }
+
+  prove samples.find_where(sample => exact.are_near(sample, samples[first], limits)) == some(start)
+  prove rim == exact.ground_before(start, samples, classes)
+  prove is_hole == exact.is_hole(samples[first], samples, classes, limits)
+
   approach = samples[..if is_hole { start } else { first }]
+  prove every at, class in classes {
+    exact.is_clear_ground(at, samples, classes, limits) == (class is :ground and at < approach.size)
+  }
+
   Clearance { ground_end: last_ground(approach, classes)?.range, obstacle }
 }
