@@ -13,7 +13,7 @@ pub fn find_raised(samples: [Sample], limits: Limits) -> List<Bool> {
   proved require is_outward(samples)
   claim result.size == samples.size
   claim every at, top in samples {
-    result[at] or every foot in samples { not towers_over(top, foot, limits) }
+    result[at] == any foot in samples { towers_over(top, foot, limits) }
   }
 
   // The window has the samples within a short run, where only the step allowance matters. For
@@ -21,8 +21,17 @@ pub fn find_raised(samples: [Sample], limits: Limits) -> List<Bool> {
   var window = Window { lowest_from: List.filled(samples.size, Height(0)) }
   var lowest_intercept = Int.max_value()
   var raised = List<Bool>()
-  for sample in samples {
+  for at, sample in samples {
     invariant every left in 0..window.start { lowest_intercept <= intercept(samples[left], limits) }
+    invariant lowest_intercept == Int.max_value()
+      or any left in 0..window.start { lowest_intercept == intercept(samples[left], limits) }
+    invariant every left in 0..window.start {
+      at > 0 and not limits.is_short(samples[at - 1].range - samples[left].range)
+    }
+
+    invariant every added in 0..window.end {
+      at > 0 and limits.is_short(samples[added].range - samples[at - 1].range)
+    }
 
     while window.end < samples.size and limits.is_short(samples[window.end].range - sample.range) {
       window.add_next(samples)
@@ -43,6 +52,15 @@ pub fn find_raised(samples: [Sample], limits: Limits) -> List<Bool> {
 
     prove every foot in window.start..window.end {
       is_too_tall or not towers_over(sample, samples[foot], limits)
+    }
+
+    // Each minimum is that of a real sample, so neither test is ever a false alarm.
+    prove if is_too_steep {
+      any foot in 0..window.start { towers_over(sample, samples[foot], limits) }
+    }
+
+    prove if is_too_tall {
+      any foot in window.start..window.end { towers_over(sample, samples[foot], limits) }
     }
 
     raised.push(is_too_tall or is_too_steep)
@@ -70,10 +88,14 @@ type Window {
 spec fn Window.is_valid(self, samples: [Sample]) -> Bool {
   @start <= @middle <= @end <= samples.size
     and @lowest_from.size == samples.size
-    and every at in @middle..@end { @lowest_after_middle <= samples[at].height }
-    and every from in @start..@middle {
-      every at in from..@middle { @lowest_from[from] <= samples[at].height }
-    }
+    and is_lowest(@lowest_after_middle, samples, @middle, @end)
+    and every from in @start..@middle { is_lowest(@lowest_from[from], samples, from, @middle) }
+}
+
+// The lowest of no samples is `max_length`.
+spec fn is_lowest(height: Int, samples: [Sample], from: Int, to: Int) -> Bool {
+  every at in from..to { height <= samples[at].height }
+    and (height == max_length or any at in from..to { height == samples[at].height })
 }
 
 fn Window.add_next(edit self, samples: [Sample]) {
@@ -90,7 +112,7 @@ fn Window.drop_first(edit self, samples: [Sample]) {
   if @start == @middle {
     var lowest: Height = max_length
     for at in reverse @middle..@end {
-      invariant every done in at..@end { lowest <= samples[done].height }
+      invariant is_lowest(lowest, samples, at, @end)
 
       lowest = min(lowest, samples[at].height)
       @lowest_from[at] = lowest
