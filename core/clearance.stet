@@ -2,6 +2,7 @@
 
 import ./exact
 import ./profile { Class, Length, Limits, Sample, is_outward, last_ground, under_car }
+import ./rules { are_near }
 
 pub type Verdict =
   // Neither ground nor an obstacle was seen. This is first so that zeroed memory says it.
@@ -54,10 +55,10 @@ pub fn measure(samples: [Sample], classes: [Class], limits: Limits) -> Clearance
   is_hole = samples[start..end].any(each => rim.height - each.height > limits.step)
 
   prove every at, sample in samples {
-    (start <= at < end) == exact.are_near(sample, samples[first], limits)
+    (start <= at < end) == are_near(sample, samples[first], limits)
   }
 
-  prove samples.find_where(sample => exact.are_near(sample, samples[first], limits)) == some(start)
+  prove samples.find_where(sample => are_near(sample, samples[first], limits)) == some(start)
   prove rim == exact.ground_before(start, samples, classes)
   prove is_hole == exact.is_hole(samples[first], samples, classes, limits)
 

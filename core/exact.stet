@@ -2,7 +2,8 @@
 // is never run, and calls none of the code that it judges.
 
 import ./clearance { Clearance }
-import ./profile { Class, Limits, Sample, slope_scale, under_car }
+import ./profile { Class, Limits, Sample, under_car }
+import ./rules { are_near }
 
 // `obstacle` is the range of the first obstacle, and `ground_end` that of the farthest clear
 // ground.
@@ -60,9 +61,4 @@ pub spec fn ground_before(at: Int, samples: [Sample], classes: [Class]) -> Sampl
 
   last = classes[..at].find_last_where(class => class is :ground) else return under_car
   samples[last]
-}
-
-// Whether two returns are within a short run of each other.
-pub spec fn are_near(a: Sample, b: Sample, limits: Limits) -> Bool {
-  limits.slope * (a.range - b.range).abs() <= limits.step * slope_scale
 }

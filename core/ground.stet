@@ -48,6 +48,7 @@ fn follow_ground(samples: [Sample], limits: Limits) -> List<Class> {
     }
 
     invariant rules.has_no_ground(classes, last_at + 1, at)
+    invariant trend.is_valid(if at > 0 { samples[at - 1].range } else { 0 }, limits)
 
     // An obstacle changes the trend, so a second return from the same place could be judged
     // differently. Which of them is second depends on the order of the sweep.

@@ -18,6 +18,11 @@ pub spec fn is_drivable(a: Sample, b: Sample, limits: Limits) -> Bool {
   rise <= limits.step or rise * slope_scale <= limits.slope * (a.range - b.range).abs()
 }
 
+// Whether two returns are within a short run of each other.
+pub spec fn are_near(a: Sample, b: Sample, limits: Limits) -> Bool {
+  limits.slope * (a.range - b.range).abs() <= limits.step * slope_scale
+}
+
 // No ground towers over any return, of whatever class.
 pub spec fn no_ground_towers(samples: [Sample], classes: [Class], limits: Limits) -> Bool {
   every at, class in classes {

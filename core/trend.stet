@@ -1,6 +1,8 @@
 // Says how high the ground is expected to be, further out along a wedge.
 
-import ./profile { Length, Limits, Sample, under_car }
+import ./expected { Passed, is_apart }
+import ./profile { Length, Limits, Sample, is_outward, max_length, under_car }
+import ./rules { are_near }
 
 // The grade is measured over at least 5 m, so that a curb doesn't look like a hill.
 const grade_baseline = 5000
@@ -10,37 +12,134 @@ const grade_baseline = 5000
 pub type Trend {
   open_ground: List<Sample> = [under_car],
   obstacle_range: Length? = none,  // The latest obstacle, until there's open ground beyond it.
+  pub readonly passed: ProofOnly<Passed> = proof_only(Passed {}),
 } where open_ground.size > 0
 
 pub fn Trend.new() -> Trend { Trend {} }
 
+// The fields agree with `passed`, none of which is farther out than `range`.
+pub spec fn Trend.is_valid(self, range: Int, limits: Limits) -> Bool {
+  last = @open_ground[@open_ground.size - 1]
+  @open_ground == [under_car] + @passed.open_ground(limits)
+    and is_outward(@open_ground)
+    and last.range <= range
+    and if @obstacle_range is some(latest) {
+      last.range <= latest <= range
+        and any obstacle in @passed.obstacles { obstacle.range == latest }
+        and every obstacle in @passed.obstacles { obstacle.range <= latest }
+    } else {
+      every obstacle in @passed.obstacles {
+        obstacle.range < last.range and not are_near(last, obstacle, limits)
+      }
+    }
+}
+
 pub fn Trend.add_ground(edit self, sample: Sample, limits: Limits) {
+  proved require @is_valid(sample.range, limits)
+  claim @is_valid(sample.range, limits)
+  claim @passed == Passed { ..old @passed, ground: old @passed.ground + [sample] }
+
+  @passed = proof_only(Passed { ..@passed, ground: @passed.ground + [sample] })
   if @obstacle_range is some(range) and limits.is_short(sample.range - range) { return }
   @open_ground.push(sample)
   @obstacle_range = none
 }
 
 pub fn Trend.add_obstacle(edit self, sample: Sample, limits: Limits) {
+  proved require @is_valid(sample.range, limits)
+  claim @is_valid(sample.range, limits)
+  claim @passed == Passed { ..old @passed, obstacles: old @passed.obstacles + [sample] }
+
+  spec open = @passed.open_ground(limits)
   while @open_ground.size > 1 and limits.is_short(sample.range - @last().range) {
+    invariant @open_ground.size <= open.size + 1
+      and @open_ground == [under_car] + open[..@open_ground.size - 1]
+    invariant every at in @open_ground.size - 1..open.size { are_near(open[at], sample, limits) }
+
     _ = @open_ground.pop()
   }
 
+  proof obstacle_cuts_open_ground(@passed, sample, @open_ground.size - 1, limits)
+  @passed = proof_only(Passed { ..@passed, obstacles: @passed.obstacles + [sample] })
   @obstacle_range = sample.range
 }
 
-pub fn Trend.is_behind_obstacle(self) -> Bool { @obstacle_range is not none }
+pub fn Trend.is_behind_obstacle(self) -> Bool {
+  claim every limits: Limits {
+    if @is_valid(max_length, limits) { result == @passed.ends_in_obstacle(limits) }
+  }
+
+  @obstacle_range is not none
+}
 
 // Whether a sample is more than `margin` above the expected ground. Ground that was climbing is
 // expected to go on climbing, and ground that was falling to level out.
 pub fn Trend.passes_under(self, sample: Sample, margin: Length) -> Bool {
+  claim every limits: Limits {
+    if @is_valid(sample.range, limits) {
+      result == expected.is_above(sample, margin, @passed.open_ground(limits))
+    }
+  }
+
   last = @last()
   excess = sample.height - last.height - margin
   if excess <= 0 { return false }
 
   far_enough_back = @open_ground.partition_point(each => last.range - each.range >= grade_baseline)
   first = @open_ground[..far_enough_back].last() else under_car
+  prove if is_outward(@open_ground) {
+    every at, each in @open_ground {
+      (at < far_enough_back) == (last.range - each.range >= grade_baseline)
+    }
+  }
+
+  prove if is_outward(@open_ground) and @open_ground[0] == under_car {
+    first == (@open_ground[1..].last_where(each => last.range - each.range >= 5000) else under_car)
+  }
+
   baseline = max(last.range - first.range, grade_baseline)
+  prove if is_outward(@open_ground)
+      and @open_ground[0] == under_car
+      and last.range <= sample.range {
+    expected.is_above(sample, margin, @open_ground[1..])
+      == (excess * baseline > (last.height - first.height) * (sample.range - last.range))
+  }
+
   excess * baseline > (last.height - first.height) * (sample.range - last.range)
 }
 
 fn Trend.last(self) -> Sample { @open_ground[@open_ground.size - 1] }
+
+// If just the first `kept` of the open ground are apart from a new obstacle, those stay open.
+proof fn obstacle_cuts_open_ground(passed: Passed, obstacle: Sample, kept: Int, limits: Limits) {
+  spec open = passed.open_ground(limits)
+
+  require 0 <= kept <= open.size
+  require every at, each in open { are_near(each, obstacle, limits) == (at >= kept) }
+
+  claim Passed { ..passed, obstacles: passed.obstacles + [obstacle] }.open_ground(limits)
+    == open[..kept]
+
+  obstacle_filters_ground(passed.ground, passed.obstacles, obstacle, limits)
+  filter_join(open[..kept], open[kept..], each => not are_near(each, obstacle, limits))
+  filter_all(open[..kept], each => not are_near(each, obstacle, limits))
+  filter_none(open[kept..], each => not are_near(each, obstacle, limits))
+}
+
+proof fn obstacle_filters_ground(
+  ground: [Sample],
+  earlier: [Sample],
+  obstacle: Sample,
+  limits: Limits,
+) {
+  claim ground.filter(each => is_apart(each, earlier + [obstacle], limits))
+    == ground
+      .filter(each => is_apart(each, earlier, limits))
+      .filter(each => not are_near(each, obstacle, limits))
+
+  if ground.last() is some(last) {
+    prove is_apart(last, earlier + [obstacle], limits)
+      == (is_apart(last, earlier, limits) and not are_near(last, obstacle, limits))
+    obstacle_filters_ground(ground[..ground.size - 1], earlier, obstacle, limits)
+  }
+}
