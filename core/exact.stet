@@ -2,8 +2,101 @@
 // is never run, and calls none of the code that it judges.
 
 import ./clearance { Clearance }
+import ./expected { Passed }
 import ./profile { Class, Limits, Sample, under_car }
-import ./rules { are_near }
+import ./rules { are_near, is_drivable, towers_over }
+
+// The class of each sample.
+pub spec fn classes_of(samples: [Sample], limits: Limits) -> [Class] {
+  opaque
+
+  claim result.size == samples.size
+
+  outward = outward_classes(samples.size, samples, limits)
+  over_hidden_road(samples, over_next_ground(samples, outward, limits), limits)
+}
+
+// What's overhead becomes an obstacle if the next ground leaves too little room under it.
+pub spec fn over_next_ground(samples: [Sample], classes: [Class], limits: Limits) -> [Class] {
+  require classes.size == samples.size
+
+  range_list(0, samples.size).map(at => {
+    is_low =
+      not rules.next_ground_is_below(samples, classes, at, samples[at].height - limits.headroom)
+    if classes[at] is :overhead and is_low { Class.obstacle } else { classes[at] }
+  })
+}
+
+// So it does if a hidden road might.
+pub spec fn over_hidden_road(samples: [Sample], classes: [Class], limits: Limits) -> [Class] {
+  require classes.size == samples.size
+
+  range_list(0, samples.size).map(at => {
+    may_be_low = rules.is_road_hidden(samples[at], samples, classes, limits)
+      and not rules.clears_steepest_road(samples[at], samples, classes, limits)
+    if classes[at] is :overhead and may_be_low { Class.obstacle } else { classes[at] }
+  })
+}
+
+// The classes that the first `count` samples get on the way out.
+pub spec fn outward_classes(count: Int, samples: [Sample], limits: Limits) -> [Class] {
+  require 0 <= count <= samples.size
+  claim result.size == count
+
+  if count == 0 { return [] }
+  earlier = outward_classes(count - 1, samples, limits)
+  earlier + [next_class(samples, earlier, limits)]
+}
+
+// The class on the way out of the sample that follows those with the `earlier` classes.
+pub spec fn next_class(samples: [Sample], earlier: [Class], limits: Limits) -> Class {
+  opaque
+
+  require earlier.size < samples.size
+
+  at = earlier.size
+  sample = samples[at]
+  if at > 0 and sample == samples[at - 1] { return earlier[at - 1] }
+
+  passed = passed_in(samples, earlier)
+  open_ground = passed.open_ground(limits)
+  has_room_under = sample.height - ground_before(at, samples, earlier).height > limits.headroom
+    and expected.is_above(sample, limits.headroom, open_ground)
+
+  is_steep = any foot in samples { towers_over(sample, foot, limits) }
+    or not is_drivable(under_car, sample, limits)
+    or any near, class in earlier {
+      class is :ground and not is_drivable(samples[near], sample, limits)
+    }
+
+  is_doubtful = expected.is_above(sample, limits.step, open_ground)
+    and (passed.ends_in_obstacle(limits) or is_foot_of_face(sample, samples[at + 1..], limits))
+
+  if has_room_under { :overhead } else if is_steep or is_doubtful { :obstacle } else { :ground }
+}
+
+// Whether a return towers over `foot` by at most the headroom, and is within a short run beyond it
+// or is the first after that.
+pub spec fn is_foot_of_face(foot: Sample, beyond: [Sample], limits: Limits) -> Bool {
+  any at, top in beyond {
+    towers_over(top, foot, limits)
+      and top.height - foot.height <= limits.headroom
+      and every between in 0..at { are_near(beyond[between], foot, limits) }
+  }
+}
+
+pub spec fn passed_in(samples: [Sample], classes: [Class]) -> Passed {
+  require classes.size <= samples.size
+
+  class = classes.last() else return Passed {}
+  sample = samples[classes.size - 1]
+  before = passed_in(samples, classes[..classes.size - 1])
+  match class {
+    :ground => Passed { ..before, ground: before.ground + [sample] }
+    :obstacle => Passed { ..before, obstacles: before.obstacles + [sample] }
+    :overhead => before
+  }
+}
 
 // `obstacle` is the range of the first obstacle, and `ground_end` that of the farthest clear
 // ground.

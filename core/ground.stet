@@ -1,5 +1,6 @@
 // Follows the ground outward along one wedge, and gives each return its class.
 
+import ./exact
 import ./profile { Class, Height, Limits, Sample, is_outward, last_ground, slope_scale, under_car }
 import ./rises { find_raised }
 import ./rules
@@ -22,6 +23,9 @@ pub fn classify(samples: [Sample], limits: Limits) -> List<Class> {
   // **One place, one class.**
   claim rules.repeats_share_class(samples, result)
 
+  // **Nothing is an obstacle without a reason.**
+  claim result == exact.classes_of(samples, limits)
+
   var classes = follow_ground(samples, limits)
   recheck_overhead(samples, limits, edit classes)
   recheck_over_hidden_road(samples, limits, edit classes)
@@ -35,6 +39,7 @@ fn follow_ground(samples: [Sample], limits: Limits) -> List<Class> {
   claim rules.ground_is_drivable(samples, result, limits)
   claim rules.overhead_clears_ground_before(samples, result, limits)
   claim rules.repeats_share_class(samples, result)
+  claim result == exact.outward_classes(samples.size, samples, limits)
 
   raised = find_raised(samples, limits)
   var classes = List<Class>(), trail = Trail {}, trend = Trend()
@@ -49,20 +54,23 @@ fn follow_ground(samples: [Sample], limits: Limits) -> List<Class> {
 
     invariant rules.has_no_ground(classes, last_at + 1, at)
     invariant trend.is_valid(if at > 0 { samples[at - 1].range } else { 0 }, limits)
-
-    // An obstacle changes the trend, so a second return from the same place could be judged
-    // differently. Which of them is second depends on the order of the sweep.
-    if at > 0 and sample == samples[at - 1] {
-      spec last_at = if classes[at - 1] is :ground { at } else { last_at }
-      classes.push(classes[at - 1])
-      continue
+    invariant trend.passed == exact.passed_in(samples, classes)
+    invariant classes == exact.outward_classes(at, samples, limits)
+    invariant rules.no_ground_towers(samples, classes, limits)
+    invariant trail.covers_passed_ground(samples, classes, limits)
+    invariant every left in 0..trail.passed {
+      at > 0 and not limits.is_short(samples[at - 1].range - samples[left].range)
     }
 
     trail.advance_to(sample, samples, classes, limits)
     has_room_under = sample.height - trail.last.height > limits.headroom
       and trend.passes_under(sample, limits.headroom)
 
-    class: Class = if has_room_under {
+    class: Class = if at > 0 and sample == samples[at - 1] {
+      // An obstacle changes the trend, so a second return from the same place could be judged
+      // differently. Which of them is second depends on the order of the sweep.
+      classes[at - 1]
+    } else if has_room_under {
       :overhead
     } else if raised[at] or limits.is_too_steep(sample.height.abs(), sample.range) {
       :obstacle
@@ -75,6 +83,18 @@ fn follow_ground(samples: [Sample], limits: Limits) -> List<Class> {
       :obstacle
     } else {
       :ground  // The slope has changed.
+    }
+
+    prove trail.last == exact.ground_before(at, samples, classes)
+    prove trend.is_valid(sample.range, limits)
+    prove trend.is_behind_obstacle() == trend.passed.ends_in_obstacle(limits)
+    prove raised[at]
+      or trail.drops_steeply_to(sample, limits) == any near, earlier in classes {
+        earlier is :ground and not rules.is_drivable(samples[near], sample, limits)
+      }
+
+    prove class == exact.next_class(samples, classes, limits) by {
+      unfold exact.next_class(samples, classes, limits)
     }
 
     match class {
@@ -96,6 +116,9 @@ fn follow_ground(samples: [Sample], limits: Limits) -> List<Class> {
 // Whether something that's low enough to hit rises steeply just beyond `foot`. This looks a short
 // run ahead and then one return further, since the beams may be far apart.
 fn starts_face(foot: Sample, beyond: [Sample], limits: Limits) -> Bool {
+  proved require every sample in beyond { foot.range <= sample.range }
+  claim result == exact.is_foot_of_face(foot, beyond, limits)
+
   for sample in beyond {
     rise = sample.height - foot.height
     run = sample.range - foot.range
@@ -110,17 +133,13 @@ fn starts_face(foot: Sample, beyond: [Sample], limits: Limits) -> Bool {
 // it may show that there isn't room under it after all.
 fn recheck_overhead(samples: [Sample], limits: Limits, edit classes: [Class]) {
   require classes.size == samples.size
-  claim every at, sample in samples {
-    is_low = (old classes)[at] is :overhead
-      and not rules.next_ground_is_below(samples, old classes, at, sample.height - limits.headroom)
-
-    classes[at] == if is_low { :obstacle } else { (old classes)[at] }
-  }
-
+  claim classes == exact.over_next_ground(samples, old classes, limits)
   claim rules.overhead_clears_ground_after(samples, classes, limits)
 
   var needed_height = Int.min_value()
   for at, sample in reverse samples {
+    invariant classes[..at] == (old classes)[..at]
+    invariant classes[at..] == exact.over_next_ground(samples, old classes, limits)[at..]
     invariant every height: Height {
       (height > needed_height)
         == rules.next_ground_is_below(samples, old classes, at, height - limits.headroom)
@@ -143,13 +162,7 @@ fn recheck_over_hidden_road(samples: [Sample], limits: Limits, edit classes: [Cl
   proved require is_outward(samples)
 
   // **Nothing else changes,** so a bridge with ground seen beyond it stays overhead.
-  claim every at, sample in samples {
-    may_be_low = (old classes)[at] is :overhead
-      and rules.is_road_hidden(sample, samples, old classes, limits)
-      and not rules.clears_steepest_road(sample, samples, old classes, limits)
-
-    classes[at] == if may_be_low { :obstacle } else { (old classes)[at] }
-  }
+  claim classes == exact.over_hidden_road(samples, old classes, limits)
 
   nearest_obstacle = samples[classes.find(:obstacle) else return]
   last = last_ground(samples, classes) else under_car
@@ -176,9 +189,13 @@ spec fn Trail.covers_passed_ground(
   classes: [Class],
   limits: Limits,
 ) -> Bool {
-  @passed <= classes.size and every at in 0..@passed {
-    if classes[at] is :ground { falling_intercept(samples[at], limits) <= @highest_intercept }
-  }
+  @passed <= classes.size
+    and every at in 0..@passed {
+      if classes[at] is :ground { falling_intercept(samples[at], limits) <= @highest_intercept }
+    }
+    and (@highest_intercept == Int.min_value() or any at in 0..@passed {
+      classes[at] is :ground and falling_intercept(samples[at], limits) == @highest_intercept
+    })
 }
 
 fn Trail.advance_to(

@@ -81,6 +81,8 @@ pub spec fn next_ground_is_below(
   from: Int,
   height: Int,
 ) -> Bool {
+  require from >= 0, classes.size <= samples.size
+
   every far in from..classes.size {
     if classes[far] is :ground and has_no_ground(classes, from, far) {
       samples[far].height < height
@@ -108,6 +110,8 @@ pub spec fn is_road_hidden(
   classes: [Class],
   limits: Limits,
 ) -> Bool {
+  require classes.size <= samples.size
+
   is_behind_obstacle = any at, class in classes {
     class is :obstacle
       and limits.slope * (sample.range - samples[at].range) > limits.step * slope_scale
@@ -126,6 +130,8 @@ pub spec fn clears_steepest_road(
   classes: [Class],
   limits: Limits,
 ) -> Bool {
+  require classes.size <= samples.size
+
   (not has_no_ground(classes, 0, classes.size) or clears_climb(sample, under_car, limits))
     and every at, class in classes {
       if class is :ground and has_no_ground(classes, at + 1, classes.size) {
@@ -147,5 +153,7 @@ pub spec fn repeats_share_class(samples: [Sample], classes: [Class]) -> Bool {
 }
 
 pub spec fn has_no_ground(classes: [Class], from: Int, to: Int) -> Bool {
+  require from >= 0, to <= classes.size
+
   every at in from..to { classes[at] is not :ground }
 }
