@@ -14,7 +14,11 @@ None.
 7. A sweep that's refused is left as it was, and leaves no direction clear.
 8. Where an obstacle hides the road, nothing is overhead unless the car could pass under it even if
    that road climbed at the slope limit.
-9. A bridge with room under it, and with the road seen beyond it, is overhead even behind an obstacle.
+9. A return with ground farther out in its wedge, such as a bridge, is overhead exactly when it's more
+   than the headroom above all three of the last ground before it, the first ground after it, and
+   the expected ground at its range. That holds behind an obstacle too. A climb is expected to go
+   on, even if the road beyond is lower. So with 2.5 m of headroom, after ground that's 0 m high at
+   10 m and 1 m high at 20 m, a bridge at 60 m has to be more than 7.5 m high.
 
 Rules 5 and 9 judge room by the returns, as below. README.md says what those can't show.
 

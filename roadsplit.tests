@@ -137,6 +137,13 @@ test "a bridge behind a car is overhead only if road is seen beyond it" {
   expect beyond_a_car([(60.0, 5.0)]) == [:obstacle]
 }
 
+test "a bridge has to clear a climb that's expected to go on, though the road beyond is lower" {
+  (height, class) = each((6.0, Class.obstacle), (7.5, Class.obstacle), (7.501, Class.overhead))
+  (classes, _) =
+    split_ahead([(10.0, 0.0), (20.0, 1.0), (25.0, 1.5), (25.0, 2.4), (60.0, height), (100.0, 1.0)])
+  expect classes == [:ground, :ground, :ground, :obstacle, class, :ground]
+}
+
 test "with no ground, the hidden road starts under the car" {
   (classes, ahead) = split_ahead([(3.0, 1.0), (20.0, 5.5), (20.0, 5.501)])
   expect classes == [:obstacle, :obstacle, :overhead]

@@ -38,6 +38,28 @@ pub spec fn over_hidden_road(samples: [Sample], classes: [Class], limits: Limits
   })
 }
 
+// A return with ground farther out is overhead exactly when it's more than the headroom above the
+// ground before it, the ground after it and the expected ground.
+pub spec fn bridges_are_overhead(samples: [Sample], classes: [Class], limits: Limits) -> Bool {
+  require classes.size == samples.size
+
+  every at, sample in samples {
+    has_room_under = sample.height - ground_before(at, samples, classes).height > limits.headroom
+      and rules.next_ground_is_below(samples, classes, at, sample.height - limits.headroom)
+      and clears_expected_ground(sample, samples, limits)
+
+    if rules.has_ground_beyond(sample, samples, classes) {
+      (classes[at] is :overhead) == has_room_under
+    }
+  }
+}
+
+// Whether `sample` is more than the headroom above the ground that's expected on first reaching it.
+pub spec fn clears_expected_ground(sample: Sample, samples: [Sample], limits: Limits) -> Bool {
+  earlier = outward_classes(samples.find(sample) else 0, samples, limits)
+  expected.is_above(sample, limits.headroom, passed_in(samples, earlier).open_ground(limits))
+}
+
 // The classes that the first `count` samples get on the way out.
 pub spec fn outward_classes(count: Int, samples: [Sample], limits: Limits) -> [Class] {
   require 0 <= count <= samples.size

@@ -1,7 +1,10 @@
 // Follows the ground outward along one wedge, and gives each return its class.
 
+import ./consequences
 import ./exact
-import ./profile { Class, Height, Limits, Sample, is_outward, last_ground, slope_scale, under_car }
+import ./profile {
+  Class, Height, Limits, Sample, is_in_order, is_outward, last_ground, slope_scale, under_car,
+}
 import ./rises { find_raised }
 import ./rules
 import ./trend { Trend }
@@ -25,6 +28,21 @@ pub fn classify(samples: [Sample], limits: Limits) -> List<Class> {
 
   // **Nothing is an obstacle without a reason.**
   claim result == exact.classes_of(samples, limits)
+
+  // **Open road is ground.**
+  claim if rules.is_open_road(samples, limits) {
+    every class in result { class is :ground }
+  } by {
+    consequences.open_road_has_no_obstacle(samples.size, samples, limits)
+  }
+
+  // **A bridge is overhead.**
+  claim if is_in_order(samples) {
+    exact.bridges_are_overhead(samples, result, limits)
+      and rules.bridges_over_level_road_are_overhead(samples, result, limits)
+  } by {
+    consequences.bridges_follow_rule(samples, limits)
+  }
 
   var classes = follow_ground(samples, limits)
   recheck_overhead(samples, limits, edit classes)

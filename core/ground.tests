@@ -116,10 +116,55 @@ test "a bridge with road beyond it is overhead, whatever stands before it" (seed
   expect sketch(pairs).ends_with("^_")
 }
 
+test "a bridge over a climb is overhead exactly if it clears the climb and the road beyond" (
+  seed: u64,
+) {
+  var rng = random.new(seed), pairs = List<(Int, Int)>(), meters = 0
+  climb_per_meter = 10 * rng.below(15)
+
+  // The road climbs steadily, and cars stand on it after the first return.
+  for count in 0..2 + rng.below(6) {
+    meters += 5 + rng.below(10)
+    pairs.push((1000 * meters, climb_per_meter * meters))
+    if count > 0 and rng.below(2) == 0 {
+      pairs.push((1000 * meters, climb_per_meter * meters + 900))
+    }
+  }
+
+  // Out of sight it may have leveled out, gone on climbing, or even have a curb on top of that.
+  bridge = meters + 2 + rng.below(40)
+  beyond = bridge + 2 + rng.below(40)
+  road = climb_per_meter * (meters + rng.below(beyond - meters + 1)) + 150 * rng.below(2)
+  needed = max(climb_per_meter * bridge, road) + road_limits.headroom
+  expect sketch(pairs + [(1000 * bridge, needed + 1), (1000 * beyond, road)]).ends_with("^_")
+
+  // A millimeter lower, one return may pass for a gentle rise, but a face is an obstacle.
+  low = pairs + [(1000 * bridge, needed)]
+  expect not sketch(low + [(1000 * beyond, road)]).has('^')
+  expect sketch(low + [(1000 * bridge, needed + 500), (1000 * beyond, road)]).ends_with("#^_")
+}
+
+test "a bridge over a descent has to clear the last road before it" {
+  expect sketch([(10_000, -500), (20_000, -1000), (40_000, 1500), (40_000, 2000), (60_000, -3000)])
+    == "__#^_"
+  expect sketch([(10_000, -500), (20_000, -1000), (40_000, 1501), (60_000, -3000)]) == "__^_"
+}
+
+test "a bridge has to clear ground that doesn't count toward the expected ground" {
+  expect sketch([(10_000, 0), (15_000, 100), (15_000, 900), (40_000, 2600), (60_000, 0)]) == "__##_"
+  expect sketch([(10_000, 0), (15_000, 100), (15_000, 900), (40_000, 2601), (60_000, 0)]) == "__#^_"
+}
+
 // A slow version that works everything out afresh for each sample.
 fn classify_plainly(samples: [Sample], limits: Limits) -> List<Class> {
   var classes = List<Class>(), ground: List<Sample> = [Sample { range: 0, height: 0 }]
   for at, sample in samples {
+    if samples[..at].last() == some(sample) {
+      classes.push(classes[at - 1])
+      if classes[at] == :ground { ground.push(sample) }
+      continue
+    }
+
     is_raised = climbs_steeply(ground[0], sample, limits) or samples.any(foot => {
       not is_far_beyond(sample, foot, limits) and climbs_steeply(foot, sample, limits)
     })
@@ -230,4 +275,11 @@ test "seeing every return twice changes no class" (seed: u64) {
     expect classify(samples.flat_map(sample => [sample, sample]), tight_limits)
       == classify(samples, tight_limits).flat_map(class => [class, class])
   }
+}
+
+test "nor does it with no slope allowed, where an obstacle leaves no open ground" {
+  samples = profile_of([(0, 3902), (1_000_000_000, 781_266_608), (1_000_000_000, 781_266_608)])
+  limits = Limits { slope: 0, step: 3902, headroom: 862_706 }
+  expect classify(samples, limits) == [:ground, :obstacle, :obstacle]
+  expect classify_plainly(samples, limits) == [:ground, :obstacle, :obstacle]
 }

@@ -40,6 +40,15 @@ pub spec fn is_outward(samples: [Sample]) -> Bool {
   }
 }
 
+// Outward, and upward where ranges tie.
+pub spec fn is_in_order(samples: [Sample]) -> Bool {
+  is_outward(samples) and every far in 0..samples.size {
+    every near in 0..far {
+      samples[near].range < samples[far].range or samples[near].height <= samples[far].height
+    }
+  }
+}
+
 pub fn last_ground(samples: [Sample], classes: [Class]) -> Sample? {
   require samples.size <= classes.size
 

@@ -145,6 +145,51 @@ spec fn clears_climb(sample: Sample, start: Sample, limits: Limits) -> Bool {
   sample.height * slope_scale > road + limits.headroom * slope_scale
 }
 
+// After level road, what's more than the headroom above that road and the ground beyond is
+// overhead, whatever obstacles come first.
+pub spec fn bridges_over_level_road_are_overhead(
+  samples: [Sample],
+  classes: [Class],
+  limits: Limits,
+) -> Bool {
+  require classes.size == samples.size
+
+  every at, sample in samples {
+    is_bridge = is_level_before(at, samples, classes)
+      and sample.height > limits.headroom
+      and has_ground_beyond(sample, samples, classes)
+      and next_ground_is_below(samples, classes, at, sample.height - limits.headroom)
+
+    if is_bridge { classes[at] is :overhead }
+  }
+}
+
+// Whether all the ground before an index is as high as the road under the car.
+pub spec fn is_level_before(at: Int, samples: [Sample], classes: [Class]) -> Bool {
+  require at <= classes.size <= samples.size
+
+  every near in 0..at {
+    if classes[near] is :ground { samples[near].height == 0 }
+  }
+}
+
+pub spec fn has_ground_beyond(sample: Sample, samples: [Sample], classes: [Class]) -> Bool {
+  require classes.size <= samples.size
+
+  any at, class in classes { class is :ground and samples[at].range > sample.range }
+}
+
+// Whether a car could go between any two returns, or to any from where it stands, and none is more
+// than the headroom above the one before.
+pub spec fn is_open_road(samples: [Sample], limits: Limits) -> Bool {
+  every at, sample in samples {
+    before = samples.get(at - 1) else under_car
+    sample.height - before.height <= limits.headroom
+      and is_drivable(under_car, sample, limits)
+      and every other in samples { is_drivable(other, sample, limits) }
+  }
+}
+
 // A return that's at the same range and height as the one before it has the same class.
 pub spec fn repeats_share_class(samples: [Sample], classes: [Class]) -> Bool {
   every at in 1..classes.size {

@@ -2,9 +2,10 @@
 
 import math { tau }
 import ./clearance { Clearance, measure }
+import ./exact
 import ./ground { classify }
 import ./point { Point }
-import ./profile { Class, Limits, Sample, is_outward, max_length, under_car }
+import ./profile { Class, Limits, Sample, is_in_order, max_length, under_car }
 import ./rules { is_drivable, towers_over }
 
 // Where a point is: its wedge, and its place in that wedge's profile.
@@ -50,16 +51,37 @@ pub fn survey(spots: [Spot], wedge_count: Size, limits: Limits) -> Survey {
     is_borne_out(clearance, spots, result.classes, wedge)
   }
 
+  // **Nothing low is overhead,** and the other rules that go along a wedge.
+  claim every wedge, clearance in result.clearances {
+    follows_profile(clearance, spots, result.classes, wedge, limits)
+  }
+
   var classes = List.filled(spots.size, Class.obstacle), clearances = List<Clearance>()
   for wedge, members in sort_into_wedges(spots, wedge_count) {
     invariant classes.size == spots.size and clearances.size == wedge
     invariant every done in 0..wedge { has_no_steep_ground(spots, classes, done, limits) }
     invariant every done in 0..wedge { is_borne_out(clearances[done], spots, classes, done) }
+    invariant every done in 0..wedge {
+      follows_profile(clearances[done], spots, classes, done, limits)
+    }
 
     samples = members.map(member => member.sample)
     wedge_classes = classify(samples, limits)
     clearance = measure(samples, wedge_classes, limits)
+    prove keeps_profile_rules(clearance, samples, wedge_classes, limits) by {
+      unfold keeps_profile_rules(clearance, samples, wedge_classes, limits)
+    }
+
+    spec before = classes
     scatter(wedge_classes, members, edit classes)
+    prove classes_among(members, classes) == wedge_classes
+    prove follows_profile(clearance, spots, classes, wedge, limits)
+    prove every done in 0..wedge {
+      follows_profile(clearances[done], spots, classes, done, limits)
+    } by {
+      other_wedges_are_ignored(clearances[done], spots, before, classes, done, limits)
+    }
+
     prove has_no_steep_ground(spots, classes, wedge, limits)
     prove is_borne_out(clearance, spots, classes, wedge)
     clearances.push(clearance)
@@ -116,6 +138,78 @@ pub spec fn was_seen(
   }
 }
 
+// The wedge's spots, taken in order from the scanner outward, keep the rules for a profile.
+pub spec fn follows_profile(
+  clearance: Clearance,
+  spots: [Spot],
+  classes: [Class],
+  wedge: Int,
+  limits: Limits,
+) -> Bool {
+  any members: List<Member> {
+    samples = members.map(member => member.sample)
+    lists_wedge(members, spots, wedge)
+      and is_in_order(samples)
+      and keeps_profile_rules(clearance, samples, classes_among(members, classes), limits)
+  }
+}
+
+spec fn keeps_profile_rules(
+  clearance: Clearance,
+  samples: [Sample],
+  classes: [Class],
+  limits: Limits,
+) -> Bool {
+  opaque
+
+  require classes.size == samples.size
+
+  nothing_low_is_overhead = rules.overhead_clears_ground_before(samples, classes, limits)
+    and rules.overhead_clears_ground_after(samples, classes, limits)
+    and rules.overhead_clears_hidden_road(samples, classes, limits)
+
+  bridges_are_overhead = exact.bridges_are_overhead(samples, classes, limits)
+    and rules.bridges_over_level_road_are_overhead(samples, classes, limits)
+
+  open_road_is_clear = if rules.is_open_road(samples, limits) {
+    clearance == Clearance { ground_end: samples.last()?.range, obstacle: none }
+      and every class in classes { class is :ground }
+  }
+
+  is_exact = classes == exact.classes_of(samples, limits)
+    and exact.is_clearance(clearance, samples, classes, limits)
+
+  nothing_low_is_overhead
+    and bridges_are_overhead
+    and open_road_is_clear
+    and is_exact
+    and rules.repeats_share_class(samples, classes)
+}
+
+spec fn classes_among(members: [Member], classes: [Class]) -> [Class] {
+  members.map(member => classes.get(member.index) else Class.obstacle)
+}
+
+proof fn other_wedges_are_ignored(
+  clearance: Clearance,
+  spots: [Spot],
+  before: [Class],
+  after: [Class],
+  wedge: Int,
+  limits: Limits,
+) {
+  require before.size == spots.size, after.size == spots.size
+  require every i, spot in spots { spot.wedge != wedge or before[i] == after[i] }
+  require follows_profile(clearance, spots, before, wedge, limits)
+  claim follows_profile(clearance, spots, after, wedge, limits)
+
+  prove every members: List<Member> {
+    if lists_wedge(members, spots, wedge) {
+      classes_among(members, before) == classes_among(members, after)
+    }
+  }
+}
+
 // A spot's sample and its index in the sweep.
 data Member { sample: Sample, index: Size }
 
@@ -145,7 +239,7 @@ fn sort_into_wedges(spots: [Spot], wedge_count: Size) -> List<List<Member>> {
   proved require every spot in spots { spot.wedge < wedge_count }
   claim result.size == wedge_count
   claim every wedge, members in result {
-    lists_wedge(members, spots, wedge) and is_outward(members.map(member => member.sample))
+    lists_wedge(members, spots, wedge) and is_in_order(members.map(member => member.sample))
   }
 
   var wedges = List.filled(wedge_count, List<Member>())
@@ -157,7 +251,7 @@ fn sort_into_wedges(spots: [Spot], wedge_count: Size) -> List<List<Member>> {
 
   for at in 0..wedge_count {
     invariant every wedge, members in wedges { lists_wedge(members, spots, wedge) }
-    invariant every done in 0..at { is_outward(wedges[done].map(member => member.sample)) }
+    invariant every done in 0..at { is_in_order(wedges[done].map(member => member.sample)) }
 
     wedges[at].sort_by_int(member => outward_key(member.sample))
   }

@@ -1,0 +1,102 @@
+// Lemmas that get from the definitions in exact.stet to the rules on bridges and open road.
+
+import ./exact { classes_of, ground_before, next_class, outward_classes, passed_in }
+import ./profile { Class, Limits, Sample, is_in_order, is_outward }
+import ./rules
+
+pub proof fn bridges_follow_rule(samples: [Sample], limits: Limits) {
+  require is_in_order(samples)
+  claim exact.bridges_are_overhead(samples, classes_of(samples, limits), limits)
+  claim rules.bridges_over_level_road_are_overhead(samples, classes_of(samples, limits), limits)
+
+  outward = outward_classes(samples.size, samples, limits)
+  classes = classes_of(samples, limits)
+  unfold classes_of(samples, limits)
+  prove every at, class in classes { (class is :ground) == (outward[at] is :ground) }
+  prove every at in 0..samples.size {
+    ground_before(at, samples, classes) == ground_before(at, samples, outward)
+  }
+
+  prove every at, sample in samples {
+    (outward[at] is :overhead)
+      == (sample.height - ground_before(at, samples, outward).height > limits.headroom
+        and exact.clears_expected_ground(sample, samples, limits))
+  } by {
+    overhead_on_way_out(at, samples, limits)
+  }
+
+  prove every at, sample in samples {
+    if rules.is_level_before(at, samples, classes) and sample.height > limits.headroom {
+      exact.clears_expected_ground(sample, samples, limits)
+    }
+  } by {
+    level_road_is_expected_to_stay_level(at, samples, limits)
+  }
+}
+
+proof fn overhead_on_way_out(at: Int, samples: [Sample], limits: Limits) {
+  spec outward = outward_classes(samples.size, samples, limits)
+
+  require 0 <= at < samples.size, is_in_order(samples)
+
+  claim (outward[at] is :overhead)
+    == (samples[at].height - ground_before(at, samples, outward).height > limits.headroom
+      and exact.clears_expected_ground(samples[at], samples, limits))
+
+  earlier_classes_stay(at, samples.size, samples, limits)
+  earlier_classes_stay(at + 1, samples.size, samples, limits)
+  prove outward[at] == next_class(samples, outward[..at], limits)
+  unfold next_class(samples, outward[..at], limits)
+  if at > 0 and samples[at] == samples[at - 1] {
+    overhead_on_way_out(at - 1, samples, limits)
+  } else {
+    prove samples.find(samples[at]) == some(at)
+  }
+}
+
+proof fn earlier_classes_stay(fewer: Int, count: Int, samples: [Sample], limits: Limits) {
+  require 0 <= fewer <= count <= samples.size
+  claim outward_classes(count, samples, limits)[..fewer] == outward_classes(fewer, samples, limits)
+
+  if fewer < count { earlier_classes_stay(fewer, count - 1, samples, limits) }
+}
+
+proof fn level_road_is_expected_to_stay_level(at: Int, samples: [Sample], limits: Limits) {
+  require 0 <= at < samples.size
+  claim if rules.is_level_before(at, samples, classes_of(samples, limits)) {
+    exact.clears_expected_ground(samples[at], samples, limits)
+      == (samples[at].height > limits.headroom)
+  }
+
+  first = samples.find(samples[at]) else 0
+  earlier = outward_classes(first, samples, limits)
+  unfold classes_of(samples, limits)
+  earlier_classes_stay(first, samples.size, samples, limits)
+  if rules.is_level_before(at, samples, classes_of(samples, limits)) {
+    passed_ground_is_level(samples, earlier)
+    prove every each in passed_in(samples, earlier).open_ground(limits) { each.height == 0 }
+  }
+}
+
+proof fn passed_ground_is_level(samples: [Sample], classes: [Class]) {
+  require classes.size <= samples.size, rules.is_level_before(classes.size, samples, classes)
+  claim every each in passed_in(samples, classes).ground { each.height == 0 }
+
+  if classes.size > 0 { passed_ground_is_level(samples, classes[..classes.size - 1]) }
+}
+
+pub proof fn open_road_has_no_obstacle(count: Int, samples: [Sample], limits: Limits) {
+  require 0 <= count <= samples.size, is_outward(samples), rules.is_open_road(samples, limits)
+  claim every class in outward_classes(count, samples, limits) { class is :ground }
+  claim passed_in(samples, outward_classes(count, samples, limits)).obstacles.size == 0
+
+  if count > 0 {
+    open_road_has_no_obstacle(count - 1, samples, limits)
+    unfold next_class(samples, outward_classes(count - 1, samples, limits), limits)
+    prove every a in samples {
+      every b in samples { not rules.towers_over(a, b, limits) }
+    }
+
+    prove next_class(samples, outward_classes(count - 1, samples, limits), limits) is :ground
+  }
+}
