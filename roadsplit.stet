@@ -9,8 +9,8 @@ import ./core/clearance { Clearance }
 import ./core/grouping { is_regrouping, regroup }
 import ./core/motion as motions
 import ./core/point as laser
-import ./core/profile { Class, Limits, max_length, max_slope, slope_scale }
-import ./core/wedges { Spot, locate, survey, to_millimeters }
+import ./core/profile { Class, Length, Limits, max_length, max_slope, slope_scale }
+import ./core/wedges { Spot, Survey, keeps_rules, locate, survey, to_millimeters }
 
 pub type Point = laser.Point
 pub type Vector = motions.Vector
@@ -76,6 +76,21 @@ export fn split(
     any classes: List<Class> { is_regrouping(points, result, moved, classes) }
   }
 
+  // **The groups and the distances keep every wedge's rules,** on steep ground, clear stretches,
+  // headroom, bridges and open road.
+  claim if succeeds {
+    any spots: List<Spot>, found: Survey {
+      spots.size == moved.size
+        and every index, spot in spots {
+          locate(moved[index], settings.scanner.z, directions.size) == some(spot)
+        }
+        and keeps_rules(found, spots, settings.limits())
+        and is_regrouping(points, result, moved, found.classes)
+        and found.clearances.size == directions.size
+        and every wedge, direction in directions { shows(direction, found.clearances[wedge]) }
+    }
+  }
+
   // **No returns means unknown.**
   claim every wedge, direction in directions {
     identical(direction, Direction {}) or any point in moved {
@@ -138,6 +153,8 @@ fn Settings.limits(self) -> Limits fails Problem {
 }
 
 fn report(measured: Clearance) -> Direction {
+  claim shows(result, measured)
+
   Direction {
     verdict: measured.verdict(),
     clear_distance: measured.ground_end.map(to_meters) else 0.0,
@@ -145,4 +162,26 @@ fn report(measured: Clearance) -> Direction {
   }
 }
 
-fn to_meters(millimeters: Int) -> F32 { F32(F64(millimeters) / 1000.0) }
+fn to_meters(millimeters: Length) -> F32 {
+  claim is_in_meters(result, millimeters) by { cases millimeters == 0 }
+
+  F32(F64(millimeters) / 1000.0)
+}
+
+// A direction has a clearance's verdict and distances.
+spec fn shows(direction: Direction, measured: Clearance) -> Bool {
+  is_in_meters(direction.clear_distance, measured.ground_end else 0)
+    and if measured.obstacle is some(range) {
+      direction.verdict is :blocked
+        and direction.obstacle_distance is some(distance)
+        and is_in_meters(distance, range)
+    } else {
+      direction.obstacle_distance is none
+        and direction.verdict == if measured.ground_end is none { :unknown } else { :clear }
+    }
+}
+
+// The two lengths agree to the seven digits that an F32 has.
+spec fn is_in_meters(meters: F32, millimeters: Length) -> Bool {
+  (F64(meters) * 1000.0 - F64(millimeters)).abs() <= F64(millimeters) * 1e-7
+}

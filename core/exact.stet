@@ -142,9 +142,8 @@ pub spec fn is_clearance(
     }
   }
 
-  reaches_all
-    and goes_no_farther
-    and clearance.obstacle == classes.find(:obstacle).map(at => samples[at].range)
+  nearest = if classes.find(:obstacle) is some(at) { some(samples[at].range) } else { none }
+  reaches_all and goes_no_farther and clearance.obstacle == nearest
 }
 
 // Ground is clear if it comes before every obstacle, and isn't beside a hole.

@@ -90,6 +90,15 @@ pub fn survey(spots: [Spot], wedge_count: Size, limits: Limits) -> Survey {
   Survey { classes, clearances }
 }
 
+// All that `survey` claims.
+pub spec fn keeps_rules(found: Survey, spots: [Spot], limits: Limits) -> Bool {
+  found.classes.size == spots.size and every wedge, clearance in found.clearances {
+    has_no_steep_ground(spots, found.classes, wedge, limits)
+      and is_borne_out(clearance, spots, found.classes, wedge)
+      and follows_profile(clearance, spots, found.classes, wedge, limits)
+  }
+}
+
 // No ground in the wedge towers over any return there, or is too far above or below other ground.
 pub spec fn has_no_steep_ground(
   spots: [Spot],
