@@ -9,8 +9,9 @@ import ./core/clearance { Clearance }
 import ./core/grouping { is_regrouping, regroup }
 import ./core/motion as motions
 import ./core/point as laser
-import ./core/profile { Class, Length, Limits, max_length, max_slope, slope_scale }
-import ./core/wedges { Spot, Survey, keeps_rules, locate, survey, to_millimeters }
+import ./core/profile { Class, Limits, max_slope, slope_scale }
+import ./core/units { is_in_meters, is_nearest_millimeter, to_length, to_meters }
+import ./core/wedges { Spot, Survey, is_within, keeps_rules, locate, survey }
 
 pub type Point = laser.Point
 pub type Vector = motions.Vector
@@ -91,6 +92,11 @@ export fn split(
     }
   }
 
+  // **Never clear past the obstacle,** even once both distances are rounded.
+  claim every direction in directions {
+    if direction.obstacle_distance is some(distance) { direction.clear_distance <= distance }
+  }
+
   // **No returns means unknown.**
   claim every wedge, direction in directions {
     identical(direction, Direction {}) or any point in moved {
@@ -103,6 +109,17 @@ export fn split(
   claim if fails {
     every direction in directions { identical(direction, Direction {}) }
   }
+
+  // **A valid sweep is accepted,** and a point that isn't a measurement never is.
+  claim if are_valid(settings, motion)
+      and directions.size > 0
+      and are_measurements(old points, moved, settings, 1e6) {
+    succeeds
+  }
+
+  claim if succeeds { are_measurements(old points, moved, settings, 1e6 + 0.001) }
+
+  claim terminates
 
   // This comes first, so that a caller who misses a failure can't read the last sweep's distances.
   directions.fill(Direction {})
@@ -134,6 +151,16 @@ fn locate_all(
     }
   }
 
+  claim if succeeds {
+    every point in raw { not point.is_placeholder() }
+  }
+
+  claim if fails {
+    any index, point in corrected {
+      raw[index].is_placeholder() or not is_within(1e6, point, scanner_height)
+    }
+  }
+
   var spots = List<Spot>()
   spots.reserve(corrected.size)
   for index, point in corrected {
@@ -145,15 +172,23 @@ fn locate_all(
 }
 
 fn Settings.limits(self) -> Limits fails Problem {
+  claim if are_valid(self, Motion {}) { succeeds }
+  claim if succeeds { (F64(result.slope) - @slope_limit * 1e6).abs() <= 0.501 }
+  claim if succeeds { is_nearest_millimeter(result.step, @step_allowance) }
+  claim if succeeds { is_nearest_millimeter(result.headroom, @headroom) }
+
   slope = (@slope_limit * F64(slope_scale)).round().to_int(0, max_slope) else fail :bad_slope_limit
-  step = to_millimeters(@step_allowance).to_int(0, max_length) else fail :bad_step_allowance
-  headroom = to_millimeters(@headroom).to_int(0, max_length) else fail :bad_headroom
+  step = to_length(@step_allowance) else fail :bad_step_allowance
+  headroom = to_length(@headroom) else fail :bad_headroom
   if headroom <= step { fail :bad_headroom }
   Limits { slope, step, headroom }
 }
 
 fn report(measured: Clearance) -> Direction {
   claim shows(result, measured)
+  claim if measured.obstacle is some(range) and (measured.ground_end else 0) <= range {
+    result.obstacle_distance is some(distance) and result.clear_distance <= distance
+  }
 
   Direction {
     verdict: measured.verdict(),
@@ -162,10 +197,21 @@ fn report(measured: Clearance) -> Direction {
   }
 }
 
-fn to_meters(millimeters: Length) -> F32 {
-  claim is_in_meters(result, millimeters) by { cases millimeters == 0 }
+// The headroom needs 2 mm to be sure that it's still more than the step once both are rounded.
+spec fn are_valid(settings: Settings, motion: Motion) -> Bool {
+  every vector in [settings.scanner, motion.velocity, motion.turn_rate] {
+    vector.x.is_finite() and vector.y.is_finite() and vector.z.is_finite()
+  }
+    and settings.scanner.z > 0.0
+    and 0.0 <= settings.slope_limit <= 1000.0
+    and 0.0 <= settings.step_allowance <= 1e6
+    and settings.step_allowance + 0.002 <= settings.headroom <= 1e6
+}
 
-  F32(F64(millimeters) / 1000.0)
+// No point is at (0, 0, 0), and once they're corrected all are finite and within `meters`.
+spec fn are_measurements(raw: [Point], moved: [Point], settings: Settings, meters: F64) -> Bool {
+  every point in raw { point.x != 0.0 or point.y != 0.0 or point.z != 0.0 }
+    and every point in moved { is_within(meters, point, settings.scanner.z) }
 }
 
 // A direction has a clearance's verdict and distances.
@@ -179,9 +225,4 @@ spec fn shows(direction: Direction, measured: Clearance) -> Bool {
       direction.obstacle_distance is none
         and direction.verdict == if measured.ground_end is none { :unknown } else { :clear }
     }
-}
-
-// The two lengths agree to the seven digits that an F32 has.
-spec fn is_in_meters(meters: F32, millimeters: Length) -> Bool {
-  (F64(meters) * 1000.0 - F64(millimeters)).abs() <= F64(millimeters) * 1e-7
 }

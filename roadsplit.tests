@@ -57,6 +57,36 @@ test "bad settings are refused" {
   expect_refusal(:bad_headroom, Settings { ..car, headroom: 0.15 }, Motion {}, street())
 }
 
+test "settings are accepted up to their limits, and no further" {
+  for settings in [
+    Settings { ..car, slope_limit: 0.0, step_allowance: 0.0, headroom: 0.001 },
+    Settings { ..car, slope_limit: 1000.0, step_allowance: 999_999.999, headroom: 1e6 },
+  ] {
+    var points = street(), directions = [stale; 1]
+    expect split(settings, Motion {}, edit points, edit directions) succeeds
+  }
+
+  expect_refusal(
+    :bad_slope_limit,
+    Settings { ..car, slope_limit: 1000.000001 },
+    Motion {},
+    street(),
+  )
+  expect_refusal(:bad_slope_limit, Settings { ..car, slope_limit: -0.000001 }, Motion {}, street())
+  expect_refusal(
+    :bad_step_allowance,
+    Settings { ..car, step_allowance: -0.001 },
+    Motion {},
+    street(),
+  )
+  expect_refusal(:bad_headroom, Settings { ..car, headroom: 1e6 + 0.001 }, Motion {}, street())
+}
+
+test "a scanner that's on the road, or nowhere, is refused" {
+  scanner = each(Vector {}, Vector { x: F64.nan(), z: 2.0 }, Vector { y: F64.infinity(), z: 2.0 })
+  expect_refusal(:bad_scanner, Settings { ..car, scanner }, Motion {}, street())
+}
+
 test "bad motion is refused" {
   bad = Vector { y: each(F64.nan(), F64.infinity()) }
   expect_refusal(:bad_motion, car, Motion { velocity: bad }, street())
@@ -74,6 +104,17 @@ test "a point that isn't a measurement is refused by its index" {
 
   motion = each(Motion {}, Motion { velocity: Vector { x: 16.0 }, turn_rate: Vector { z: 0.3 } })
   expect_refusal(:bad_point(4), car, motion, street() + [bad])
+}
+
+test "the first bad point is the one that's named" {
+  far = Point { x: 2e6, y: 0.0, z: 0.0, time: 0.0, id: 4 }
+  placeholder = Point { ..far, x: 0.0 }
+  expect_refusal(
+    :bad_point(4),
+    car,
+    Motion {},
+    street() + each([far, placeholder], [placeholder, far]),
+  )
 }
 
 test "there has to be a direction" {

@@ -23,6 +23,8 @@ pub fn Motion.at(self, offset: Vector) -> Motion {
 // Moves a point to where the scanner would have seen it at time 0. This follows the arc that the
 // scanner drove, by Rodrigues' formula and its integral.
 pub fn Motion.correct(self, point: Point) -> Point {
+  claim result.id == point.id and identical(result.time, point.time)
+
   seen = Vector { x: point.x, y: point.y, z: point.z }
   travel = @velocity.times(point.time)
   turn = @turn_rate.times(point.time)

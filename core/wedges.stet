@@ -5,8 +5,9 @@ import ./clearance { Clearance, measure }
 import ./exact
 import ./ground { classify }
 import ./point { Point }
-import ./profile { Class, Limits, Sample, is_in_order, max_length, under_car }
+import ./profile { Class, Limits, Sample, is_in_order, under_car }
 import ./rules { is_drivable, towers_over }
+import ./units { is_nearest_millimeter, to_height, to_length }
 
 // Where a point is: its wedge, and its place in that wedge's profile.
 pub data Spot { wedge: Size, sample: Sample }
@@ -20,14 +21,27 @@ pub data Survey {
 pub fn locate(point: Point, scanner_height: F64, wedge_count: Size) -> Spot? {
   require wedge_count > 0
   claim if result is some(spot) { spot.wedge < wedge_count }
+  claim if is_within(1e6, point, scanner_height) { result is not none }
+  claim if result is some(spot) {
+    is_within(1e6 + 0.001, point, scanner_height)
+      and is_nearest_millimeter(spot.sample.range, range_of(point))
+      and is_nearest_millimeter(spot.sample.height, F64(point.z) + scanner_height)
+  }
 
   (x, y) = (F64(point.x), F64(point.y))
-  range = try to_millimeters((x * x + y * y).sqrt()).to_int(0, max_length)
-  height = try to_millimeters(F64(point.z) + scanner_height).to_int(-max_length, max_length)
+  range = try to_length((x * x + y * y).sqrt())
+  height = try to_height(F64(point.z) + scanner_height)
   Spot { wedge: wedge_at(y.atan2(x), wedge_count), sample: Sample { range, height } }
 }
 
-pub fn to_millimeters(meters: F64) -> F64 { (meters * 1000.0).round() }
+// Whether a point's range and height are both at most `meters`. That's false if either is NaN.
+pub spec fn is_within(meters: F64, point: Point, scanner_height: F64) -> Bool {
+  0.0 <= range_of(point) <= meters and (F64(point.z) + scanner_height).abs() <= meters
+}
+
+spec fn range_of(point: Point) -> F64 {
+  (F64(point.x) * F64(point.x) + F64(point.y) * F64(point.y)).sqrt()
+}
 
 // Wedge 0 is centered straight ahead, and the numbers go up to the left.
 fn wedge_at(bearing: F64, wedge_count: Size) -> Size {

@@ -1,0 +1,30 @@
+// Converts between a caller's meters and a profile's whole millimeters.
+
+import ./profile { Height, Length, max_length }
+
+pub fn to_height(meters: F64) -> Height? {
+  claim if meters.abs() <= 1e6 { result is not none }
+  claim if result is some(height) {
+    meters.abs() <= 1e6 + 0.001 and is_nearest_millimeter(height, meters)
+  }
+
+  (meters * 1000.0).round().to_int(-max_length, max_length)
+}
+
+pub fn to_length(meters: F64) -> Length? { Length.of(try to_height(meters)) }
+
+pub fn to_meters(millimeters: Length) -> F32 {
+  claim is_in_meters(result, millimeters) by { cases millimeters == 0 }
+
+  F32(F64(millimeters) / 1000.0)
+}
+
+// The extra thousandth is for the rounding of this test's own arithmetic.
+pub spec fn is_nearest_millimeter(millimeters: Height, meters: F64) -> Bool {
+  (F64(millimeters) - meters * 1e3).abs() <= 0.501
+}
+
+// The two lengths agree to the seven digits that an F32 has.
+pub spec fn is_in_meters(meters: F32, millimeters: Length) -> Bool {
+  (F64(meters) * 1000.0 - F64(millimeters)).abs() <= F64(millimeters) * 1e-7
+}
