@@ -30,16 +30,23 @@ README.md says what a *short run* is, and when the road is *hidden*.
 - A point that isn't a measurement, such as a NaN or (0, 0, 0), refuses the whole sweep.
 - A steep drop is an obstacle. So a false return from under the road, as off a puddle, blocks its
   direction too.
-- The ground is expected to keep the grade of its last 5 m or more if it was climbing, and otherwise
-  to stay level. Ground within a short run of an obstacle doesn't count toward that.
+- Along a wedge, returns go by range, and upward where ranges tie. Two at the same range and height
+  have the same class.
+- A return is *high* if it's more than the headroom above both the last ground before it and the
+  expected ground. Where there's no ground before it, the road under the car stands in.
+- The *expected ground* at a return goes by the returns before it. Ground among those is *open* unless
+  it's within a short run of an obstacle among them that isn't high. The open ground is expected to
+  keep the grade of its last 5 m or more if it was climbing, and otherwise to stay level. If it ends
+  within 5 m of the scanner, its climb is spread over 5 m.
 - Behind an obstacle, or at the foot of a steep face, a return is ground only if it's at most a step
   above the expected ground. So roofs and platforms aren't ground, and nor is a hill that starts out
-  of sight behind an obstacle.
+  of sight behind an obstacle. Here an obstacle counts if it isn't high, until there's open ground
+  beyond it. A face is a steep rise of at most the headroom, to a return within a short run or to the
+  first one after that.
 - The bottom of a face, up to the step allowance, may be ground.
 - Road is an obstacle if a return within a short run beyond it is more than a step lower.
-- A return is overhead if it's more than the headroom above the expected ground, and above the
-  ground before and after it. That includes the upper part of a wall. Over a hidden road, it has to
-  meet rule 8 as well.
+- A return is overhead if it's high, and more than the headroom above the first ground after it. That
+  includes the upper part of a wall. Over a hidden road, it has to meet rule 8 as well.
 - Any obstacle can hide the road, including a drop, or a beam that's too low to pass under.
 - A direction with only overhead returns is unknown.
 - If a return within a short run of the first obstacle is more than a step below the ground before

@@ -1,5 +1,6 @@
 import random
-import ./fixtures { random_limits, road_limits, rough_profile }
+import ./fixtures { random_limits, road_limits, rough_profile, small_profile, tight_limits }
+import ./model { classify_by_search }
 
 fn spot_of(x: F32, y: F32, z: F32, wedge_count: Size = 4) -> Spot? {
   locate(Point { x, y, z, time: 0.0, id: 0 }, 1.8, wedge_count)
@@ -59,4 +60,23 @@ test "the order that the scanner fires in makes no difference" (seed: u64) {
   shuffled = survey(order.map(index => spots[index]), 3, limits)
   expect shuffled.classes == order.map(index => found.classes[index])
   expect shuffled.clearances == found.clearances
+}
+
+fn expect_agreement(returns: [Sample], limits: Limits) {
+  found = survey(returns.map(sample => Spot { wedge: 0, sample }), 1, limits)
+  expect found.classes == classify_by_search(returns, limits)
+}
+
+test "a few returns get the only classes that the notes allow" (seed: u64) {
+  var rng = random.new(seed)
+  for _ in 0..20 {
+    var returns = small_profile(edit rng)
+    rng.shuffle(edit returns)
+    expect_agreement(returns, tight_limits)
+    expect_agreement(returns, random_limits(edit rng))
+  }
+}
+
+test "so they do at the extremes of every range" (returns: [Sample; 5], limits: Limits) {
+  expect_agreement(returns, limits)
 }
