@@ -54,6 +54,12 @@ test "a hill resumes behind a car that's on it" {
     == "___#_"
 }
 
+test "a hill doesn't resume behind a box that stands in its first few meters" {
+  valley: List<(Int, Int)> = [(24_000, -905), (27_000, -1248), (31_500, -628), (33_000, -421)]
+  expect sketch(valley + [(36_000, -8), (45_000, 161)]) == "______"
+  expect sketch(valley + [(34_500, 285), (36_000, -8), (45_000, 161)]) == "___####"
+}
+
 test "a distant car's bumper isn't ground, though the climb to it is gentle" {
   expect sketch([(30_000, 0), (40_000, 400), (40_020, 700)]) == "_##"
 }
@@ -134,7 +140,8 @@ test "a bridge over a climb is overhead exactly if it clears the climb and the r
   // Out of sight it may have leveled out, gone on climbing, or even have a curb on top of that.
   bridge = meters + 2 + rng.below(40)
   beyond = bridge + 2 + rng.below(40)
-  road = climb_per_meter * (meters + rng.below(beyond - meters + 1)) + 150 * rng.below(2)
+  curb = min(150, (150 - climb_per_meter) * (beyond - meters))  // Any more would be too steep.
+  road = climb_per_meter * (meters + rng.below(beyond - meters + 1)) + curb * rng.below(2)
   needed = max(climb_per_meter * bridge, road) + road_limits.headroom
   expect sketch(pairs + [(1000 * bridge, needed + 1), (1000 * beyond, road)]).ends_with("^_")
 
@@ -142,6 +149,10 @@ test "a bridge over a climb is overhead exactly if it clears the climb and the r
   low = pairs + [(1000 * bridge, needed)]
   expect not sketch(low + [(1000 * beyond, road)]).has('^')
   expect sketch(low + [(1000 * bridge, needed + 500), (1000 * beyond, road)]).ends_with("#^_")
+}
+
+test "a curb on top of a climb isn't road, if together they're too steep" {
+  expect sketch([(10_000, 1400), (12_000, 4181), (14_000, 2110)]) == "_^#"
 }
 
 test "a bridge over a descent has to clear the last road before it" {
