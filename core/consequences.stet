@@ -1,8 +1,54 @@
-// Lemmas that get from the definitions in exact.stet to the rules on bridges and open road.
+// Lemmas that get from the definitions in exact.stet to the rules that `classify` claims.
 
 import ./exact { classes_of, ground_before, next_class, outward_classes, passed_in }
 import ./profile { Class, Limits, Sample, is_in_order, is_outward }
 import ./rules
+
+pub proof fn next_ground_keeps_repeats(samples: [Sample], classes: [Class], limits: Limits) {
+  require classes.size == samples.size, rules.repeats_share_class(samples, classes)
+  claim rules.repeats_share_class(samples, exact.over_next_ground(samples, classes, limits))
+
+  // Two overhead returns in a row have the same next ground.
+  prove every at in 1..samples.size {
+    height = samples[at].height - limits.headroom
+    if classes[at - 1] is :overhead {
+      rules.next_ground_is_below(samples, classes, at - 1, height)
+        == rules.next_ground_is_below(samples, classes, at, height)
+    }
+  }
+}
+
+pub proof fn one_check_for_hidden_road_is_enough(
+  samples: [Sample],
+  classes: [Class],
+  limits: Limits,
+) {
+  spec after = exact.over_hidden_road(samples, classes, limits)
+
+  require classes.size == samples.size, rules.repeats_share_class(samples, classes)
+
+  claim rules.overhead_clears_hidden_road(samples, after, limits)
+  claim rules.repeats_share_class(samples, after)
+
+  // The ground is unchanged, and so is the steepest road.
+  prove every at, class in after { (class is :ground) == (classes[at] is :ground) }
+  prove every from in 0..=classes.size {
+    rules.has_no_ground(after, from, after.size) == rules.has_no_ground(classes, from, classes.size)
+  }
+
+  prove every sample in samples {
+    if rules.clears_steepest_road(sample, samples, classes, limits) {
+      rules.clears_steepest_road(sample, samples, after, limits)
+    }
+  }
+
+  // Each new obstacle is behind an old one, so it hides no more road.
+  prove every sample in samples {
+    if rules.is_road_hidden(sample, samples, after, limits) {
+      rules.is_road_hidden(sample, samples, classes, limits)
+    }
+  }
+}
 
 pub proof fn bridges_follow_rule(samples: [Sample], limits: Limits) {
   require is_in_order(samples)

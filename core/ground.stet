@@ -45,7 +45,9 @@ pub fn classify(samples: [Sample], limits: Limits) -> List<Class> {
   }
 
   var classes = follow_ground(samples, limits)
+  proof consequences.next_ground_keeps_repeats(samples, classes, limits)
   recheck_overhead(samples, limits, edit classes)
+  proof consequences.one_check_for_hidden_road_is_enough(samples, classes, limits)
   recheck_over_hidden_road(samples, limits, edit classes)
   classes
 }
