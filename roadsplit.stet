@@ -119,6 +119,7 @@ export fn split(
 
   claim if succeeds { are_measurements(old points, moved, settings, 1e6 + 0.001) }
 
+  // **It never hangs.**
   claim terminates
 
   // This comes first, so that a caller who misses a failure can't read the last sweep's distances.

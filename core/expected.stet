@@ -31,3 +31,42 @@ pub spec fn is_above(sample: Sample, margin: Int, open_ground: [Sample]) -> Bool
   run = max(last.range - first.range, 5000)
   (sample.height - margin - last.height) * run > climb * (sample.range - last.range)
 }
+
+// If just the first `kept` of the open ground are apart from a new obstacle, those stay open.
+pub proof fn obstacle_cuts_open_ground(
+  passed: Passed,
+  obstacle: Sample,
+  kept: Int,
+  limits: Limits,
+) {
+  spec open = passed.open_ground(limits)
+
+  require 0 <= kept <= open.size
+  require every at, each in open { are_near(each, obstacle, limits) == (at >= kept) }
+
+  claim Passed { ..passed, obstacles: passed.obstacles + [obstacle] }.open_ground(limits)
+    == open[..kept]
+
+  obstacle_filters_ground(passed.ground, passed.obstacles, obstacle, limits)
+  filter_join(open[..kept], open[kept..], each => not are_near(each, obstacle, limits))
+  filter_all(open[..kept], each => not are_near(each, obstacle, limits))
+  filter_none(open[kept..], each => not are_near(each, obstacle, limits))
+}
+
+proof fn obstacle_filters_ground(
+  ground: [Sample],
+  earlier: [Sample],
+  obstacle: Sample,
+  limits: Limits,
+) {
+  claim ground.filter(each => is_apart(each, earlier + [obstacle], limits))
+    == ground
+      .filter(each => is_apart(each, earlier, limits))
+      .filter(each => not are_near(each, obstacle, limits))
+
+  if ground.last() is some(last) {
+    prove is_apart(last, earlier + [obstacle], limits)
+      == (is_apart(last, earlier, limits) and not are_near(last, obstacle, limits))
+    obstacle_filters_ground(ground[..ground.size - 1], earlier, obstacle, limits)
+  }
+}

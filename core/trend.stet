@@ -1,6 +1,6 @@
 // Says how high the ground is expected to be, further out along a wedge.
 
-import ./expected { Passed, is_apart }
+import ./expected { Passed }
 import ./profile { Length, Limits, Sample, is_outward, max_length, under_car }
 import ./rules { are_near }
 
@@ -59,7 +59,7 @@ pub fn Trend.add_obstacle(edit self, sample: Sample, limits: Limits) {
     _ = @open_ground.pop()
   }
 
-  proof obstacle_cuts_open_ground(@passed, sample, @open_ground.size - 1, limits)
+  proof expected.obstacle_cuts_open_ground(@passed, sample, @open_ground.size - 1, limits)
   @passed = proof_only(Passed { ..@passed, obstacles: @passed.obstacles + [sample] })
   @obstacle_range = sample.range
 }
@@ -109,37 +109,3 @@ pub fn Trend.passes_under(self, sample: Sample, margin: Length) -> Bool {
 }
 
 fn Trend.last(self) -> Sample { @open_ground[@open_ground.size - 1] }
-
-// If just the first `kept` of the open ground are apart from a new obstacle, those stay open.
-proof fn obstacle_cuts_open_ground(passed: Passed, obstacle: Sample, kept: Int, limits: Limits) {
-  spec open = passed.open_ground(limits)
-
-  require 0 <= kept <= open.size
-  require every at, each in open { are_near(each, obstacle, limits) == (at >= kept) }
-
-  claim Passed { ..passed, obstacles: passed.obstacles + [obstacle] }.open_ground(limits)
-    == open[..kept]
-
-  obstacle_filters_ground(passed.ground, passed.obstacles, obstacle, limits)
-  filter_join(open[..kept], open[kept..], each => not are_near(each, obstacle, limits))
-  filter_all(open[..kept], each => not are_near(each, obstacle, limits))
-  filter_none(open[kept..], each => not are_near(each, obstacle, limits))
-}
-
-proof fn obstacle_filters_ground(
-  ground: [Sample],
-  earlier: [Sample],
-  obstacle: Sample,
-  limits: Limits,
-) {
-  claim ground.filter(each => is_apart(each, earlier + [obstacle], limits))
-    == ground
-      .filter(each => is_apart(each, earlier, limits))
-      .filter(each => not are_near(each, obstacle, limits))
-
-  if ground.last() is some(last) {
-    prove is_apart(last, earlier + [obstacle], limits)
-      == (is_apart(last, earlier, limits) and not are_near(last, obstacle, limits))
-    obstacle_filters_ground(ground[..ground.size - 1], earlier, obstacle, limits)
-  }
-}
