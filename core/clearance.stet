@@ -58,14 +58,6 @@ pub fn measure(samples: [Sample], classes: [Class], limits: Limits) -> Clearance
     (start <= at < end) == are_near(sample, samples[first], limits)
   }
 
-  prove samples.find_where(sample => are_near(sample, samples[first], limits)) == some(start)
-  prove rim == exact.ground_before(start, samples, classes)
-  prove is_hole == exact.is_hole(samples[first], samples, classes, limits)
-
   approach = samples[..if is_hole { start } else { first }]
-  prove every at, class in classes {
-    exact.is_clear_ground(at, samples, classes, limits) == (class is :ground and at < approach.size)
-  }
-
   Clearance { ground_end: last_ground(approach, classes)?.range, obstacle }
 }

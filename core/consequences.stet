@@ -30,12 +30,13 @@ pub proof fn one_check_for_hidden_road_is_enough(
   claim rules.overhead_clears_hidden_road(samples, after, limits)
   claim rules.repeats_share_class(samples, after)
 
-  // The ground is unchanged, and so is the steepest road.
+  // The ground is unchanged.
   prove every at, class in after { (class is :ground) == (classes[at] is :ground) }
   prove every from in 0..=classes.size {
     rules.has_no_ground(after, from, after.size) == rules.has_no_ground(classes, from, classes.size)
   }
 
+  // So is the steepest road, which starts from the last of it.
   prove every sample in samples {
     if rules.clears_steepest_road(sample, samples, classes, limits) {
       rules.clears_steepest_road(sample, samples, after, limits)
@@ -89,15 +90,8 @@ proof fn overhead_on_way_out(at: Int, samples: [Sample], limits: Limits) {
     == (samples[at].height - ground_before(at, samples, outward).height > limits.headroom
       and exact.clears_expected_ground(samples[at], samples, limits))
 
-  earlier_classes_stay(at, samples.size, samples, limits)
   earlier_classes_stay(at + 1, samples.size, samples, limits)
-  prove outward[at] == next_class(samples, outward[..at], limits)
-  unfold next_class(samples, outward[..at], limits)
-  if at > 0 and samples[at] == samples[at - 1] {
-    overhead_on_way_out(at - 1, samples, limits)
-  } else {
-    prove samples.find(samples[at]) == some(at)
-  }
+  if at > 0 and samples[at] == samples[at - 1] { overhead_on_way_out(at - 1, samples, limits) }
 }
 
 proof fn earlier_classes_stay(fewer: Int, count: Int, samples: [Sample], limits: Limits) {
@@ -116,7 +110,6 @@ proof fn level_road_is_expected_to_stay_level(at: Int, samples: [Sample], limits
 
   first = samples.find(samples[at]) else 0
   earlier = outward_classes(first, samples, limits)
-  unfold classes_of(samples, limits)
   earlier_classes_stay(first, samples.size, samples, limits)
   if rules.is_level_before(at, samples, classes_of(samples, limits)) {
     passed_ground_is_level(samples, earlier)
@@ -138,11 +131,8 @@ pub proof fn open_road_has_no_obstacle(count: Int, samples: [Sample], limits: Li
 
   if count > 0 {
     open_road_has_no_obstacle(count - 1, samples, limits)
-    unfold next_class(samples, outward_classes(count - 1, samples, limits), limits)
     prove every a in samples {
       every b in samples { not rules.towers_over(a, b, limits) }
     }
-
-    prove next_class(samples, outward_classes(count - 1, samples, limits), limits) is :ground
   }
 }

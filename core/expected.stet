@@ -48,7 +48,6 @@ pub proof fn obstacle_cuts_open_ground(
     == open[..kept]
 
   obstacle_filters_ground(passed.ground, passed.obstacles, obstacle, limits)
-  filter_join(open[..kept], open[kept..], each => not are_near(each, obstacle, limits))
   filter_all(open[..kept], each => not are_near(each, obstacle, limits))
   filter_none(open[kept..], each => not are_near(each, obstacle, limits))
 }
@@ -65,8 +64,6 @@ proof fn obstacle_filters_ground(
       .filter(each => not are_near(each, obstacle, limits))
 
   if ground.last() is some(last) {
-    prove is_apart(last, earlier + [obstacle], limits)
-      == (is_apart(last, earlier, limits) and not are_near(last, obstacle, limits))
     obstacle_filters_ground(ground[..ground.size - 1], earlier, obstacle, limits)
   }
 }

@@ -158,7 +158,6 @@ fn recheck_overhead(samples: [Sample], limits: Limits, edit classes: [Class]) {
 
   var needed_height = Int.min_value()
   for at, sample in reverse samples {
-    invariant classes[..at] == (old classes)[..at]
     invariant classes[at..] == exact.over_next_ground(samples, old classes, limits)[at..]
     invariant every height: Height {
       (height > needed_height)

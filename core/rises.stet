@@ -50,6 +50,7 @@ pub fn find_raised(samples: [Sample], limits: Limits) -> List<Bool> {
       is_too_steep or not towers_over(sample, samples[foot], limits)
     }
 
+    // In the window, the lowest sample stands for them all.
     prove every foot in window.start..window.end {
       is_too_tall or not towers_over(sample, samples[foot], limits)
     }

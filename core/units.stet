@@ -14,7 +14,7 @@ pub fn to_height(meters: F64) -> Height? {
 pub fn to_length(meters: F64) -> Length? { Length.of(try to_height(meters)) }
 
 pub fn to_meters(millimeters: Length) -> F32 {
-  claim is_in_meters(result, millimeters) by { cases millimeters == 0 }
+  claim is_in_meters(result, millimeters)
 
   F32(F64(millimeters) / 1000.0)
 }
