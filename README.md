@@ -73,31 +73,64 @@ test is an obstacle. This leaves two limits:
 - Where no obstacle comes first, a hill that starts beyond the last ground seen can still pass for
   overhead, and so can whatever stands on it.
 
+The road is also expected to go on as it was going, which NOTES.md defines. That can make an obstacle
+of what isn't one:
+
+- A bridge after a climb has to clear that climb going on, even if the road beyond it is lower.
+- A hill that starts within 5 m before an obstacle may not be followed behind it.
+
 ## What's proved
 
-- Every point comes back exactly once, in its original order within its group.
+All of this is proved of `split`, the function that C++ calls, for every sweep. It's about the points
+once they're corrected, in the wedges that they're put in. Those two steps are only tested. The rules
+compare ranges, heights and settings that are rounded to the nearest millimeter, and a slope limit
+that's rounded to the nearest millionth.
+
+What never happens:
+
+- No point is lost or repeated. Each comes back with its id and time, in its original order within
+  its group.
 - No ground point is above another return in its wedge by a rise that's both steeper than the slope
   limit and taller than the step allowance. That covers every nearer return, and those up to a
   short run beyond it. Nor is there such a rise between any two ground points of a wedge, or from
   the road under the car.
-- A direction with no returns is unknown, with a clear distance of 0.
-- A clear stretch ends at a ground return in its wedge, and no obstacle in the wedge is nearer.
-- Along a wedge, an overhead point is more than the headroom above the ground before and after it.
-  Where the road is hidden, it's also more than the headroom above one that climbs at the slope limit
-  from the last ground.
-- The check for a hidden road only turns overhead points into obstacles, and only those that lack
-  that room. So it never changes a bridge with ground seen beyond it.
+- A direction with no returns is never clear. It's unknown, with a clear distance of 0.
+- No obstacle in a wedge is nearer than its clear distance, which is 0 or that of a ground point there.
+- No point is overhead unless it's more than the headroom above the last ground before it in its
+  wedge, and the first after it. Where the road is hidden, it's also more than the headroom above one
+  that climbs at the slope limit from the last ground.
 - A refused sweep is untouched, and leaves every direction unknown.
-- No index is out of range and no integer overflows.
+- No index is out of range, and no call runs forever. No integer overflows, apart from one count of
+  a wedge's returns, which is checked at run time.
 
-The rules on slopes, clear stretches and headroom are proved of whole millimeters, in core/, and
-those on headroom of one wedge at a time.
+What always does:
+
+- A point with ground farther out in its wedge is overhead exactly when it's more than the headroom
+  above the last ground before it, the first after it and the expected ground. So if the ground
+  before it is all level with the car, room under it is enough, whatever obstacles come first.
+- Open road is all ground, and is clear to its last return. That's a wedge with no such steep rise or
+  drop between any two returns, or from the car, and no return more than the headroom above the one
+  before.
+- A direction is blocked exactly when its wedge has an obstacle, and gives the nearest one's
+  distance. The clear distance reaches the last ground before that, or before a hole beside it. Both
+  are right to one part in ten million.
+- Every point gets the class that core/exact.stet defines, and two in a wedge at the same range and
+  height get the same one.
+- A sweep is refused if a point is at (0, 0, 0), or once corrected isn't finite or has a range or
+  height that's more than a millimeter over 1,000 km. It's accepted if no point is at (0, 0, 0) and
+  all are within 1,000 km, given a direction, finite motion, and settings within their limits whose
+  headroom is at least 2 mm more than the step.
+
+To read the claims, start at `split` in roadsplit.stet and `keeps_rules` in core/wedges.stet. Their
+terms are in core/rules.stet, core/exact.stet and core/expected.stet.
 
 ## What's only tested
 
-The motion correction, the choice of a point's wedge, the conversions to and from millimeters, which
-inputs are refused, and that `split` hands on the classes and distances found in each wedge. So is
-the other side of each rule: that real road is ground, a real bridge with road seen beyond it is
-overhead, and the clear distance isn't too short. The tests compare the code with slow, plain
-versions, and hosts/cpp/tests.cpp compares it with what the beams really hit in ray-cast scenes. That
-a finite point has a bearing is checked at run time.
+- The motion correction, and so that something that stands still is reported in one place.
+- The choice of a point's wedge. That a finite point has a bearing is checked at run time.
+- That the order of the points makes no difference to their classes.
+- That bad settings and bad motion are refused, and which problem a refusal names.
+- That core/exact.stet says what NOTES.md does. core/model.tests is written from the notes, and
+  searches for the one answer that they allow. Classes and clear distances also have plain versions.
+- That the rules suit real streets. tests/streets.tests builds streets whose answers it knows, and
+  hosts/cpp/tests.cpp compares the answers with what the beams really hit in ray-cast scenes.
