@@ -1,7 +1,10 @@
 # Notes
 
 ## Open questions
-None.
+- Should the search for a face skip overhead returns? Today it doesn't. After road at 30 m, a bumper
+  0.4 m high at 40 m is an obstacle if the next return is a window 1.2 m high at 42 m. With a gantry
+  at 41.5 m between them, the bumper is ground, though the window still blocks the direction.
+  Skipping would be more cautious, but would change classes and clear distances.
 
 ## Rules that must always hold
 1. Every point comes back exactly once, in its original order within its class.

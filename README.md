@@ -100,8 +100,8 @@ What never happens:
   wedge, and the first after it. Where the road is hidden, it's also more than the headroom above one
   that climbs at the slope limit from the last ground.
 - A refused sweep is untouched, and leaves every direction unknown.
-- No index is out of range, and no call runs forever. No integer overflows, apart from one count of
-  a wedge's returns, which is checked at run time.
+- No index is out of range, and no call runs forever. No integer overflows. For one count of a
+  wedge's returns, that's checked at run time and not proved.
 
 What always does:
 

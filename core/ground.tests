@@ -64,6 +64,11 @@ test "a distant car's bumper isn't ground, though the climb to it is gentle" {
   expect sketch([(30_000, 0), (40_000, 400), (40_020, 700)]) == "_##"
 }
 
+test "a face is looked for only one return past a short run, even if that one is overhead" {
+  expect sketch([(30_000, 0), (40_000, 400), (42_000, 1200)]) == "_##"
+  expect sketch([(30_000, 0), (40_000, 400), (41_500, 6000), (42_000, 1200)]) == "__^#"
+}
+
 test "a ditch is an obstacle" {
   expect sketch([(5000, 0), (7000, -600), (7100, -600)]) == "_##"
 }
