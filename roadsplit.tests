@@ -202,3 +202,11 @@ test "two returns at the same range and height have one class, whichever comes f
   (beam, _) = split_ahead([(10.0, 0.0), (20.0, 1.0), (20.9, 3.55), (20.9, 3.55)])
   expect beam == [:ground, :ground, :obstacle, :obstacle]
 }
+
+test "a far bumper isn't ground under a gantry, any more than in the open" {
+  bumper_and_window: List<(F64, F64)> = [(30.0, 0.0), (40.0, 0.4), (42.0, 1.2)]
+  (classes, ahead) = split_ahead(bumper_and_window + [(41.5, 6.0)])
+  expect classes == [:ground, :obstacle, :obstacle, :overhead]
+  expect ahead == Direction { verdict: :blocked, clear_distance: 30.0, obstacle_distance: 40.0 }
+  expect ahead == split_ahead(bumper_and_window).1
+}
