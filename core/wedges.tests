@@ -80,3 +80,34 @@ test "a few returns get the only classes that the notes allow" (seed: u64) {
 test "so they do at the extremes of every range" (returns: [Sample; 5], limits: Limits) {
   expect_agreement(returns, limits)
 }
+
+test "what passes over a wedge changes nothing under it" (seed: u64) {
+  var rng = random.new(seed)
+  for _ in 0..20 {
+    expect_gantries_are_ignored(small_profile(edit rng), tight_limits)
+  }
+
+  expect_gantries_are_ignored(rough_profile(edit rng), random_limits(edit rng))
+}
+
+// Puts a gantry just before each return in turn, with room under it for them all.
+fn expect_gantries_are_ignored(returns: [Sample], limits: Limits) {
+  spots = returns.map(sample => Spot { wedge: 0, sample })
+  open = survey(spots, 1, limits)
+  highest = returns.map(sample => sample.height).max() else return
+  for sample in returns {
+    for spare_room in [1, 1_000_000] {
+      gantry = Sample {
+        range: max(sample.range - 1, 0),
+        height: highest + limits.headroom + spare_room,
+      }
+
+      covered = survey(spots + [Spot { wedge: 0, sample: gantry }], 1, limits)
+
+      // A millimeter to spare isn't enough where the road may be higher than the returns.
+      if spare_room == 1 and covered.classes[spots.size] != :overhead { continue }
+      expect covered.classes == open.classes + [Class.overhead]
+      expect covered.clearances == open.clearances
+    }
+  }
+}
