@@ -1,10 +1,7 @@
 # Notes
 
 ## Open questions
-- Should the search for a face skip overhead returns? Today it doesn't. After road at 30 m, a bumper
-  0.4 m high at 40 m is an obstacle if the next return is a window 1.2 m high at 42 m. With a gantry
-  at 41.5 m between them, the bumper is ground, though the window still blocks the direction.
-  Skipping would be more cautious, but would change classes and clear distances.
+None.
 
 ## Rules that must always hold
 1. Every point comes back exactly once, in its original order within its class.
@@ -45,7 +42,7 @@ README.md says what a *short run* is, and when the road is *hidden*.
   above the expected ground. So roofs and platforms aren't ground, and nor is a hill that starts out
   of sight behind an obstacle. Here an obstacle counts if it isn't high, until there's open ground
   beyond it. A face is a steep rise of at most the headroom, to a return within a short run or to the
-  first one after that.
+  first one after that. Returns that are more than the headroom above its foot aren't counted.
 - The bottom of a face, up to the step allowance, may be ground.
 - Road is an obstacle if a return within a short run beyond it is more than a step lower.
 - A return is overhead if it's high, and more than the headroom above the first ground after it. That

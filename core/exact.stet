@@ -98,12 +98,15 @@ pub spec fn next_class(samples: [Sample], earlier: [Class], limits: Limits) -> C
 }
 
 // Whether a return towers over `foot` by at most the headroom, and is within a short run beyond it
-// or is the first after that.
+// or is the first after that to be so low.
 pub spec fn is_foot_of_face(foot: Sample, beyond: [Sample], limits: Limits) -> Bool {
   any at, top in beyond {
     towers_over(top, foot, limits)
       and top.height - foot.height <= limits.headroom
-      and every between in 0..at { are_near(beyond[between], foot, limits) }
+      and every between in 0..at {
+        are_near(beyond[between], foot, limits)
+          or beyond[between].height - foot.height > limits.headroom
+      }
   }
 }
 

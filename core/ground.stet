@@ -134,15 +134,19 @@ fn follow_ground(samples: [Sample], limits: Limits) -> List<Class> {
 }
 
 // Whether something that's low enough to hit rises steeply just beyond `foot`. This looks a short
-// run ahead and then one return further, since the beams may be far apart.
+// run ahead and then one such return further, since the beams may be far apart.
 fn starts_face(foot: Sample, beyond: [Sample], limits: Limits) -> Bool {
-  proved require every sample in beyond { foot.range <= sample.range }
+  proved require is_outward(beyond) and every sample in beyond { foot.range <= sample.range }
   claim result == exact.is_foot_of_face(foot, beyond, limits)
 
   for sample in beyond {
     rise = sample.height - foot.height
     run = sample.range - foot.range
-    if rise <= limits.headroom and limits.is_too_steep(rise, run) { return true }
+
+    // Nothing low is steep from here on, and looking further would take quadratic time.
+    if not limits.is_too_steep(limits.headroom, run) { break }
+    if rise > limits.headroom { continue }
+    if limits.is_too_steep(rise, run) { return true }
     if not limits.is_short(run) { break }
   }
 

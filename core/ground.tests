@@ -64,9 +64,22 @@ test "a distant car's bumper isn't ground, though the climb to it is gentle" {
   expect sketch([(30_000, 0), (40_000, 400), (40_020, 700)]) == "_##"
 }
 
-test "a face is looked for only one return past a short run, even if that one is overhead" {
+test "a face is looked for only one return past a short run, not counting those overhead" {
   expect sketch([(30_000, 0), (40_000, 400), (42_000, 1200)]) == "_##"
-  expect sketch([(30_000, 0), (40_000, 400), (41_500, 6000), (42_000, 1200)]) == "__^#"
+  expect sketch([(30_000, 0), (40_000, 400), (41_500, 6000), (42_000, 1200)]) == "_#^#"
+  expect sketch([(30_000, 0), (40_000, 400), (41_500, 450), (42_000, 1200)]) == "___#"
+}
+
+// This would take minutes if each search for a face went on to the end of the wedge.
+test "a long climb under many overhead returns is followed in linear time" {
+  climb = List.filled_by(30_000, at => {
+    Sample { range: 30_000 * (at + 1), height: 1400 + 2800 * at + 200 * (at % 2) }
+  })
+
+  canopy = List.filled(2_000_000, Sample { range: 950_000_000, height: 900_000_000 })
+  classes = classify(climb + canopy, road_limits)
+  expect classes.count(class => class == :ground) == climb.size
+  expect classes.count(class => class == :overhead) == canopy.size
 }
 
 test "a ditch is an obstacle" {
@@ -157,7 +170,11 @@ test "a bridge over a climb is overhead exactly if it clears the climb and the r
 }
 
 test "a curb on top of a climb isn't road, if together they're too steep" {
-  expect sketch([(10_000, 1400), (12_000, 4181), (14_000, 2110)]) == "_^#"
+  expect sketch([(5000, 700), (10_000, 1400), (12_000, 4181), (14_000, 2110)]) == "__^#"
+
+  // If the climb wasn't seen earlier, its one return is the foot of a face, bridge or no bridge.
+  expect sketch([(10_000, 1400), (14_000, 2110)]) == "##"
+  expect sketch([(10_000, 1400), (12_000, 4181), (14_000, 2110)]) == "###"
 }
 
 test "a bridge over a descent has to clear the last road before it" {
@@ -186,15 +203,13 @@ fn classify_plainly(samples: [Sample], limits: Limits) -> List<Class> {
     })
 
     is_sunken = ground.any(edge => climbs_steeply(sample, edge, limits))
-    ahead = samples[at + 1..]
+    ahead = samples[at + 1..].filter(next => next.height - sample.height <= limits.headroom)
     nearby = ahead.first_items(ahead.count(next => not is_far_beyond(sample, next, limits)) + 1)
     open = open_ground(samples[..at], classes, limits)
     is_behind_obstacle = classes.find_last_where(class => class == :obstacle) is some(latest)
       and not open.any(each => is_far_beyond(samples[latest], each, limits))
 
-    is_doubtful = is_behind_obstacle or nearby.any(top => {
-      top.height - sample.height <= limits.headroom and climbs_steeply(sample, top, limits)
-    })
+    is_doubtful = is_behind_obstacle or nearby.any(top => climbs_steeply(sample, top, limits))
 
     excess = sample.height - expected_height(open, sample.range)
     if min(excess, sample.height - ground[ground.size - 1].height) > limits.headroom {

@@ -86,13 +86,12 @@ fn Guess.is_behind_obstacle(self, place: Sample) -> Bool {
 }
 
 fn Guess.is_foot_of_face(self, foot: Sample) -> Bool {
-  beyond = @returns.filter(each => is_before(foot, each))
-  next = beyond.filter(each => not @are_near(foot, each)).min_by(rank)
-  beyond.any(top => {
-    (@are_near(foot, top) or next == some(top))
-      and @is_steep(foot, top)
-      and top.height <= foot.height + @limits.headroom
+  beyond = @returns.filter(each => {
+    is_before(foot, each) and each.height <= foot.height + @limits.headroom
   })
+
+  next = beyond.filter(each => not @are_near(foot, each)).min_by(rank)
+  beyond.any(top => (@are_near(foot, top) or next == some(top)) and @is_steep(foot, top))
 }
 
 fn Guess.is_steep(self, foot: Sample, top: Sample) -> Bool {
