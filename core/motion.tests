@@ -31,18 +31,26 @@ test "a post stays put while the car drives in a circle" {
 }
 
 test "it agrees with undoing the motion in tiny steps, about all three axes" (seed: u64) {
+  expect_agreement_with_steps(seed)
+}
+
+test "so it does in a fast turn" { expect_agreement_with_steps(17362088196298912333) }
+
+fn expect_agreement_with_steps(seed: u64) {
   var rng = random.new(seed)
   velocity = List.filled_by(3, _ => 20.0 * rng.float() - 10.0)
   rate = List.filled_by(3, _ => 2.0 * rng.float() - 1.0)
 
+  // Each step goes by its midpoint. Going by its start would drift more than `is_at` allows.
   var x = 3.0, y = -2.0, z = 1.0
   tick = 0.125 / 10_000.0
   for _ in 0..10_000 {
-    (x, y, z) = (
-      x + tick * (velocity[0] + rate[1] * z - rate[2] * y),
-      y + tick * (velocity[1] + rate[2] * x - rate[0] * z),
-      z + tick * (velocity[2] + rate[0] * y - rate[1] * x),
-    )
+    mid_x = x + tick / 2.0 * (velocity[0] + rate[1] * z - rate[2] * y)
+    mid_y = y + tick / 2.0 * (velocity[1] + rate[2] * x - rate[0] * z)
+    mid_z = z + tick / 2.0 * (velocity[2] + rate[0] * y - rate[1] * x)
+    x += tick * (velocity[0] + rate[1] * mid_z - rate[2] * mid_y)
+    y += tick * (velocity[1] + rate[2] * mid_x - rate[0] * mid_z)
+    z += tick * (velocity[2] + rate[0] * mid_y - rate[1] * mid_x)
   }
 
   motion = Motion {
