@@ -120,6 +120,9 @@ What always does:
   height that's more than a millimeter over 1,000 km. It's accepted if no point is at (0, 0, 0) and
   all are within 1,000 km, given a direction, finite motion, and settings within their limits whose
   headroom is at least 2 mm more than the step.
+- A sweep is refused if there's no direction, the motion or the scanner's position isn't finite, the
+  scanner isn't above the road, the rounded headroom isn't more than the rounded step, or a setting
+  is outside its limits by as much as the unit that it's rounded to.
 
 To read the claims, start at `split` in roadsplit.stet and `keeps_rules` in core/wedges.stet. Their
 terms are in core/rules.stet, core/exact.stet and core/expected.stet.
@@ -129,7 +132,7 @@ terms are in core/rules.stet, core/exact.stet and core/expected.stet.
 - The motion correction, and so that something that stands still is reported in one place.
 - The choice of a point's wedge. That a finite point has a bearing is checked at run time.
 - That the order of the points makes no difference to their classes.
-- That bad settings and bad motion are refused, and which problem a refusal names.
+- Which problem a refusal names.
 - That core/exact.stet says what NOTES.md does. core/model.tests is written from the notes, and
   searches for the one answer that they allow. Classes and clear distances also have plain versions.
 - That the rules suit real streets. tests/streets.tests builds streets whose answers it knows, and

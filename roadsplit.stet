@@ -119,6 +119,13 @@ export fn split(
 
   claim if succeeds { are_measurements(old points, moved, settings, 1e6 + 0.001) }
 
+  // **Bad settings and bad motion are refused.**
+  claim if succeeds {
+    directions.size > 0 and are_valid_once_rounded(settings, motion)
+  }
+
+  claim if succeeds { settings.limits().step < settings.limits().headroom }
+
   // **It never hangs.**
   claim terminates
 
@@ -200,13 +207,24 @@ fn report(measured: Clearance) -> Direction {
 
 // The headroom needs 2 mm to be sure that it's still more than the step once both are rounded.
 spec fn are_valid(settings: Settings, motion: Motion) -> Bool {
-  every vector in [settings.scanner, motion.velocity, motion.turn_rate] {
-    vector.x.is_finite() and vector.y.is_finite() and vector.z.is_finite()
-  }
-    and settings.scanner.z > 0.0
+  is_real_car(settings.scanner, motion)
     and 0.0 <= settings.slope_limit <= 1000.0
     and 0.0 <= settings.step_allowance <= 1e6
     and settings.step_allowance + 0.002 <= settings.headroom <= 1e6
+}
+
+// No setting is outside its limits by as much as the unit that it's rounded to.
+spec fn are_valid_once_rounded(settings: Settings, motion: Motion) -> Bool {
+  is_real_car(settings.scanner, motion)
+    and -0.000001 < settings.slope_limit < 1000.000001
+    and -0.001 < settings.step_allowance < 1e6 + 0.001
+    and -0.001 < settings.headroom < 1e6 + 0.001
+}
+
+spec fn is_real_car(scanner: Vector, motion: Motion) -> Bool {
+  scanner.z > 0.0 and every vector in [scanner, motion.velocity, motion.turn_rate] {
+    vector.x.is_finite() and vector.y.is_finite() and vector.z.is_finite()
+  }
 }
 
 // No point is at (0, 0, 0), and once they're corrected all are finite and within `meters`.
