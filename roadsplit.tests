@@ -210,3 +210,31 @@ test "a far bumper isn't ground under a gantry, any more than in the open" {
   expect ahead == Direction { verdict: :blocked, clear_distance: 30.0, obstacle_distance: 40.0 }
   expect ahead == split_ahead(bumper_and_window).1
 }
+
+// The tests below record today's answers to the open questions in NOTES.md.
+
+test "a steep rise from one wedge to the next isn't seen" {
+  // These are 20 cm apart, and the second is a meter higher.
+  road = Point { x: 20.0, y: 0.1, z: -2.0, time: 0.0, id: 0 }
+  var points = [road, Point { ..road, y: 0.3, z: -1.0 }], directions = [Direction {}; 360]
+  expect split(car, Motion {}, edit points, edit directions).ground == 2
+}
+
+test "a direction is clear through a car that only one beam hits" {
+  (classes, ahead) = split_ahead([(47.0, 0.0), (60.0, 0.85), (67.0, 0.0)])
+  expect classes == [:ground, :ground, :ground]
+  expect ahead == Direction { verdict: :clear, clear_distance: 67.0 }
+}
+
+test "on a climb, what's low can be overhead within a short run of the first obstacle" {
+  expect split_ahead([(46.0, 0.0), (53.5, 0.4), (54.0, 2.8), (63.0, 0.85)]).0
+    == [:ground, :obstacle, :overhead, :obstacle]
+  expect split_ahead([(10.0, 0.0), (20.0, 1.0), (20.9, 3.55), (20.901, 3.51)]).0
+    == [:ground, :ground, :obstacle, :overhead]
+}
+
+test "noise in the range of a face can decide whether what's before it is ground" {
+  (top_range, clear) = each((45.99, F32(36.0)), (46.01, F32(46.0)))
+  (_, ahead) = split_ahead([(36.0, 0.0), (43.0, 0.65), (46.0, 1.05), (top_range, 1.6)])
+  expect ahead.verdict == :blocked and ahead.clear_distance == clear
+}
