@@ -52,7 +52,8 @@ out/roadsplit.h describes every field and failure.
   that was seen before any obstacle, and is 0 if there was none. A blocked one also has an
   `obstacle_distance`. Pass the array zeroed or as a call left it, since garbage in it aborts.
 - **Calls** keep no state, so threads can make them at once. A sweep of 200,000 points takes about
-  12 ms on one core. A call borrows under 100 bytes a point from malloc, and aborts if it can't.
+  12 ms on one core. A call borrows about 80 bytes a point from malloc, or up to 150 if they're all
+  in one wedge, and 50 to 100 a direction. It aborts if it can't.
 
 ## What one sweep can't show
 
@@ -60,31 +61,40 @@ Slopes are measured between returns, along a wedge, to the millimeter. So a dist
 one beam hits can look like a gentle rise and pass for ground, and so can a bank that a wedge crosses
 at a slant. The road between two ground returns, and before the first, is taken to be there. The
 tests use 64 beams and wedges of one degree. With those, a 20 cm platform starts to be missed at
-about 14 m, a 30 cm one at 22 m, a trench 1 m wide at 6 m and one 2 m wide at 11 m.
+about 14 m, a 30 cm one at 22 m, a trench 1 m wide at 6 m and one 2 m wide at 11 m. A car
+1.4 m high starts to be missed at about 56 m, and **its direction can then be clear through it.**
+
+A wedge is taken to be level from side to side, so wide ones make obstacles of a hill that they cross
+at a slant. An open 10% hill needs about 180 directions, and a 14% one blocks a few even of 360.
 
 Nor can one sweep always tell a car on a hill from a bridge. The road under a return is *hidden* if
 no ground in its wedge is farther out, and the return is more than a *short run* beyond the wedge's
 nearest obstacle. A short run is the step allowance divided by the slope limit (1 m above). Such a
 return is overhead only if it's also more than the headroom above a road that climbs at the slope
 limit from the wedge's last ground, or from under the car if there's none. One that fails just that
-test is an obstacle. This leaves two limits:
+test is an obstacle. This leaves three limits:
 
 - A real bridge behind an obstacle may be called an obstacle, if no road is seen beyond it.
 - Where no obstacle comes first, a hill that starts beyond the last ground seen can still pass for
   overhead, and so can whatever stands on it.
+- Up to a short run beyond the nearest obstacle, the road isn't hidden. So on a climb, a low bridge
+  there can pass for overhead, and so can a part of that obstacle that's low enough to hit.
 
-The road is also expected to go on as it was going, which NOTES.md defines. That can make an obstacle
-of what isn't one:
+The road is also expected to go on as it was going, which NOTES.md defines. That can mislead:
 
-- A bridge after a climb has to clear that climb going on, even if the road beyond it is lower.
-- A hill that starts within 5 m before an obstacle may not be followed behind it.
+- A bridge after a climb has to clear that climb going on, even if the road beyond it is lower. If it
+  doesn't, it's an obstacle, or if only one beam hits it, it may be ground that's called clear.
+- A hill may not be followed behind an obstacle, unless 5 m of it were seen before that. Far out,
+  where returns are sparse, that includes hills that start 15 m before the obstacle.
+- A descent is expected to level out, so the lowest return of a car on it may be ground.
 
 ## What's proved
 
 All of this is proved of `split`, the function that C++ calls, for every sweep. It's about the points
 once they're corrected, in the wedges that they're put in. Those two steps are only tested. The rules
 compare ranges, heights and settings that are rounded to the nearest millimeter, and a slope limit
-that's rounded to the nearest millionth.
+that's rounded to the nearest millionth. Ground and obstacles here are the points that get those
+classes, which the section above shows can differ from the real ones.
 
 What never happens:
 
@@ -132,6 +142,7 @@ terms are in core/rules.stet, core/exact.stet and core/expected.stet.
 - The motion correction, and so that something that stands still is reported in one place.
 - The choice of a point's wedge. That a finite point has a bearing is checked at run time.
 - That the order of the points makes no difference to their classes.
+- That an overhead return with room under it for all of its wedge changes no other class or distance.
 - Which problem a refusal names.
 - That core/exact.stet says what NOTES.md does. core/model.tests is written from the notes, and
   searches for the one answer that they allow. Classes and clear distances also have plain versions.
