@@ -130,15 +130,24 @@ test "no numbers at all make it panic or lose a point" (motion: Motion, sweep: L
 
 // Splits returns that are straight ahead of a parked car, each given as a distance and a height
 // above the road. Returns their classes, in the order given, and what's said of that direction.
-fn split_ahead(returns: [(F64, F64)]) -> (List<Class>, Direction) {
-  parked = Settings { ..car, scanner: Vector { z: 1.8 } }
-  var points = List<Point>(), directions = [Direction {}; 360]
+fn split_ahead(returns: [(F64, F64)], scanner_height: F64 = 1.8) -> (List<Class>, Direction) {
+  split_points(points_ahead(returns, scanner_height), scanner_height, Motion {})
+}
+
+fn points_ahead(returns: [(F64, F64)], scanner_height: F64) -> List<Point> {
+  var points = List<Point>()
   for id, (distance, height) in returns {
-    z = F32(height - parked.scanner.z)
+    z = F32(height - scanner_height)
     points.push(Point { x: F32(distance), y: 0.0, z, time: 0.0, id: u32(id) })
   }
 
-  counts = split(parked, Motion {}, edit points, edit directions)
+  points
+}
+
+fn split_points(sweep: [Point], scanner_height: F64, motion: Motion) -> (List<Class>, Direction) {
+  settings = Settings { ..car, scanner: Vector { z: scanner_height } }
+  var points = copy sweep, directions = [Direction {}; 360]
+  counts = split(settings, motion, edit points, edit directions)
   var classes = List.filled(points.size, Class.obstacle)
   for point in points.first_items(counts.ground) { classes[point.id] = :ground }
   for point in points.last_items(counts.overhead) { classes[point.id] = :overhead }
@@ -211,6 +220,56 @@ test "a far bumper isn't ground under a gantry, any more than in the open" {
   expect ahead == split_ahead(bumper_and_window).1
 }
 
+fn clear_for(clear_distance: F32) -> Direction { Direction { verdict: :clear, clear_distance } }
+
+fn blocked(clear_distance: F32, obstacle_distance: F32) -> Direction {
+  Direction { verdict: :blocked, clear_distance, obstacle_distance }
+}
+
+test "a stopped car blocks its direction if one beam hits it and the next passes under it" {
+  stopped: List<(F64, F64)> = [(47.0, 0.0), (60.0, 0.85), (67.0, 0.0)]
+  expect split_ahead(stopped) == ([:ground, :obstacle, :ground], blocked(47.0, 60.0))
+  expect split_ahead(stopped + [(62.0, 0.85)])
+    == ([:ground, :obstacle, :ground, :obstacle], blocked(47.0, 60.0))
+}
+
+test "a beam has to pass more than a step below, from wherever the scanner is" {
+  (scanner, at_step, past_step) = each((1.8, 0.45, 0.451), (3.0, 0.65, 0.651))
+  expect split_ahead([(40.0, 0.0), (50.0, at_step), (60.0, 0.0)], scanner)
+    == ([:ground, :ground, :ground], clear_for(60.0))
+  expect split_ahead([(40.0, 0.0), (50.0, past_step), (60.0, 0.0)], scanner)
+    == ([:ground, :obstacle, :ground], blocked(40.0, 50.0))
+}
+
+test "a beam goes from the scanner at time 0 to the corrected return" {
+  (height, class, ahead) =
+    each((0.45, Class.ground, clear_for(60.0)), (0.451, Class.obstacle, blocked(40.0, 50.0)))
+  measured = points_ahead([(42.0, 0.0), (52.0, height), (62.0, 0.0)], 1.8)
+  sweep = measured.map(point => Point { ..point, time: -0.125 })
+  expect split_points(sweep, 1.8, Motion { velocity: Vector { x: 16.0 } })
+    == ([:ground, class, :ground], ahead)
+}
+
+test "a bridge after a crest isn't ground if the road is seen under it" {
+  crest: List<(F64, F64)> = [(10.0, 0.0), (20.0, 1.0), (100.0, 1.0)]
+  expect split_ahead(crest) == ([:ground, :ground, :ground], clear_for(100.0))
+  expect split_ahead(crest + [(60.0, 6.0)])
+    == ([:ground, :ground, :ground, :obstacle], blocked(20.0, 60.0))
+  expect split_ahead(crest + [(60.0, 7.501)])
+    == ([:ground, :ground, :ground, :overhead], clear_for(100.0))
+}
+
+test "a reflection from under a puddle leaves the level road before it as ground" {
+  expect split_ahead([(10.0, 0.0), (15.0, 0.0), (20.0, 0.0), (30.0, -3.6)])
+    == ([:ground, :ground, :ground, :obstacle], blocked(20.0, 30.0))
+}
+
+test "a beam in the next wedge doesn't pass under a car" {
+  var sweep = points_ahead([(47.0, 0.0), (60.0, 0.85), (67.0, 0.0)], 1.8)
+  sweep[2].y = 1.2
+  expect split_points(sweep, 1.8, Motion {}) == ([:ground, :ground, :ground], clear_for(60.0))
+}
+
 // The tests below record today's answers to the open questions in NOTES.md.
 
 test "a steep rise from one wedge to the next isn't seen" {
@@ -218,12 +277,6 @@ test "a steep rise from one wedge to the next isn't seen" {
   road = Point { x: 20.0, y: 0.1, z: -2.0, time: 0.0, id: 0 }
   var points = [road, Point { ..road, y: 0.3, z: -1.0 }], directions = [Direction {}; 360]
   expect split(car, Motion {}, edit points, edit directions).ground == 2
-}
-
-test "a direction is clear through a car that only one beam hits" {
-  (classes, ahead) = split_ahead([(47.0, 0.0), (60.0, 0.85), (67.0, 0.0)])
-  expect classes == [:ground, :ground, :ground]
-  expect ahead == Direction { verdict: :clear, clear_distance: 67.0 }
 }
 
 test "on a climb, what's low can be overhead within a short run of the first obstacle" {
