@@ -73,5 +73,6 @@ README.md says what a *short run* is, and when the road is *hidden*.
   that stretch, it's taken for a hole, and the clear distance ends at that ground.
 - A point's wedge and distance are from where the scanner is at time 0. The order of the points makes
   no difference to their classes.
-- Lengths are rounded to millimeters and the slope limit to millionths. Lengths over 1,000 km and a
-  slope limit over 1,000 are refused, so that the arithmetic on them is exact.
+- Lengths, including the scanner's height, are rounded to millimeters, and the slope limit to
+  millionths. Lengths that are then over 1,000 km and a slope limit over 1,000 are refused, so that
+  the arithmetic on them is exact.

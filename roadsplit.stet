@@ -43,7 +43,7 @@ pub data Direction {
 pub type Problem =
   // There has to be at least one direction.
   | no_directions
-  // The scanner's position has to be finite, and above the road.
+  // The scanner's position has to be finite, and above the road by at most 1,000 km.
   | bad_scanner
   // The slope limit has to be from 0 to 1,000.
   | bad_slope_limit
@@ -184,12 +184,14 @@ fn Settings.limits(self) -> Limits fails Problem {
   claim if succeeds { (F64(result.slope) - @slope_limit * 1e6).abs() <= 0.501 }
   claim if succeeds { is_nearest_millimeter(result.step, @step_allowance) }
   claim if succeeds { is_nearest_millimeter(result.headroom, @headroom) }
+  claim if succeeds { is_nearest_millimeter(result.scanner_height, @scanner.z) }
 
+  scanner_height = to_length(@scanner.z) else fail :bad_scanner
   slope = (@slope_limit * F64(slope_scale)).round().to_int(0, max_slope) else fail :bad_slope_limit
   step = to_length(@step_allowance) else fail :bad_step_allowance
   headroom = to_length(@headroom) else fail :bad_headroom
   if headroom <= step { fail :bad_headroom }
-  Limits { slope, step, headroom }
+  Limits { slope, step, headroom, scanner_height }
 }
 
 fn report(measured: Clearance) -> Direction {
@@ -208,6 +210,7 @@ fn report(measured: Clearance) -> Direction {
 // The headroom needs 2 mm to be sure that it's still more than the step once both are rounded.
 spec fn are_valid(settings: Settings, motion: Motion) -> Bool {
   is_real_car(settings.scanner, motion)
+    and settings.scanner.z <= 1e6
     and 0.0 <= settings.slope_limit <= 1000.0
     and 0.0 <= settings.step_allowance <= 1e6
     and settings.step_allowance + 0.002 <= settings.headroom <= 1e6
@@ -216,6 +219,7 @@ spec fn are_valid(settings: Settings, motion: Motion) -> Bool {
 // No setting is outside its limits by as much as the unit that it's rounded to.
 spec fn are_valid_once_rounded(settings: Settings, motion: Motion) -> Bool {
   is_real_car(settings.scanner, motion)
+    and settings.scanner.z < 1e6 + 0.001
     and -0.000001 < settings.slope_limit < 1000.000001
     and -0.001 < settings.step_allowance < 1e6 + 0.001
     and -0.001 < settings.headroom < 1e6 + 0.001

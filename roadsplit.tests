@@ -87,6 +87,14 @@ test "a scanner that's on the road, or nowhere, is refused" {
   expect_refusal(:bad_scanner, Settings { ..car, scanner }, Motion {}, street())
 }
 
+test "a scanner can be up to 1,000 km above the road, and no higher" {
+  (accepted, refused) = each((0.0001, 1.001e6), (1e6, 1e6 + 0.001))
+  expect split_ahead([(10.0, 0.0)], accepted) == ([:ground], clear_for(10.0))
+
+  sweep = points_ahead([(10.0, 0.0)], refused)
+  expect_refusal(:bad_scanner, Settings { ..car, scanner: Vector { z: refused } }, Motion {}, sweep)
+}
+
 test "bad motion is refused" {
   bad = Vector { y: each(F64.nan(), F64.infinity()) }
   expect_refusal(:bad_motion, car, Motion { velocity: bad }, street())

@@ -3,7 +3,7 @@
 import random
 import ./profile { Limits, Sample }
 
-pub const road_limits = Limits { slope: 150_000, step: 150, headroom: 2500 }
+pub const road_limits = Limits { slope: 150_000, step: 150, headroom: 2500, scanner_height: 1800 }
 
 // Makes a profile from pairs of a range and a height.
 pub fn profile_of(pairs: [(Int, Int)]) -> List<Sample> {
@@ -16,6 +16,7 @@ pub fn random_limits(edit rng: random.Rng) -> Limits {
     slope: 50_000 * rng.below(8),
     step: 50 * rng.below(5),
     headroom: 500 * (1 + rng.below(5)),
+    scanner_height: 500 * rng.below(8),
   }
 }
 
@@ -34,7 +35,7 @@ pub fn rough_profile(edit rng: random.Rng) -> List<Sample> {
 
 // A short run is a meter, and the headroom is only three steps, so that a few returns can bring
 // several rules into play at once.
-pub const tight_limits = Limits { slope: 100_000, step: 100, headroom: 300 }
+pub const tight_limits = Limits { slope: 100_000, step: 100, headroom: 300, scanner_height: 1000 }
 
 // Makes a few returns on or near a road that keeps to `tight_limits`, at whole short runs and half
 // steps.

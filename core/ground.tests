@@ -310,7 +310,7 @@ test "seeing every return twice changes no class" (seed: u64) {
 
 test "a repeated obstacle stays one even if no slope is allowed" {
   samples = profile_of([(0, 3902), (1_000_000_000, 781_266_608), (1_000_000_000, 781_266_608)])
-  limits = Limits { slope: 0, step: 3902, headroom: 862_706 }
+  limits = Limits { slope: 0, step: 3902, headroom: 862_706, scanner_height: 1800 }
   expect classify(samples, limits) == [:ground, :obstacle, :obstacle]
   expect classify_plainly(samples, limits) == [:ground, :obstacle, :obstacle]
 }

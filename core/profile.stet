@@ -23,7 +23,8 @@ pub const under_car = Sample { range: 0, height: 0 }
 
 pub type Class = ground | obstacle | overhead
 
-pub data Limits { slope: Slope, step: Length, headroom: Length }
+// The settings that a profile is judged by.
+pub data Limits { slope: Slope, step: Length, headroom: Length, scanner_height: Length }
 
 // Whether a rise is both taller than the step allowance and steeper than the slope limit.
 pub fn Limits.is_too_steep(self, rise: Difference, run: Difference) -> Bool {
