@@ -78,7 +78,7 @@ export fn split(
   }
 
   // **The groups and the distances keep every wedge's rules,** on steep ground, clear stretches,
-  // headroom, bridges and open road.
+  // what a beam passes under, headroom, bridges and open road.
   claim if succeeds {
     any spots: List<Spot>, found: Survey {
       spots.size == moved.size

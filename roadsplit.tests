@@ -1,3 +1,5 @@
+import random
+
 const car = Settings {
   scanner: Vector { x: 1.0, z: 2.0 },
   slope_limit: 0.15,
@@ -276,6 +278,22 @@ test "a beam in the next wedge doesn't pass under a car" {
   var sweep = points_ahead([(47.0, 0.0), (60.0, 0.85), (67.0, 0.0)], 1.8)
   sweep[2].y = 1.2
   expect split_points(sweep, 1.8, Motion {}) == ([:ground, :ground, :ground], clear_for(60.0))
+}
+
+test "no direction is clear through something that the road was seen under" (seed: u64) {
+  var rng = random.new(seed)
+  scanner = 1.0 + 2.0 * rng.float()
+  distance = F64(10 + rng.below(100))
+  height = 0.2 + 2.3 * rng.float()
+
+  // One beam hits it. Another goes through the gap under it, and on to the road.
+  gap = min(height - 0.16, scanner) * (0.1 + 0.8 * rng.float())
+  var returns: List<(F64, F64)> = [(distance, height), (distance * scanner / (scanner - gap), 0.0)]
+  for _ in 0..rng.below(4) { returns.push((1.0 + 2.0 * distance * rng.float(), 0.0)) }
+
+  (classes, ahead) = split_ahead(returns, scanner)
+  expect classes[0] == :obstacle and classes[1..].all(class => class == :ground)
+  expect ahead.obstacle_distance == F32(distance) and ahead.clear_distance <= F32(distance)
 }
 
 // The tests below record today's answers to the open questions in NOTES.md.

@@ -67,14 +67,14 @@ pub proof fn bridges_follow_rule(samples: [Sample], limits: Limits) {
   prove every at, sample in samples {
     (outward[at] is :overhead)
       == (sample.height - ground_before(at, samples, outward).height > limits.headroom
-        and exact.clears_expected_ground(sample, samples, limits))
+        and exact.clears_expected_ground(sample, limits.headroom, samples, limits))
   } by {
     overhead_on_way_out(at, samples, limits)
   }
 
   prove every at, sample in samples {
     if rules.is_level_before(at, samples, classes) and sample.height > limits.headroom {
-      exact.clears_expected_ground(sample, samples, limits)
+      exact.clears_expected_ground(sample, limits.headroom, samples, limits)
     }
   } by {
     level_road_is_expected_to_stay_level(at, samples, limits)
@@ -88,7 +88,7 @@ proof fn overhead_on_way_out(at: Int, samples: [Sample], limits: Limits) {
 
   claim (outward[at] is :overhead)
     == (samples[at].height - ground_before(at, samples, outward).height > limits.headroom
-      and exact.clears_expected_ground(samples[at], samples, limits))
+      and exact.clears_expected_ground(samples[at], limits.headroom, samples, limits))
 
   earlier_classes_stay(at + 1, samples.size, samples, limits)
   if at > 0 and samples[at] == samples[at - 1] { overhead_on_way_out(at - 1, samples, limits) }
@@ -104,7 +104,7 @@ proof fn earlier_classes_stay(fewer: Int, count: Int, samples: [Sample], limits:
 proof fn level_road_is_expected_to_stay_level(at: Int, samples: [Sample], limits: Limits) {
   require 0 <= at < samples.size
   claim if rules.is_level_before(at, samples, classes_of(samples, limits)) {
-    exact.clears_expected_ground(samples[at], samples, limits)
+    exact.clears_expected_ground(samples[at], limits.headroom, samples, limits)
       == (samples[at].height > limits.headroom)
   }
 

@@ -46,7 +46,7 @@ pub spec fn bridges_are_overhead(samples: [Sample], classes: [Class], limits: Li
   every at, sample in samples {
     has_room_under = sample.height - ground_before(at, samples, classes).height > limits.headroom
       and rules.next_ground_is_below(samples, classes, at, sample.height - limits.headroom)
-      and clears_expected_ground(sample, samples, limits)
+      and clears_expected_ground(sample, limits.headroom, samples, limits)
 
     if rules.has_ground_beyond(sample, samples, classes) {
       (classes[at] is :overhead) == has_room_under
@@ -54,10 +54,26 @@ pub spec fn bridges_are_overhead(samples: [Sample], classes: [Class], limits: Li
   }
 }
 
-// Whether `sample` is more than the headroom above the ground that's expected on first reaching it.
-pub spec fn clears_expected_ground(sample: Sample, samples: [Sample], limits: Limits) -> Bool {
+// No ground that a beam passes under is more than a step above the expected ground.
+pub spec fn no_ground_floats(samples: [Sample], classes: [Class], limits: Limits) -> Bool {
+  require classes.size == samples.size
+
+  every at, sample in samples {
+    if classes[at] is :ground and rules.has_beam_under(sample, samples, limits) {
+      not clears_expected_ground(sample, limits.step, samples, limits)
+    }
+  }
+}
+
+// Whether `sample` is more than `margin` above the ground that's expected on first reaching it.
+pub spec fn clears_expected_ground(
+  sample: Sample,
+  margin: Int,
+  samples: [Sample],
+  limits: Limits,
+) -> Bool {
   earlier = outward_classes(samples.find(sample) else 0, samples, limits)
-  expected.is_above(sample, limits.headroom, passed_in(samples, earlier).open_ground(limits))
+  expected.is_above(sample, margin, passed_in(samples, earlier).open_ground(limits))
 }
 
 // The classes that the first `count` samples get on the way out.

@@ -18,6 +18,12 @@ pub fn classify(samples: [Sample], limits: Limits) -> List<Class> {
   claim rules.no_ground_towers(samples, result, limits)
   claim rules.ground_is_drivable(samples, result, limits)
 
+  // **No beam passes under a rise in the ground.**
+  claim if is_in_order(samples) { exact.no_ground_floats(samples, result, limits) }
+  claim if is_in_order(samples) {
+    rules.barriers_over_level_road_are_obstacles(samples, result, limits)
+  }
+
   // **Nothing low is overhead.**
   claim rules.overhead_clears_ground_before(samples, result, limits)
   claim rules.overhead_clears_ground_after(samples, result, limits)

@@ -23,6 +23,17 @@ pub spec fn are_near(a: Sample, b: Sample, limits: Limits) -> Bool {
   limits.slope * (a.range - b.range).abs() <= limits.step * slope_scale
 }
 
+// Whether the line from the scanner to `far` is more than a step below `near`, on its way there.
+// Both heights are multiplied by the range of `far`, so that nothing is rounded.
+pub spec fn beam_passes_under(far: Sample, near: Sample, limits: Limits) -> Bool {
+  beam = limits.scanner_height * far.range + (far.height - limits.scanner_height) * near.range
+  near.range < far.range and beam < (near.height - limits.step) * far.range
+}
+
+pub spec fn has_beam_under(sample: Sample, samples: [Sample], limits: Limits) -> Bool {
+  any far in samples { beam_passes_under(far, sample, limits) }
+}
+
 // No ground towers over any return, of whatever class.
 pub spec fn no_ground_towers(samples: [Sample], classes: [Class], limits: Limits) -> Bool {
   every at, class in classes {
@@ -161,6 +172,24 @@ pub spec fn bridges_over_level_road_are_overhead(
       and next_ground_is_below(samples, classes, at, sample.height - limits.headroom)
 
     if is_bridge { classes[at] is :overhead }
+  }
+}
+
+// After level road, what a beam passes under is an obstacle, if the car could go neither over it
+// nor under it.
+pub spec fn barriers_over_level_road_are_obstacles(
+  samples: [Sample],
+  classes: [Class],
+  limits: Limits,
+) -> Bool {
+  require classes.size == samples.size
+
+  every at, sample in samples {
+    is_barrier = is_level_before(at, samples, classes)
+      and limits.step < sample.height <= limits.headroom
+      and has_beam_under(sample, samples, limits)
+
+    if is_barrier { classes[at] is :obstacle }
   }
 }
 

@@ -187,6 +187,9 @@ spec fn keeps_profile_rules(
 
   require classes.size == samples.size
 
+  no_ground_floats = exact.no_ground_floats(samples, classes, limits)
+    and rules.barriers_over_level_road_are_obstacles(samples, classes, limits)
+
   nothing_low_is_overhead = rules.overhead_clears_ground_before(samples, classes, limits)
     and rules.overhead_clears_ground_after(samples, classes, limits)
     and rules.overhead_clears_hidden_road(samples, classes, limits)
@@ -202,7 +205,8 @@ spec fn keeps_profile_rules(
   is_exact = classes == exact.classes_of(samples, limits)
     and exact.is_clearance(clearance, samples, classes, limits)
 
-  nothing_low_is_overhead
+  no_ground_floats
+    and nothing_low_is_overhead
     and bridges_are_overhead
     and open_road_is_clear
     and is_exact

@@ -158,6 +158,22 @@ static void a_car_on_a_hidden_hill_is_not_overhead() {
   }
 }
 
+// From 56 m, only one beam may hit the back of the car, and the next passes under it.
+static void the_road_is_not_clear_through_a_stopped_car_or_a_boom() {
+  for (double speed : {0, 20}) {
+    const sim::Car car = {.speed = speed};
+    const auto is_blocked_by = [&](const sim::Box &box) {
+      const roadsplit_Direction ahead = Split({.boxes = {box}}, car).directions[0];
+      const double distance = box.low[0] - car.settings.scanner.x;
+      return ahead.verdict == roadsplit_Verdict_blocked &&
+             std::abs(ahead.obstacle_distance.value - distance) < 0.03;
+    };
+
+    for (double x = 20; x <= 72; ++x) CHECK(is_blocked_by({{x, -0.9, 0.3}, {x + 4.5, 0.9, 1.4}}));
+    for (double x = 57; x <= 59; ++x) CHECK(is_blocked_by({{x, -3, 0.9}, {x + 0.1, 3, 1.1}}));
+  }
+}
+
 static void directions_with_no_returns_are_unknown() {
   const Split half({.road = {{3, 0}, {200, 0}}, .boxes = {}}, swerving);
   CHECK(half.directions[0].verdict == roadsplit_Verdict_clear);
@@ -211,6 +227,7 @@ int main() {
   the_road_is_not_clear_across_a_trench();
   only_a_low_bridge_blocks_the_road();
   a_car_on_a_hidden_hill_is_not_overhead();
+  the_road_is_not_clear_through_a_stopped_car_or_a_boom();
   directions_with_no_returns_are_unknown();
   a_refused_sweep_is_untouched();
   threads_can_split_at_once();
