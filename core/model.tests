@@ -104,6 +104,13 @@ fn Guess.are_near(self, a: Sample, b: Sample) -> Bool {
 
 fn Guess.climb_over(self, run: Int) -> Int { run * @limits.slope / 1_000_000 }
 
+// Whether the beam to `far` passes under `near`. It's below a whole number just if its floor is.
+pub fn is_seen_under(far: Sample, near: Sample, limits: Limits) -> Bool {
+  if far.range <= near.range { return false }
+  climb = ((far.height - limits.scanner_height) * near.range).floor_div(far.range)
+  limits.scanner_height + climb < near.height - limits.step
+}
+
 fn is_before(a: Sample, b: Sample) -> Bool { rank(a) < rank(b) }
 
 fn rank(place: Sample) -> (Int, Int) { (place.range, place.height) }

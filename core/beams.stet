@@ -1,0 +1,85 @@
+// Finds the returns that a beam passes under, on its way to a farther one.
+//
+// Every beam starts at the scanner, so no two cross. Of those that go past a return, the one that's
+// aimed lowest stands for them all, and one walk inward is enough.
+
+import ./profile { Limits, Sample, is_outward }
+import ./rules { beam_passes_under, has_beam_under }
+
+// Says for each sample whether a beam passes under it.
+pub fn find_undercut(samples: [Sample], limits: Limits) -> List<Bool> {
+  proved require is_outward(samples)
+  claim result.size == samples.size
+  claim every at, sample in samples { result[at] == has_beam_under(sample, samples, limits) }
+
+  var undercut = List.filled(samples.size, false)
+  var beyond = samples.size, lowest = samples.size - 1  // The lowest beam of `samples[beyond..]`.
+  for at, sample in reverse samples {
+    invariant undercut.size == samples.size and at <= beyond <= samples.size
+    invariant every done in at..samples.size {
+      undercut[done] == has_beam_under(samples[done], samples, limits)
+    }
+
+    invariant beyond == samples.size or (at < beyond and samples[at].range < samples[beyond].range)
+    invariant is_lowest_beam(lowest, samples, beyond, limits)
+
+    while samples[beyond - 1].range > sample.range {
+      invariant at < beyond <= samples.size
+      invariant every far in beyond..samples.size { sample.range < samples[far].range }
+      invariant is_lowest_beam(lowest, samples, beyond, limits)
+
+      beyond -= 1
+      if is_aimed_lower(samples[beyond], samples[lowest], limits) {
+        prove every far in beyond + 1..samples.size {
+          not is_aimed_lower(samples[far], samples[beyond], limits)
+        } by {
+          aims_are_ordered(samples[beyond], samples[lowest], samples[far], limits)
+        }
+
+        lowest = beyond
+      }
+    }
+
+    undercut[at] = passes_under(samples[lowest], sample, limits)
+    prove every far in beyond..samples.size {
+      if beam_passes_under(samples[far], sample, limits) { undercut[at] }
+    } by {
+      lower_beam_passes_under_too(samples[lowest], samples[far], sample, limits)
+    }
+  }
+
+  undercut
+}
+
+fn passes_under(far: Sample, near: Sample, limits: Limits) -> Bool {
+  claim result == beam_passes_under(far, near, limits)
+
+  near.range < far.range
+    and rise_to(far, limits) * near.range < (rise_to(near, limits) - limits.step) * far.range
+}
+
+fn is_aimed_lower(a: Sample, b: Sample, limits: Limits) -> Bool {
+  rise_to(a, limits) * b.range < rise_to(b, limits) * a.range
+}
+
+fn rise_to(sample: Sample, limits: Limits) -> Int { sample.height - limits.scanner_height }
+
+// With no samples from `from` on, the last one stands in.
+spec fn is_lowest_beam(lowest: Int, samples: [Sample], from: Int, limits: Limits) -> Bool {
+  require from >= 0
+
+  min(from, samples.size - 1) <= lowest < samples.size and every far in from..samples.size {
+    not is_aimed_lower(samples[far], samples[lowest], limits)
+  }
+}
+
+proof fn aims_are_ordered(low: Sample, middle: Sample, high: Sample, limits: Limits) {
+  require middle.range > 0
+  require is_aimed_lower(low, middle, limits), not is_aimed_lower(high, middle, limits)
+  claim not is_aimed_lower(high, low, limits)
+}
+
+proof fn lower_beam_passes_under_too(low: Sample, high: Sample, near: Sample, limits: Limits) {
+  require near.range < low.range, not is_aimed_lower(high, low, limits)
+  claim if beam_passes_under(high, near, limits) { beam_passes_under(low, near, limits) }
+}
