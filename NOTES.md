@@ -6,20 +6,16 @@ Returns are given as (range, height) in meters, with README.md's settings and 64
    that the ground is followed in each wedge, and today only that is done. So a 30% bank that wedges
    cross at a slant has ground points 9 m up it. Comparing neighboring wedges would catch that, but
    needs a rule that keeps a road beside a drop as ground.
-2. Should a return be ground if a beam passed under it? Today (47, 0), a stopped car at (60, 0.85)
-   and the road seen under it at (67, 0) are all ground, so the direction is clear for 67 m, through
-   the car. On level road that happens with a car at 56 to 61 m. Using the lines of sight would block
-   it, but would go beyond judging a rise by the returns.
-3. Should the road count as hidden from the nearest obstacle on, and not only a short run beyond it?
+2. Should the road count as hidden from the nearest obstacle on, and not only a short run beyond it?
    Today, after (46, 0), a hill at (53.5, 0.4) is an obstacle, and a bridge just 2.4 m over it at
    (54, 2.8) is overhead. And after (10, 0) and (20, 1), a beam at (20.9, 3.55) is an obstacle, but
    a lower part of it at (20.901, 3.51) is overhead. Both directions are blocked, but a tracker that
    drops overhead points loses those. The change would make obstacles of the tops of many walls.
-4. Should the search for a face take in all of the next thing that's hit? Today it takes one return,
+3. Should the search for a face take in all of the next thing that's hit? Today it takes one return,
    so noise can decide. After (36, 0), a pickup at (43, 0.65) and (46, 1.05) is ground if its cab's
    top is at (46.01, 1.6), and an obstacle if that's at (45.99, 1.6). The direction is blocked either
    way, after 46 m or 36 m. The change would also make obstacles of more hills that lead up to a car.
-5. Is it all right that an uninitialized array of directions can abort the program? The C interface
+4. Is it all right that an uninitialized array of directions can abort the program? The C interface
    tests each verdict on the way in. Avoiding that would change the interface, to return the
    directions or to hold each verdict as a plain number.
 
@@ -39,13 +35,17 @@ Returns are given as (range, height) in meters, with README.md's settings and 64
    the expected ground at its range. That holds behind an obstacle too. A climb is expected to go
    on, even if the road beyond is lower. So with 2.5 m of headroom, after ground that's 0 m high at
    10 m and 1 m high at 20 m, a bridge at 60 m has to be more than 7.5 m high.
+10. Nothing that a beam passed under is ground, if it's more than a step above the expected ground.
+11. Open road that no beam passes under is all ground, and clear to its last return.
 
-Rules 2, 4, 5 and 9 go by the returns of one wedge, as below. README.md says what those can't show.
+Rules 2, 4, 5 and 9 to 11 go by the returns of one wedge, as below. README.md says what those can't
+show.
 
 ## Other rules
-README.md says what a *short run* is, and when the road is *hidden*.
+README.md says what a *short run* is, when the road is *hidden*, and when a beam *passes under*.
 - A rise is judged by the returns, and not by the real surface. So a far or low object that only one
-  beam hits is accepted as a gentle change of slope.
+  beam hits is accepted as a gentle change of slope, unless a beam passes under it.
+- A return that only rule 10 keeps from being ground is an obstacle, for every other rule too.
 - Points come back corrected, each with its time and id. A caller that logs raw points does so first.
 - A point that isn't a measurement, such as a NaN or (0, 0, 0), refuses the whole sweep.
 - A steep drop is an obstacle. So a false return from under the road, as off a puddle, blocks its

@@ -77,7 +77,7 @@ pub proof fn bridges_follow_rule(samples: [Sample], limits: Limits) {
       exact.clears_expected_ground(sample, limits.headroom, samples, limits)
     }
   } by {
-    level_road_is_expected_to_stay_level(at, samples, limits)
+    level_road_is_expected_to_stay_level(at, limits.headroom, samples, limits)
   }
 }
 
@@ -94,6 +94,52 @@ proof fn overhead_on_way_out(at: Int, samples: [Sample], limits: Limits) {
   if at > 0 and samples[at] == samples[at - 1] { overhead_on_way_out(at - 1, samples, limits) }
 }
 
+pub proof fn undercut_returns_follow_rule(samples: [Sample], limits: Limits) {
+  spec classes = classes_of(samples, limits)
+
+  require is_in_order(samples)
+
+  claim exact.no_ground_floats(samples, classes, limits)
+  claim rules.barriers_over_level_road_are_obstacles(samples, classes, limits)
+
+  outward = outward_classes(samples.size, samples, limits)
+  unfold classes_of(samples, limits)
+  prove every at, class in classes {
+    class == outward[at] or (class is :obstacle and outward[at] is :overhead)
+  }
+
+  prove every at, sample in samples {
+    if outward[at] is :ground and rules.has_beam_under(sample, samples, limits) {
+      not exact.clears_expected_ground(sample, limits.step, samples, limits)
+    }
+  } by {
+    undercut_on_way_out(at, samples, limits)
+  }
+
+  prove every at, sample in samples {
+    if rules.is_level_before(at, samples, classes)
+        and limits.step < sample.height <= limits.headroom {
+      exact.clears_expected_ground(sample, limits.step, samples, limits)
+        and outward[at] is not :overhead
+    }
+  } by {
+    level_road_is_expected_to_stay_level(at, limits.step, samples, limits)
+    level_road_is_expected_to_stay_level(at, limits.headroom, samples, limits)
+    overhead_on_way_out(at, samples, limits)
+  }
+}
+
+proof fn undercut_on_way_out(at: Int, samples: [Sample], limits: Limits) {
+  require 0 <= at < samples.size, is_in_order(samples)
+  claim if outward_classes(samples.size, samples, limits)[at] is :ground
+      and rules.has_beam_under(samples[at], samples, limits) {
+    not exact.clears_expected_ground(samples[at], limits.step, samples, limits)
+  }
+
+  earlier_classes_stay(at + 1, samples.size, samples, limits)
+  if at > 0 and samples[at] == samples[at - 1] { undercut_on_way_out(at - 1, samples, limits) }
+}
+
 proof fn earlier_classes_stay(fewer: Int, count: Int, samples: [Sample], limits: Limits) {
   require 0 <= fewer <= count <= samples.size
   claim outward_classes(count, samples, limits)[..fewer] == outward_classes(fewer, samples, limits)
@@ -101,11 +147,16 @@ proof fn earlier_classes_stay(fewer: Int, count: Int, samples: [Sample], limits:
   if fewer < count { earlier_classes_stay(fewer, count - 1, samples, limits) }
 }
 
-proof fn level_road_is_expected_to_stay_level(at: Int, samples: [Sample], limits: Limits) {
+proof fn level_road_is_expected_to_stay_level(
+  at: Int,
+  margin: Int,
+  samples: [Sample],
+  limits: Limits,
+) {
   require 0 <= at < samples.size
   claim if rules.is_level_before(at, samples, classes_of(samples, limits)) {
-    exact.clears_expected_ground(samples[at], limits.headroom, samples, limits)
-      == (samples[at].height > limits.headroom)
+    exact.clears_expected_ground(samples[at], margin, samples, limits)
+      == (samples[at].height > margin)
   }
 
   first = samples.find(samples[at]) else 0

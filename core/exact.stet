@@ -108,7 +108,9 @@ pub spec fn next_class(samples: [Sample], earlier: [Class], limits: Limits) -> C
     }
 
   is_doubtful = expected.is_above(sample, limits.step, open_ground)
-    and (passed.ends_in_obstacle(limits) or is_foot_of_face(sample, samples[at + 1..], limits))
+    and (passed.ends_in_obstacle(limits)
+      or is_foot_of_face(sample, samples[at + 1..], limits)
+      or rules.has_beam_under(sample, samples, limits))
 
   if has_room_under { :overhead } else if is_steep or is_doubtful { :obstacle } else { :ground }
 }

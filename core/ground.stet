@@ -1,5 +1,6 @@
 // Follows the ground outward along one wedge, and gives each return its class.
 
+import ./beams { find_undercut }
 import ./consequences
 import ./exact
 import ./profile {
@@ -19,9 +20,11 @@ pub fn classify(samples: [Sample], limits: Limits) -> List<Class> {
   claim rules.ground_is_drivable(samples, result, limits)
 
   // **No beam passes under a rise in the ground.**
-  claim if is_in_order(samples) { exact.no_ground_floats(samples, result, limits) }
   claim if is_in_order(samples) {
-    rules.barriers_over_level_road_are_obstacles(samples, result, limits)
+    exact.no_ground_floats(samples, result, limits)
+      and rules.barriers_over_level_road_are_obstacles(samples, result, limits)
+  } by {
+    consequences.undercut_returns_follow_rule(samples, limits)
   }
 
   // **Nothing low is overhead.**
@@ -68,6 +71,7 @@ fn follow_ground(samples: [Sample], limits: Limits) -> List<Class> {
   claim result == exact.outward_classes(samples.size, samples, limits)
 
   raised = find_raised(samples, limits)
+  undercut = find_undercut(samples, limits)
   var classes = List<Class>(), trail = Trail {}, trend = Trend()
   spec var last_at = -1
   for at, sample in samples {
@@ -104,6 +108,8 @@ fn follow_ground(samples: [Sample], limits: Limits) -> List<Class> {
       :obstacle
     } else if not trend.passes_under(sample, limits.step) {
       :ground
+    } else if undercut[at] {
+      :obstacle  // No beam can pass under a road.
     } else if trend.is_behind_obstacle() or starts_face(sample, samples[at + 1..], limits) {
       // After a long gap, even a bumper or a car's roof is within the slope limit.
       :obstacle

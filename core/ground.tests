@@ -2,11 +2,12 @@ import random
 import ./fixtures {
   profile_of, random_limits, road_limits, rough_profile, small_profile, tight_limits,
 }
+import ./model { is_seen_under }
 
 // Draws the classes of a profile, with _ for ground, # for an obstacle and ^ for overhead.
-fn sketch(pairs: [(Int, Int)]) -> Text {
+fn sketch(pairs: [(Int, Int)], limits: Limits = road_limits) -> Text {
   var text = ""
-  for class in classify(profile_of(pairs), road_limits) {
+  for class in classify(profile_of(pairs), limits) {
     text.add(match class {
       :ground => "_"
       :obstacle => "#"
@@ -17,9 +18,24 @@ fn sketch(pairs: [(Int, Int)]) -> Text {
   text
 }
 
-test "the ground is followed over a hill and down into a valley" {
-  expect sketch([(5000, 0), (15_000, 1400), (25_000, 2900), (45_000, 0), (55_000, -1500)])
-    == "_____"
+test "the ground is followed over a hill and down into a valley that's in sight" {
+  hill: List<(Int, Int)> = [(5000, 0), (15_000, 1400), (25_000, 2900), (45_000, 0), (55_000, -1500)]
+  expect sketch(hill, Limits { ..road_limits, scanner_height: 8000 }) == "_____"
+
+  // From 1.8 m up, the valley could only be seen under those two returns, so they're no hill.
+  expect sketch(hill) == "_#^__"
+}
+
+test "what a beam passes under is ground up to a step above the expected ground" {
+  expect sketch([(10_000, 0), (20_000, 1000), (30_000, 2150), (100_000, 1000)]) == "____"
+  expect sketch([(10_000, 0), (20_000, 1000), (30_000, 2151), (100_000, 1000)]) == "__#_"
+}
+
+test "the beam to a reflection or a far gantry counts like any other" {
+  hill: List<(Int, Int)> = [(20_000, 0), (40_000, 2400), (50_000, 2400)]
+  expect sketch(hill + [(200_000, 5000)]) == "___^"
+  expect sketch(hill + [(300_000, 5000)]) == "_###"
+  expect sketch(hill + [(60_000, -3600)]) == "_##_"
 }
 
 test "a curb is ground up to the step allowance" {
@@ -77,7 +93,9 @@ test "a long climb under many overhead returns is followed in linear time" {
   })
 
   canopy = List.filled(2_000_000, Sample { range: 950_000_000, height: 900_000_000 })
-  classes = classify(climb + canopy, road_limits)
+
+  // From lower down, beams would pass under the bumps, and no face would be searched for.
+  classes = classify(climb + canopy, Limits { ..road_limits, scanner_height: 2_000_000 })
   expect classes.count(class => class == :ground) == climb.size
   expect classes.count(class => class == :overhead) == canopy.size
 }
@@ -209,7 +227,9 @@ fn classify_plainly(samples: [Sample], limits: Limits) -> List<Class> {
     is_behind_obstacle = classes.find_last_where(class => class == :obstacle) is some(latest)
       and not open.any(each => is_far_beyond(samples[latest], each, limits))
 
-    is_doubtful = is_behind_obstacle or nearby.any(top => climbs_steeply(sample, top, limits))
+    is_doubtful = is_behind_obstacle
+      or nearby.any(top => climbs_steeply(sample, top, limits))
+      or samples.any(far => is_seen_under(far, sample, limits))
 
     excess = sample.height - expected_height(open, sample.range)
     if min(excess, sample.height - ground[ground.size - 1].height) > limits.headroom {

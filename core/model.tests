@@ -45,7 +45,10 @@ fn Guess.may_be_ground(self, place: Sample) -> Bool {
     return false
   }
 
-  is_doubtful = @is_behind_obstacle(place) or @is_foot_of_face(place)
+  is_doubtful = @is_behind_obstacle(place)
+    or @is_foot_of_face(place)
+    or @returns.any(far => is_seen_under(far, place, @limits))
+
   not @is_high(place) and not (is_doubtful and place.height > @expected_at(place) + @limits.step)
 }
 

@@ -208,14 +208,15 @@ pub spec fn has_ground_beyond(sample: Sample, samples: [Sample], classes: [Class
   any at, class in classes { class is :ground and samples[at].range > sample.range }
 }
 
-// Whether a car could go between any two returns, or to any from where it stands, and none is more
-// than the headroom above the one before.
+// Whether a car could go between any two returns, or to any from where it stands, none is more
+// than the headroom above the one before, and no beam passes under any.
 pub spec fn is_open_road(samples: [Sample], limits: Limits) -> Bool {
   every at, sample in samples {
     before = samples.get(at - 1) else under_car
     sample.height - before.height <= limits.headroom
       and is_drivable(under_car, sample, limits)
       and every other in samples { is_drivable(other, sample, limits) }
+      and not has_beam_under(sample, samples, limits)
   }
 }
 

@@ -17,6 +17,9 @@ data Hit { position: Vector, truth: Truth }
 // The distance between road returns. It's more than a short run.
 const spacing = 1.5
 
+// This is the step allowance, less what rounding to millimeters could add to a rise.
+const nearly_a_step = 0.148
+
 // A feature's returns, by their height above the road.
 fn Feature.returns(self) -> List<(F64, Truth)> {
   match self {
@@ -31,14 +34,29 @@ fn Feature.returns(self) -> List<(F64, Truth)> {
 
 // Each stretch has its own grade, of up to 14% either way, and a feature that comes once 5 m of
 // that grade have been seen. The street may end in a ditch.
-fn lay_street(edit rng: random.Rng) -> List<Mark> {
-  var marks = List<Mark>(), range = 0.0, road = 0.0
-  for _ in 0..rng.below(6) {
+//
+// A street is laid again if it would be seen through the start of a climb, which is then no road.
+fn lay_street(scanner_height: F64, edit rng: random.Rng) -> List<Mark> {
+  stretch_count = rng.below(6)
+  loop {
+    (marks, new_climbs) = lay_stretches(stretch_count, edit rng)
+    if not new_climbs.any(near => is_seen_through(near, marks, scanner_height)) { return marks }
+  }
+}
+
+// Also returns the road that's in the first 6 m of each climb of over a step per return.
+fn lay_stretches(count: Int, edit rng: random.Rng) -> (List<Mark>, List<Mark>) {
+  var marks = List<Mark>(), new_climbs = List<Mark>(), range = 0.0, road = 0.0
+  for _ in 0..count {
     grade = around_zero(0.14, edit rng)
     feature = Feature.all[rng.below(Feature.all.size)]
-    for here in [Feature.nothing, :nothing, :nothing, :nothing, :nothing, feature, :nothing] {
+    for at, here in [Feature.nothing, :nothing, :nothing, :nothing, :nothing, feature, :nothing] {
       range += spacing
       road += grade * spacing
+      if at < 4 and grade * spacing > nearly_a_step {
+        new_climbs.push(Mark { range, height: road, truth: :ground })
+      }
+
       for (height, truth) in here.returns() {
         marks.push(Mark { range, height: road + height, truth })
       }
@@ -49,7 +67,14 @@ fn lay_street(edit rng: random.Rng) -> List<Mark> {
     marks.push(Mark { range: range + spacing, height: road - 0.5, truth: :obstacle })
   }
 
-  marks
+  (marks, new_climbs)
+}
+
+fn is_seen_through(near: Mark, street: [Mark], scanner_height: F64) -> Bool {
+  street.any(far => {
+    beam = scanner_height + (far.height - scanner_height) * near.range / far.range
+    far.range > near.range and near.height - beam > nearly_a_step
+  })
 }
 
 fn direction_of(street: [Mark]) -> Direction {
@@ -120,7 +145,7 @@ test "streets come back as they were built, however the car moves" (seed: u64) {
 
   // Each wedge has a street, whose returns are spread over nearly all of its width.
   var streets = List<List<Mark>>()
-  for _ in 0..1 + rng.below(12) { streets.push(lay_street(edit rng)) }
+  for _ in 0..1 + rng.below(12) { streets.push(lay_street(scanner.z, edit rng)) }
   for wedge, street in streets {
     for Mark { range, height, truth } in street {
       bearing = (F64(wedge) + around_zero(0.499, edit rng)) * tau / F64(streets.size)
