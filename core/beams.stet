@@ -15,37 +15,15 @@ pub fn find_undercut(samples: [Sample], limits: Limits) -> List<Bool> {
   var undercut = List.filled(samples.size, false)
   var beyond = samples.size, lowest = samples.size - 1  // The lowest beam of `samples[beyond..]`.
   for at, sample in reverse samples {
-    invariant undercut.size == samples.size and at <= beyond <= samples.size
-    invariant every done in at..samples.size {
-      undercut[done] == has_beam_under(samples[done], samples, limits)
-    }
-
     invariant beyond == samples.size or (at < beyond and samples[at].range < samples[beyond].range)
     invariant is_lowest_beam(lowest, samples, beyond, limits)
 
     while samples[beyond - 1].range > sample.range {
-      invariant at < beyond <= samples.size
-      invariant every far in beyond..samples.size { sample.range < samples[far].range }
-      invariant is_lowest_beam(lowest, samples, beyond, limits)
-
       beyond -= 1
-      if is_aimed_lower(samples[beyond], samples[lowest], limits) {
-        prove every far in beyond + 1..samples.size {
-          not is_aimed_lower(samples[far], samples[beyond], limits)
-        } by {
-          aims_are_ordered(samples[beyond], samples[lowest], samples[far], limits)
-        }
-
-        lowest = beyond
-      }
+      if is_aimed_lower(samples[beyond], samples[lowest], limits) { lowest = beyond }
     }
 
     undercut[at] = passes_under(samples[lowest], sample, limits)
-    prove every far in beyond..samples.size {
-      if beam_passes_under(samples[far], sample, limits) { undercut[at] }
-    } by {
-      lower_beam_passes_under_too(samples[lowest], samples[far], sample, limits)
-    }
   }
 
   undercut
@@ -71,15 +49,4 @@ spec fn is_lowest_beam(lowest: Int, samples: [Sample], from: Int, limits: Limits
   min(from, samples.size - 1) <= lowest < samples.size and every far in from..samples.size {
     not is_aimed_lower(samples[far], samples[lowest], limits)
   }
-}
-
-proof fn aims_are_ordered(low: Sample, middle: Sample, high: Sample, limits: Limits) {
-  require middle.range > 0
-  require is_aimed_lower(low, middle, limits), not is_aimed_lower(high, middle, limits)
-  claim not is_aimed_lower(high, low, limits)
-}
-
-proof fn lower_beam_passes_under_too(low: Sample, high: Sample, near: Sample, limits: Limits) {
-  require near.range < low.range, not is_aimed_lower(high, low, limits)
-  claim if beam_passes_under(high, near, limits) { beam_passes_under(low, near, limits) }
 }

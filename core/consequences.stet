@@ -104,9 +104,6 @@ pub proof fn undercut_returns_follow_rule(samples: [Sample], limits: Limits) {
 
   outward = outward_classes(samples.size, samples, limits)
   unfold classes_of(samples, limits)
-  prove every at, class in classes {
-    class == outward[at] or (class is :obstacle and outward[at] is :overhead)
-  }
 
   prove every at, sample in samples {
     if outward[at] is :ground and rules.has_beam_under(sample, samples, limits) {
@@ -124,7 +121,6 @@ pub proof fn undercut_returns_follow_rule(samples: [Sample], limits: Limits) {
     }
   } by {
     level_road_is_expected_to_stay_level(at, limits.step, samples, limits)
-    level_road_is_expected_to_stay_level(at, limits.headroom, samples, limits)
     overhead_on_way_out(at, samples, limits)
   }
 }
