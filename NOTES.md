@@ -1,23 +1,7 @@
 # Notes
 
 ## Open questions
-Returns are given as (range, height) in meters, with README.md's settings and 64 beams.
-1. Should a rise be judged across wedges too? SPEC.md says that a steep one is never ground, but also
-   that the ground is followed in each wedge, and today only that is done. So a 30% bank that wedges
-   cross at a slant has ground points 9 m up it. Comparing neighboring wedges would catch that, but
-   needs a rule that keeps a road beside a drop as ground.
-2. Should the road count as hidden from the nearest obstacle on, and not only a short run beyond it?
-   Today, after (46, 0), a hill at (53.5, 0.4) is an obstacle, and a bridge just 2.4 m over it at
-   (54, 2.8) is overhead. And after (10, 0) and (20, 1), a beam at (20.9, 3.55) is an obstacle, but
-   a lower part of it at (20.901, 3.51) is overhead. Both directions are blocked, but a tracker that
-   drops overhead points loses those. The change would make obstacles of the tops of many walls.
-3. Should the search for a face take in all of the next thing that's hit? Today it takes one return,
-   so noise can decide. After (36, 0), a pickup at (43, 0.65) and (46, 1.05) is ground if its cab's
-   top is at (46.01, 1.6), and an obstacle if that's at (45.99, 1.6). The direction is blocked either
-   way, after 46 m or 36 m. The change would also make obstacles of more hills that lead up to a car.
-4. Is it all right that an uninitialized array of directions can abort the program? The C interface
-   tests each verdict on the way in. Avoiding that would change the interface, to return the
-   directions or to hold each verdict as a plain number.
+None.
 
 ## Rules that must always hold
 1. Every point comes back exactly once, in its original order within its class.

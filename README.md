@@ -50,7 +50,8 @@ out/roadsplit.h describes every field and failure.
 - **Directions** set the number of wedges. The first is centered straight ahead, and they go round to
   the left. Each is `unknown`, `clear` or `blocked`. Its `clear_distance` reaches the last ground
   that was seen before any obstacle, and is 0 if there was none. A blocked one also has an
-  `obstacle_distance`. Pass the array zeroed or as a call left it, since garbage in it aborts.
+  `obstacle_distance`. **Pass the array zeroed, or as a call left it.** An uninitialized one can
+  abort your program.
 - **Calls** keep no state, so threads can make them at once. A sweep of 200,000 points takes about
   12 ms on one core. A call borrows about 80 bytes a point from malloc, or up to 150 if they're all
   in one wedge, and 50 to 100 a direction. It aborts if it can't.
@@ -58,11 +59,18 @@ out/roadsplit.h describes every field and failure.
 ## What one sweep can't show
 
 Slopes are measured between returns, along a wedge, to the millimeter. So a distant object that only
-one beam hits can look like a gentle rise and pass for ground, and so can a bank that a wedge crosses
-at a slant. The road between two ground returns, and before the first, is taken to be there. The
+one beam hits can look like a gentle rise and pass for ground.
+The road between two ground returns, and before the first, is taken to be there. The
 tests use 64 beams and wedges of one degree. With those, a 20 cm platform starts to be missed at
 about 14 m, a 30 cm one at 22 m, a trench 1 m wide at 6 m and one 2 m wide at 11 m. A car
 1.4 m high starts to be missed at about 56 m, and **its direction can then be clear through it.**
+
+Rises are judged within a wedge, and never from one to the next. So **a direction can be clear up a
+steep bank** that it crosses at a slant. A 30% bank can have ground points 9 m up it.
+
+The search for a steep face takes just one return past a short run, which is defined below. So noise
+can put a far vehicle's obstacle distance some meters beyond its back. For a pickup at 43 m, 2 cm in
+the range of its cab decides whether the obstacle is at 43 m or at 46 m.
 
 A wedge is taken to be level from side to side, so wide ones make obstacles of a hill that they cross
 at a slant. An open 10% hill needs about 180 directions, and a 14% one blocks a few even of 360.
@@ -77,8 +85,8 @@ test is an obstacle. This leaves three limits:
 - A real bridge behind an obstacle may be called an obstacle, if no road is seen beyond it.
 - Where no obstacle comes first, a hill that starts beyond the last ground seen can still pass for
   overhead, and so can whatever stands on it.
-- Up to a short run beyond the nearest obstacle, the road isn't hidden. So on a climb, a low bridge
-  there can pass for overhead, and so can a part of that obstacle that's low enough to hit.
+- The road is hidden only from a short run beyond the nearest obstacle. So on a climb, a low bridge
+  within that run can pass for overhead, and so can a part of that obstacle that's low enough to hit.
 
 The road is also expected to go on as it was going, which NOTES.md defines. That can mislead:
 

@@ -296,7 +296,7 @@ test "no direction is clear through something that the road was seen under" (see
   expect ahead.obstacle_distance == F32(distance) and ahead.clear_distance <= F32(distance)
 }
 
-// The tests below record today's answers to the open questions in NOTES.md.
+// The tests below record the limits that README.md gives.
 
 test "a steep rise from one wedge to the next isn't seen" {
   // These are 20 cm apart, and the second is a meter higher.
