@@ -1,7 +1,12 @@
 # Notes
 
 ## Open questions
-None.
+Returns are given as (range, height) in meters, with README.md's settings.
+1. Should what a beam passes under be ground where the road is lower than expected? After a crest,
+   (10, 0) and (20, 1), a stopped car at (60, 1.85) has a beam under it, to the road at (100, 1). But
+   the climb is expected to reach 5 m there, so the car is ground, and the direction is clear for
+   100 m, through it. Comparing it with the last ground too would block that, but a puddle's
+   reflection would then make obstacles of a steady climb before it.
 
 ## Rules that must always hold
 1. Every point comes back exactly once, in its original order within its class.

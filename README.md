@@ -59,11 +59,24 @@ out/roadsplit.h describes every field and failure.
 ## What one sweep can't show
 
 Slopes are measured between returns, along a wedge, to the millimeter. So a distant object that only
-one beam hits can look like a gentle rise and pass for ground.
-The road between two ground returns, and before the first, is taken to be there. The
-tests use 64 beams and wedges of one degree. With those, a 20 cm platform starts to be missed at
-about 14 m, a 30 cm one at 22 m, a trench 1 m wide at 6 m and one 2 m wide at 11 m. A car
-1.4 m high starts to be missed at about 56 m, and **its direction can then be clear through it.**
+one beam hits can look like a gentle rise. What gives it away is a beam that passes under it. A
+return's *beam* is the straight line to it, once it's corrected, from the scanner at time 0. It
+*passes under* a nearer return of the same wedge if it's more than the step allowance below it there.
+That return is then ground only if it's at most a step above the expected ground (see NOTES.md).
+
+**An object that only one beam hits, with no beam seen to pass under it, can still be ground.** And
+the road between two ground returns, and before the first, is taken to be there and empty. These
+distances from the scanner were measured on level road at 20 m/s, with the tests' 64 beams and wedges
+of one degree. Parked, each is about a meter more.
+
+| What's ahead | First missed at | Its direction is then clear |
+|-|-|-|
+| A car 1.4 m high, with up to 30 cm under it | 72 m, and up to 91 m | up to the car, which is ground |
+| A platform 20 cm high | 14 m | across its top, which is ground |
+| A platform 30 cm high | 22 m | across its top, which is ground |
+| A boom 20 cm thick and 1 m up | 23 m | through it, where no beam hits it |
+| A trench 1 m wide | 6 m | across it |
+| A trench 2 m wide | 11 m | across it |
 
 Rises are judged within a wedge, and never from one to the next. So **a direction can be clear up a
 steep bank** that it crosses at a slant. A 30% bank can have ground points 9 m up it.
@@ -91,10 +104,17 @@ test is an obstacle. This leaves three limits:
 The road is also expected to go on as it was going, which NOTES.md defines. That can mislead:
 
 - A bridge after a climb has to clear that climb going on, even if the road beyond it is lower. If it
-  doesn't, it's an obstacle, or if only one beam hits it, it may be ground that's called clear.
+  doesn't, it's an obstacle, unless the next limit makes it ground.
+- After a crest or on a descent, the expected ground is above the road. What only one beam hits there
+  can be ground even though a beam passes under it, if it's at most a step above the expected ground.
+  Its direction can then be clear through it.
 - A hill may not be followed behind an obstacle, unless 5 m of it were seen before that. Far out,
   where returns are sparse, that includes hills that start 15 m before the obstacle.
 - A descent is expected to level out, so the lowest return of a car on it may be ground.
+
+Every beam counts, even a false one. A reflection from under a puddle leaves level road before it as
+ground, but can make an obstacle of a climb before it. The rest of that hill may then be obstacles or
+overhead. So may a hill whose crest is above the beam to a far gantry in the same wedge.
 
 ## What's proved
 
@@ -112,6 +132,7 @@ What never happens:
   limit and taller than the step allowance. That covers every nearer return, and those up to a
   short run beyond it. Nor is there such a rise between any two ground points of a wedge, or from
   the road under the car.
+- No ground point that a beam passes under is more than a step above the expected ground.
 - A direction with no returns is never clear. It's unknown, with a clear distance of 0.
 - No obstacle in a wedge is nearer than its clear distance, which is 0 or that of a ground point there.
 - No point is overhead unless it's more than the headroom above the last ground before it in its
@@ -126,9 +147,11 @@ What always does:
 - A point with ground farther out in its wedge is overhead exactly when it's more than the headroom
   above the last ground before it, the first after it and the expected ground. So if the ground
   before it is all level with the car, room under it is enough, whatever obstacles come first.
+- If the ground before a point is all level with the car, and a beam passes under that point, it's an
+  obstacle whenever it's more than a step and at most the headroom above that ground.
 - Open road is all ground, and is clear to its last return. That's a wedge with no such steep rise or
-  drop between any two returns, or from the car, and no return more than the headroom above the one
-  before.
+  drop between any two returns, or from the car, no return more than the headroom above the one
+  before, and no beam that passes under a return.
 - A direction is blocked exactly when its wedge has an obstacle, and gives the nearest one's
   distance. The clear distance reaches the last ground before that, or before a hole beside it. Both
   are right to one part in ten million.
@@ -140,7 +163,8 @@ What always does:
   headroom is at least 2 mm more than the step.
 - A sweep is refused if there's no direction, the motion or the scanner's position isn't finite, the
   scanner isn't above the road, the rounded headroom isn't more than the rounded step, or a setting
-  is outside its limits by as much as the unit that it's rounded to.
+  is outside its limits by as much as the unit that it's rounded to. The scanner's height is one of
+  those, and its limit is 1,000 km.
 
 To read the claims, start at `split` in roadsplit.stet and `keeps_rules` in core/wedges.stet. Their
 terms are in core/rules.stet, core/exact.stet and core/expected.stet.
@@ -150,7 +174,8 @@ terms are in core/rules.stet, core/exact.stet and core/expected.stet.
 - The motion correction, and so that something that stands still is reported in one place.
 - The choice of a point's wedge. That a finite point has a bearing is checked at run time.
 - That the order of the points makes no difference to their classes.
-- That an overhead return with room under it for all of its wedge changes no other class or distance.
+- That an overhead return with room under it for all of its wedge changes no other class or distance,
+  unless its beam passes under a return.
 - Which problem a refusal names.
 - That core/exact.stet says what NOTES.md does. core/model.tests is written from the notes, and
   searches for the one answer that they allow. Classes and clear distances also have plain versions.

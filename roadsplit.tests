@@ -305,6 +305,15 @@ test "a steep rise from one wedge to the next isn't seen" {
   expect split(car, Motion {}, edit points, edit directions).ground == 2
 }
 
+test "a car that only one beam hits is ground, if no beam is seen to pass under it" {
+  expect split_ahead([(67.0, 0.0), (80.0, 0.55)]) == ([:ground, :ground], clear_for(80.0))
+}
+
+test "so is one that a beam passes under, if a climb is expected to reach it" {
+  expect split_ahead([(10.0, 0.0), (20.0, 1.0), (60.0, 1.85), (100.0, 1.0)])
+    == ([:ground, :ground, :ground, :ground], clear_for(100.0))
+}
+
 test "on a climb, what's low can be overhead within a short run of the first obstacle" {
   expect split_ahead([(46.0, 0.0), (53.5, 0.4), (54.0, 2.8), (63.0, 0.85)]).0
     == [:ground, :obstacle, :overhead, :obstacle]
