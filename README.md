@@ -104,7 +104,7 @@ test is an obstacle. This leaves three limits:
 The road is also expected to go on as it was going, which NOTES.md defines. That can mislead:
 
 - A bridge after a climb has to clear that climb going on, even if the road beyond it is lower. If it
-  doesn't, it's an obstacle, unless the next limit makes it ground.
+  doesn't, it's an obstacle, or it may be ground if one beam hits it and none is seen under it.
 - After a crest or on a descent, the expected ground is above the road. What only one beam hits there
   can be ground even though a beam passes under it, if it's at most a step above the expected ground.
   Its direction can then be clear through it.
