@@ -1,12 +1,7 @@
 # Notes
 
 ## Open questions
-Returns are given as (range, height) in meters, with README.md's settings.
-1. Should what a beam passes under be ground where the road is lower than expected? After a crest,
-   (10, 0) and (20, 1), a stopped car at (60, 1.85) has a beam under it, to the road at (100, 1). But
-   the climb is expected to reach 5 m there, so the car is ground, and the direction is clear for
-   100 m, through it. Comparing it with the last ground too would block that, but a puddle's
-   reflection would then make obstacles of a steady climb before it.
+None.
 
 ## Rules that must always hold
 1. Every point comes back exactly once, in its original order within its class.
@@ -16,7 +11,7 @@ Returns are given as (range, height) in meters, with README.md's settings.
 4. A direction is never called clear past an obstacle, or past the last ground that was seen in it.
 5. Nothing that's low enough to hit is called overhead.
 6. Something that stands still is reported in one place, however the car moved during the sweep.
-7. A sweep that's refused is left as it was, and leaves no direction clear.
+7. A sweep that's refused is left as it was, and leaves no direction or path clear.
 8. Where an obstacle hides the road, nothing is overhead unless the car could pass under it even if
    that road climbed at the slope limit.
 9. A return with ground farther out in its wedge, such as a bridge, is overhead exactly when it's more
@@ -26,9 +21,11 @@ Returns are given as (range, height) in meters, with README.md's settings.
    10 m and 1 m high at 20 m, a bridge at 60 m has to be more than 7.5 m high.
 10. Nothing that a beam passed under is ground, if it's more than a step above the expected ground.
 11. Open road that no beam passes under is all ground, and clear to its last return.
+12. A path is never clear past an obstacle, or past road that wasn't seen, anywhere across its width.
+13. Asking about valid paths changes no point, count or direction.
 
 Rules 2, 4, 5 and 9 to 11 go by the returns of one wedge, as below. README.md says what those can't
-show.
+show. It also says what a path *covers*, and which places are *seen*.
 
 ## Other rules
 README.md says what a *short run* is, when the road is *hidden*, and when a beam *passes under*.
@@ -65,3 +62,8 @@ README.md says what a *short run* is, when the road is *hidden*, and when a beam
 - Lengths, including the scanner's height, are rounded to millimeters, and the slope limit to
   millionths. Lengths that are then over 1,000 km and a slope limit over 1,000 are refused, so that
   the arithmetic on them is exact.
+- A path that turns straight back covers half a circle beyond that waypoint.
+- A path's length and its waypoints' distances from the scanner are worked out from the rounded
+  waypoints, and aren't rounded again. So a waypoint at (1000, 0.001) is over 1 km away.
+- There has to be one answer for each path, or the sweep is refused. That's checked after the sweep's
+  own problems, and before the paths.
