@@ -15,6 +15,7 @@ pub data Spot { wedge: Size, sample: Sample }
 pub data Survey {
   classes: List<Class>,         // One for each spot.
   clearances: List<Clearance>,  // One for each wedge.
+  wedges: List<List<Member>>,   // Each wedge's spots, from the scanner outward.
 }
 
 // Returns none for a point that isn't finite, or is beyond `max_length`.
@@ -70,8 +71,9 @@ pub fn survey(spots: [Spot], wedge_count: Size, limits: Limits) -> Survey {
     follows_profile(clearance, spots, result.classes, wedge, limits)
   }
 
+  wedges = sort_into_wedges(spots, wedge_count)
   var classes = List.filled(spots.size, Class.obstacle), clearances = List<Clearance>()
-  for wedge, members in sort_into_wedges(spots, wedge_count) {
+  for wedge, members in wedges {
     invariant classes.size == spots.size and clearances.size == wedge
     invariant every done in 0..wedge { has_no_steep_ground(spots, classes, done, limits) }
     invariant every done in 0..wedge { is_borne_out(clearances[done], spots, classes, done) }
@@ -101,7 +103,7 @@ pub fn survey(spots: [Spot], wedge_count: Size, limits: Limits) -> Survey {
     clearances.push(clearance)
   }
 
-  Survey { classes, clearances }
+  Survey { classes, clearances, wedges }
 }
 
 // All that `survey` claims.
@@ -238,7 +240,7 @@ proof fn other_wedges_are_ignored(
 }
 
 // A spot's sample and its index in the sweep.
-data Member { sample: Sample, index: Size }
+pub data Member { sample: Sample, index: Size }
 
 spec fn are_distinct(members: [Member]) -> Bool {
   every i in 0..members.size {
