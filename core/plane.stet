@@ -1,0 +1,41 @@
+// The road as seen from above. Lengths are whole ticks, so that whether a path covers a place
+// doesn't depend on float rounding.
+
+import ./point { Point }
+
+// A tick is finer than a path's millimeters, so that rounding a point barely moves it.
+pub const ticks_per_millimeter = 10
+pub const ticks_per_meter = 1000 * ticks_per_millimeter
+pub const kilometer = 1000 * ticks_per_meter
+
+// No path covers anything that's this far from the scanner.
+const horizon = 2 * kilometer
+
+pub type Distance = Int where 0 <= it <= kilometer
+pub type Extent = Int where 1 <= it <= kilometer
+pub type Coordinate = Int where -horizon <= it <= horizon
+pub type Shift = Int where -2 * horizon <= it <= 2 * horizon
+
+// This is from the scanner at time 0, with x forward and y to the left.
+pub data Place { x: Coordinate, y: Coordinate }
+
+// The way from one place to another.
+pub data Offset { x: Shift, y: Shift }
+
+// Returns none for a point that's too far away for any path to cover.
+pub fn place_of(point: Point) -> Place? {
+  Place { x: try to_coordinate(point.x), y: try to_coordinate(point.y) }
+}
+
+fn to_coordinate(meters: F32) -> Coordinate? {
+  (F64(meters) * F64(ticks_per_meter)).round().to_int(-horizon, horizon)
+}
+
+pub fn Place.minus(self, from: Place) -> Offset { Offset { x: @x - from.x, y: @y - from.y } }
+
+pub fn Offset.dot(self, other: Offset) -> Int { @x * other.x + @y * other.y }
+
+pub fn Offset.length_squared(self) -> Int { @x * @x + @y * @y }
+
+// The same offset, after a quarter turn to the left.
+pub fn Offset.left(self) -> Offset { Offset { x: -@y, y: @x } }

@@ -1,0 +1,77 @@
+// Rounds and checks a caller's path, and lays it out as pieces.
+
+import ./pieces { Piece }
+import ./plane { Distance, Extent, Place, kilometer, ticks_per_millimeter }
+import ./profile { Length }
+import ./units { to_height }
+
+// A place to drive through, in meters from the scanner at time 0: x forward and y to the left.
+pub data Waypoint { x: F64, y: F64 }
+
+// Where the car means to go. Lengths are in meters, and are rounded to the millimeter.
+pub data Path {
+  // Straight legs join these. One that repeats the one before is skipped.
+  waypoints: [Waypoint],
+  width: F64,
+  // The longest stretch of a wedge with no ground returns that's still taken to be road.
+  longest_gap: F64,
+}
+
+// A valid path.
+pub data Route {
+  pieces: List<Piece>,  // Its legs in order, with a bend between each two.
+  length: Distance,
+  longest_gap: Length,  // This is in millimeters, like a return's range.
+}
+
+// Returns none for a bad path.
+pub fn lay_out(path: Path) -> Route? {
+  half_width = (try to_extent(path.width)) / 2
+  longest_gap = (try to_extent(path.longest_gap)) / ticks_per_millimeter
+
+  // The lengths are added up as floats, since rounding each of many short legs would add up too.
+  var pieces = List<Piece>(), origin = try to_place(try path.waypoints.first()), total = 0.0
+  for waypoint in path.waypoints {
+    end = try to_place(waypoint)
+    heading = end.minus(origin)
+    squared = heading.length_squared()
+    if squared == 0 { continue }
+
+    start = try to_distance(total)
+    if pieces.last()?.heading is some(arriving) {
+      pieces.push(Piece { origin, start, heading: arriving, half_width, shape: :bend(heading) })
+    }
+
+    length = try Extent.of((squared - 1).isqrt() + 1)
+    pieces.push(Piece { origin, start, heading, half_width, shape: :leg(length) })
+    total += F64(squared).sqrt()
+    origin = end
+  }
+
+  if pieces.is_empty() { return none }
+  Route { pieces, length: try to_distance(total), longest_gap }
+}
+
+fn to_place(waypoint: Waypoint) -> Place? {
+  (x, y) = (try to_ticks(waypoint.x), try to_ticks(waypoint.y))
+  if x * x + y * y > kilometer * kilometer { return none }
+  Place { x, y }
+}
+
+fn to_extent(meters: F64) -> Extent? {
+  ticks = try to_ticks(meters)
+  if ticks > 0 { ticks } else { none }
+}
+
+// Rounds to the millimeter. Returns none for a number that isn't finite, or is then over 1 km.
+fn to_ticks(meters: F64) -> Int? {
+  claim if result is some(ticks) { -kilometer <= ticks <= kilometer }
+
+  ticks = (try to_height(meters)) * ticks_per_millimeter
+  if ticks.abs() <= kilometer { ticks } else { none }
+}
+
+fn to_distance(ticks: F64) -> Distance? {
+  if ticks > F64(kilometer) { return none }
+  ticks.floor().to_int(0, kilometer)
+}
