@@ -1,6 +1,6 @@
 // The two shapes that a path is made of, and the places that they cover.
 
-import ./plane { Distance, Extent, Offset, Place }
+import ./plane { Bounds, Distance, Extent, Offset, Place }
 
 // A piece is taken to be this many ticks larger all round, so that rounding never takes a place off
 // its edge.
@@ -46,4 +46,32 @@ pub fn Piece.distance_along(self, place: Place) -> Size? {
       @start
     }
   }
+}
+
+// This is false only if the piece covers no place in the box.
+pub fn Piece.may_cover(self, bounds: Bounds) -> Bool {
+  radius = @half_width + margin
+  (back, front) = bounds.shadow(@origin, @heading)
+  match @shape {
+    :leg(length) => {
+      if front < -margin * length or back > @heading.length_squared() + margin * length {
+        return false
+      }
+
+      (right, left) = bounds.shadow(@origin, @heading.left())
+      right <= radius * length and left >= -radius * length
+    }
+    :bend(next) => {
+      bounds.nearest_to(@origin).minus(@origin).length_squared() <= radius * radius
+        and front >= 0
+        and bounds.shadow(@origin, next).0 <= 0
+    }
+  }
+}
+
+// The lesser of two distances along a path, where none means never.
+pub fn earlier(a: Size?, b: Size?) -> Size? {
+  first = a else return b
+  second = b else return a
+  min(first, second)
 }

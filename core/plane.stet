@@ -9,7 +9,7 @@ pub const ticks_per_meter = 1000 * ticks_per_millimeter
 pub const kilometer = 1000 * ticks_per_meter
 
 // No path covers anything that's this far from the scanner.
-const horizon = 2 * kilometer
+pub const horizon = 2 * kilometer
 
 pub type Distance = Int where 0 <= it <= kilometer
 pub type Extent = Int where 1 <= it <= kilometer
@@ -39,3 +39,30 @@ pub fn Offset.length_squared(self) -> Int { @x * @x + @y * @y }
 
 // The same offset, after a quarter turn to the left.
 pub fn Offset.left(self) -> Offset { Offset { x: -@y, y: @x } }
+
+// A box whose sides are along the axes.
+pub data Bounds { low: Place, high: Place }
+
+pub fn Bounds.around(places: [Place]) -> Bounds {
+  require places.size > 0
+
+  var low = places[0], high = places[0]
+  for place in places {
+    low = Place { x: min(low.x, place.x), y: min(low.y, place.y) }
+    high = Place { x: max(high.x, place.x), y: max(high.y, place.y) }
+  }
+
+  Bounds { low, high }
+}
+
+pub fn Bounds.nearest_to(self, place: Place) -> Place {
+  Place { x: min(max(place.x, @low.x), @high.x), y: min(max(place.y, @low.y), @high.y) }
+}
+
+// The least and the most that `place.minus(origin).dot(axis)` is for a place in the box.
+pub fn Bounds.shadow(self, origin: Place, axis: Offset) -> (Int, Int) {
+  (low, high) = (@low.minus(origin), @high.minus(origin))
+  (a, b) = (low.x * axis.x, high.x * axis.x)
+  (c, d) = (low.y * axis.y, high.y * axis.y)
+  (min(a, b) + min(c, d), max(a, b) + max(c, d))
+}
