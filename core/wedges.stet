@@ -45,7 +45,7 @@ spec fn range_of(point: Point) -> F64 {
 }
 
 // Wedge 0 is centered straight ahead, and the numbers go up to the left.
-fn wedge_at(bearing: F64, wedge_count: Size) -> Size {
+pub fn wedge_at(bearing: F64, wedge_count: Size) -> Size {
   require wedge_count > 0
 
   nearest = (bearing * (F64(wedge_count) / tau) + 0.5).floor().to_int()
