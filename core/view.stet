@@ -11,8 +11,7 @@ import ./wedges { wedge_at }
 
 type Vec = Vec2<F64>
 
-// Where three edges meet, rounding could put their corner on the wrong side of each. This stops
-// that.
+// Without this, rounding could put a corner where three edges meet on the wrong side of each.
 const slack = 1e-6
 
 pub type View {
@@ -102,9 +101,14 @@ fn Wedge.least_unseen_x(self, outline: Rectangle) -> F64 {
   }
 
   for y in [outline.low.y, outline.high.y] {
-    // A side is out of reach from its start, or else from where it leaves that circle.
+    // A side can be out of reach from its start, and from where it leaves that circle.
     room = @reach * @reach - y * y
-    x = if outline.low.x * outline.low.x > room { outline.low.x } else { room.sqrt() }
+    if outline.low.x * outline.low.x > room and @holds(Vec { x: outline.low.x, y }) {
+      return outline.low.x
+    }
+
+    if room < 0.0 { continue }
+    x = max(room.sqrt(), outline.low.x)
     if x <= outline.high.x and @holds(Vec { x, y }) { least = min(least, x) }
   }
 

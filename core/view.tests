@@ -25,6 +25,10 @@ test "a path that starts out of sight is unseen at once, though it leads into si
   expect first_unseen(List.filled(each(1, 360), 10), [(10.0, 0.0), (3.0, 0.0)]) == some(0)
 }
 
+test "a leg can come from beyond a wedge's reach, and pass out of it again" {
+  expect first_unseen(one_short(4, 0, 10), [(-20.0, 5.0), (20.0, 5.0)]) == some(28_000)
+}
+
 test "two wedges meet abreast of the scanner" {
   expect first_unseen([60, 0], [(3.0, each(-5.0, 0.0, 5.0)), (-3.0, 0.0)]) is not none
   expect first_unseen([60, 0], [(3.0, 0.0), (-3.0, 0.0)]) == some(3000)
