@@ -8,8 +8,10 @@ must only panic explicitly
 import ./core/clearance { Clearance }
 import ./core/grouping { is_regrouping, regroup }
 import ./core/motion as motions
+import ./core/paths as answering
 import ./core/point as laser
 import ./core/profile { Class, Limits, max_slope, slope_scale }
+import ./core/route { Route, lay_out }
 import ./core/units { is_in_meters, is_nearest_millimeter, to_length, to_meters }
 import ./core/wedges { Spot, Survey, is_within, keeps_rules, locate, survey }
 
@@ -18,6 +20,9 @@ pub type Vector = motions.Vector
 pub type Motion = motions.Motion
 pub type Verdict = clearance.Verdict
 pub type Counts = grouping.Counts
+pub type Waypoint = route.Waypoint
+pub type Path = route.Path
+pub type PathAnswer = answering.PathAnswer
 
 // What the car is like. Lengths are in meters.
 pub data Settings {
@@ -56,6 +61,12 @@ pub type Problem =
   // The index of the first point that isn't finite, is at (0, 0, 0), or is over 1,000 km away once
   // it's corrected.
   | bad_point(Size)
+  // There has to be one answer for each path.
+  | wrong_answer_count
+  // The index of the first bad path. Its numbers have to be finite. Once they're rounded, it needs
+  // two waypoints, and a width and a gap above 0. Those two, its length and each waypoint's
+  // distance from the scanner have to be at most 1 km.
+  | bad_path(Size)
 
 // Corrects `points` to time 0, and regroups them in place: ground, then obstacles, then overhead,
 // each in its original order. Returns the size of each group.
@@ -132,18 +143,57 @@ export fn split(
   // This comes first, so that a caller who misses a failure can't read the last sweep's distances.
   directions.fill(Direction {})
 
-  if directions.is_empty() { fail :no_directions }
+  (corrected, found) = examine(settings, motion, points, directions.size)
+  report_all(found.clearances, edit directions)
+  regroup(corrected, found.classes, edit points)
+}
+
+// Does all that `split` does, and also says how far each path is clear, in the item of `answers`
+// that has its index. Pass those zeroed, or as an earlier call left them.
+//
+// After a failure every path is unknown too, and clear for 0.
+export fn split_with_paths(
+  settings: Settings,
+  motion: Motion,
+  edit points: [Point],
+  edit directions: [Direction],
+  paths: [Path],
+  edit answers: [PathAnswer],
+) -> Counts fails Problem {
+  directions.fill(Direction {})
+  answers.fill(PathAnswer {})
+
+  (corrected, found) = examine(settings, motion, points, directions.size)
+  if answers.size != paths.size { fail :wrong_answer_count }
+  routes = lay_out_all(paths)
+
+  answering.answer_all(routes, corrected, found, edit answers)
+  report_all(found.clearances, edit directions)
+  regroup(corrected, found.classes, edit points)
+}
+
+// Checks a sweep, and returns its corrected points and their survey.
+fn examine(
+  settings: Settings,
+  motion: Motion,
+  points: [Point],
+  wedge_count: Size,
+) -> (List<Point>, Survey) fails Problem {
+  if wedge_count == 0 { fail :no_directions }
   if not settings.scanner.is_finite() or settings.scanner.z <= 0.0 { fail :bad_scanner }
   limits = settings.limits()
   if not motion.is_finite() { fail :bad_motion }
 
   scanner_motion = motion.at(settings.scanner)
   corrected = points.map(point => scanner_motion.correct(point))
-  spots = locate_all(points, corrected, settings.scanner.z, directions.size)
-  found = survey(spots, directions.size, limits)
-  for wedge, measured in found.clearances { directions[wedge] = report(measured) }
+  spots = locate_all(points, corrected, settings.scanner.z, wedge_count)
+  (corrected, survey(spots, wedge_count, limits))
+}
 
-  regroup(corrected, found.classes, edit points)
+fn lay_out_all(paths: [Path]) -> List<Route> fails Problem {
+  var routes = List<Route>()
+  for index, path in paths { routes.push(lay_out(path) else fail :bad_path(index)) }
+  routes
 }
 
 fn locate_all(
@@ -192,6 +242,12 @@ fn Settings.limits(self) -> Limits fails Problem {
   headroom = to_length(@headroom) else fail :bad_headroom
   if headroom <= step { fail :bad_headroom }
   Limits { slope, step, headroom, scanner_height }
+}
+
+fn report_all(clearances: [Clearance], edit directions: [Direction]) {
+  require clearances.size == directions.size
+
+  for wedge, measured in clearances { directions[wedge] = report(measured) }
 }
 
 fn report(measured: Clearance) -> Direction {

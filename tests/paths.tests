@@ -1,0 +1,174 @@
+// Asks about paths on a level road, with a few things on it or missing from it.
+
+import roadsplit {
+  Direction, Motion, Path, PathAnswer, Point, Problem, Settings, Vector, Waypoint, split,
+  split_with_paths,
+}
+
+const car = Settings {
+  scanner: Vector { z: 1.8 },
+  slope_limit: 0.15,
+  step_allowance: 0.15,
+  headroom: 2.5,
+}
+
+fn through(corners: [(F64, F64)]) -> List<Waypoint> { corners.map(((x, y)) => Waypoint { x, y }) }
+
+const ahead = through([(3.0, 0.0), (43.0, 0.0)])
+const bend = through([(3.0, 0.0), (20.0, 0.0), (20.0, 20.0)])
+
+fn path(waypoints: [Waypoint], width: F64 = 2.0, longest_gap: F64 = 5.0) -> Path {
+  Path { waypoints, width, longest_gap }
+}
+
+fn above_road(x: F64, y: F64, height: F64) -> Point {
+  Point { x: F32(x), y: F32(y), z: F32(height - 1.8), time: 0.0, id: 0 }
+}
+
+fn post(x: F64, y: F64) -> List<Point> { [above_road(x, y, 0.5), above_road(x, y, 1.0)] }
+
+// A return at each whole degree and meter, unless it's left out.
+fn road_without(is_left_out: fn(Int, Int) -> Bool) -> List<Point> {
+  var points = List<Point>()
+  for degrees in 0..360 {
+    bearing = F64(degrees).to_radians()
+    for meters in 4..=60 {
+      if is_left_out(degrees, meters) { continue }
+      points.push(above_road(F64(meters) * bearing.cos(), F64(meters) * bearing.sin(), 0.0))
+    }
+  }
+
+  points
+}
+
+fn road() -> List<Point> { road_without((_, _) => false) }
+
+// Returns the answers and the first direction. All but the answers has to be as `split` leaves it.
+fn ask(sweep: [Point], paths: [Path], motion: Motion = Motion {}) -> (List<Text>, Direction) {
+  var points = copy sweep, directions = [Direction {}; 360]
+  var answers = List.filled(paths.size, PathAnswer {})
+  counts = split_with_paths(car, motion, edit points, edit directions, paths, edit answers)
+
+  var plain_points = copy sweep, plain_directions = [Direction {}; 360]
+  expect counts == split(car, motion, edit plain_points, edit plain_directions)
+  expect points == plain_points and directions == plain_directions
+  (answers.map(describe), directions[0])
+}
+
+fn answer(sweep: [Point], waypoints: [Waypoint]) -> Text { ask(sweep, [path(waypoints)]).0[0] }
+
+fn describe(given: PathAnswer) -> Text {
+  obstacle = given.obstacle_distance.map(meters => ", obstacle {F64(meters).to_fixed(2)}") else ""
+  "{given.verdict.name} {F64(given.clear_distance).to_fixed(2)}{obstacle}"
+}
+
+const open_direction = Direction { verdict: :clear, clear_distance: 60.0 }
+
+test "a path on open road is clear to its end, or as far as the road is seen" {
+  repeating = through([(3.0, 0.0), (13.0, 0.0), (13.0, 0.0), (43.0, 0.0)])
+  reversing = through([(-3.0, 0.0), (-13.0, 0.0)])
+  too_far = through([(3.0, 0.0), (80.0, 0.0)])
+  expect ask(road(), [path(ahead), path(repeating), path(bend), path(reversing), path(too_far)]).0
+    == ["clear 40.00", "clear 40.00", "clear 37.00", "clear 10.00", "unknown 56.99"]
+}
+
+test "a sign over a path leaves it clear" {
+  expect answer(road() + [above_road(20.5, 0.0, 3.0)], ahead) == "clear 40.00"
+}
+
+test "with no returns, a path is unknown" { expect answer([], ahead) == "unknown 0.00" }
+
+test "a post on a path's edge blocks it, though straight ahead is clear" {
+  (answers, first) = ask(road() + post(20.5, 1.0), [path(ahead)])
+  expect answers == ["blocked 16.97, obstacle 17.50"]
+  expect first == open_direction
+}
+
+test "a post close beside a path makes it unknown" {
+  expect answer(road() + post(20.5, 1.1), ahead) == "unknown 16.97"
+  expect answer(road() + post(20.5, 1.5), ahead) == "clear 40.00"
+}
+
+test "a post beyond a bend blocks only the path that goes straight on" {
+  expect ask(road() + post(30.5, 0.0), [path(bend), path(ahead)]).0
+    == ["clear 37.00", "blocked 27.00, obstacle 27.50"]
+}
+
+test "a bend's outside corner is round" {
+  expect answer(road() + post(20.6, -0.6), bend) == "blocked 16.98, obstacle 17.00"
+  expect answer(road() + post(20.8, -0.8), bend) == "unknown 16.98"
+}
+
+test "where both legs cover a post, the first counts" {
+  expect answer(road() + post(19.5, 0.7), bend) == "blocked 15.98, obstacle 16.50"
+}
+
+test "a path isn't clear across a direction with no returns, but can be blocked beyond it" {
+  sweep = road_without((degrees, _) => degrees == 30)
+  expect ask(sweep, [path(ahead), path(bend)]).0 == ["clear 40.00", "unknown 27.75"]
+  expect answer(sweep + post(20.0, 19.0), bend) == "blocked 27.75, obstacle 36.00"
+}
+
+test "each path trusts only its own longest gap" {
+  paths = [5.0, 4.999, 3.999].map(longest_gap => path(ahead, longest_gap: longest_gap))
+  (answers, first) = ask(road_without((_, meters) => 21 <= meters <= 24), paths)
+  expect answers == ["clear 40.00", "unknown 16.97", "unknown 0.00"]
+  expect first == open_direction
+}
+
+test "a hole in one wheel's way blocks a path" {
+  sweep = road_without((degrees, meters) => degrees == 2 and 21 <= meters <= 22)
+  expect answer(sweep + [above_road(22.5, 0.8, -0.5)], ahead) == "blocked 16.98, obstacle 19.50"
+}
+
+test "a path goes by the corrected points" {
+  measured = post(22.5, 1.0).map(point => Point { ..point, time: -0.125 })
+  expect ask(road() + measured, [path(ahead)], Motion { velocity: Vector { x: 16.0 } }).0
+    == ["blocked 16.97, obstacle 17.50"]
+}
+
+test "there needn't be any paths" {
+  (answers, first) = ask(road() + post(20.5, 1.0), [])
+  expect answers.is_empty() and first == open_direction
+}
+
+// The directions and the answers are reused from a call in which they were all clear.
+fn expect_refusal(problem: Problem, sweep: [Point], paths: [Path], answer_count: Size = 2) {
+  var points = road(), directions = [Direction {}; 360]
+  var answers = List.filled(answer_count, PathAnswer {})
+  good = answers.map(_ => path(ahead))
+  _ = split_with_paths(car, Motion {}, edit points, edit directions, good, edit answers)
+  expect answers.all(each => each.verdict is :clear)
+
+  points = copy sweep
+  expect split_with_paths(
+    car,
+    Motion {},
+    edit points,
+    edit directions,
+    paths,
+    edit answers,
+  ) fails problem
+  expect points == sweep and directions == [Direction {}; 360]
+  expect answers.all(each => describe(each) == "unknown 0.00")
+}
+
+test "the first bad path refuses the sweep, unless that has a problem of its own" {
+  too_short = through([(3.0, 0.0), (3.0004, 0.0)])
+  too_long = through([(-600.0, 0.0), (600.0, 0.0)])
+  sweep = post(20.5, 1.0) + road()
+  for bad in [
+    path(too_short),
+    path(too_long),
+    path(ahead, width: 0.0),
+    path(ahead, longest_gap: F64.nan()),
+  ] {
+    expect_refusal(:bad_path(1), sweep, [path(ahead), bad])
+    expect_refusal(:bad_path(0), sweep, [bad, bad])
+    expect_refusal(:bad_point(sweep.size), sweep + [above_road(0.0, 0.0, 1.8)], [path(ahead), bad])
+  }
+}
+
+test "there has to be one answer for each path" {
+  expect_refusal(:wrong_answer_count, post(20.5, 1.0) + road(), [path(ahead)], each(0, 2))
+}
