@@ -14,6 +14,8 @@ compile replay
 
 dist/tests
 
-# By the last sweep, the scanner is 20.8 m from the van.
+# By the last sweep, the scanner is 20.8 m from the van, and the bumper is 18.3 m from it.
 dist/replay > dist/replay.txt
-tail -n 1 dist/replay.txt | grep 'obstacle at 20.8 m'
+tail -n 3 dist/replay.txt | grep 'straight ahead .* obstacle at 20.8 m'
+tail -n 3 dist/replay.txt | grep 'path in lane .* obstacle at 18.3 m'
+tail -n 3 dist/replay.txt | grep 'passing path  *clear for 25.6 m$'

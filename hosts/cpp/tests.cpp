@@ -218,6 +218,76 @@ static void millions_of_points_fit_in_one_wedge() {
   CHECK(split.directions[0].verdict == roadsplit_Verdict_blocked);
 }
 
+using Waypoints = std::vector<roadsplit_Waypoint>;
+
+static roadsplit_Path path(const Waypoints &waypoints, double longest_gap = 10, double width = 2) {
+  return {{waypoints.data(), waypoints.size()}, width, longest_gap};
+}
+
+// Asks about paths, and checks that all else comes back as it does without them.
+static std::vector<roadsplit_PathAnswer> ask(const sim::Scene &scene, const sim::Car &car,
+                                             const std::vector<roadsplit_Path> &paths,
+                                             size_t wedges = 360) {
+  std::vector<roadsplit_Point> points = sim::scan(scene, car).points;
+  std::vector<roadsplit_Direction> directions(wedges);
+  std::vector<roadsplit_PathAnswer> answers(paths.size());
+  const roadsplit_Motion motion = car.motion();
+  const auto result = roadsplit_split_with_paths(
+      &car.settings, &motion, {points.data(), points.size()}, {directions.data(), wedges},
+      {paths.data(), paths.size()}, {answers.data(), answers.size()});
+  CHECK(result.kind == roadsplit_CountsOrProblem_ok);
+
+  const Split plain(scene, car, wedges);
+  CHECK(std::memcmp(&result.ok, &plain.counts, sizeof plain.counts) == 0);
+  CHECK(std::ranges::equal(as_bytes(Points(points)), as_bytes(Points(plain.points))));
+  CHECK(std::ranges::equal(directions, plain.directions, [](const auto &a, const auto &b) {
+    return a.verdict == b.verdict && a.clear_distance == b.clear_distance;
+  }));
+  return answers;
+}
+
+static void a_person_off_center_blocks_the_path() {
+  const sim::Scene scene = {.boxes = {{{21.2, 0.5, 0}, {21.5, 0.9, 1.7}}}};
+  CHECK(Split(scene, swerving).directions[0].clear_distance > 100);
+
+  const auto answer = ask(scene, swerving, {path({{2.5, 0}, {32.5, 0}})})[0];
+  CHECK(answer.verdict == roadsplit_Verdict_blocked && answer.obstacle_distance.is_some);
+  CHECK(std::abs(answer.obstacle_distance.value - 17.5) < 0.03);
+  CHECK(14 < answer.clear_distance && answer.clear_distance <= answer.obstacle_distance.value);
+}
+
+static void a_tree_beyond_a_bend_leaves_the_path_clear() {
+  const sim::Scene scene = {.boxes = {{{26, -0.3, 0}, {26.6, 0.3, 8}}}};
+  CHECK(Split(scene, swerving).directions[0].verdict == roadsplit_Verdict_blocked);
+
+  const auto answer = ask(scene, swerving, {path({{2.5, 0}, {15, 0}, {31, 12}})})[0];
+  CHECK(answer.verdict == roadsplit_Verdict_clear && !answer.obstacle_distance.is_some);
+  CHECK(answer.clear_distance == 32.5f);
+}
+
+// These are README.md's figures.
+static void a_longer_gap_sees_farther() {
+  const std::pair<double, double> figures[] = {{3, 0}, {5, 28}, {10, 35}, {20, 46}};
+  for (const auto &[gap, clear_distance] : figures) {
+    const auto answer = ask({}, {}, {path({{2.5, 0}, {200, 0}}, gap)})[0];
+    CHECK(answer.verdict == roadsplit_Verdict_unknown);
+    CHECK(std::round(answer.clear_distance) == clear_distance);
+  }
+}
+
+// The first path is as long as any can be, and has as many legs. The rest are as wide.
+static void a_million_waypoints_and_thousands_of_paths_fit_in_one_call() {
+  Waypoints shuffling;
+  for (int i = 0; i <= 1'000'000; ++i) shuffling.push_back({10 + 0.001 * (i % 2), 0});
+  const Waypoints across = {{-500, 0}, {500, 0}};
+  std::vector<roadsplit_Path> paths(2000, path(across, 1000, 1000));
+  paths[0] = path(shuffling);
+
+  const auto answers = ask({.boxes = {{{-20, 8, 0}, {20, 9, 2}}}}, swerving, paths);
+  CHECK(answers[0].verdict == roadsplit_Verdict_clear && answers[0].clear_distance == 1000);
+  CHECK(answers.back().verdict == roadsplit_Verdict_blocked && answers.back().clear_distance == 0);
+}
+
 int main() {
   points_come_back_where_they_really_are();
   rolling_hills_are_all_ground();
@@ -232,5 +302,9 @@ int main() {
   a_refused_sweep_is_untouched();
   threads_can_split_at_once();
   millions_of_points_fit_in_one_wedge();
+  a_person_off_center_blocks_the_path();
+  a_tree_beyond_a_bend_leaves_the_path_clear();
+  a_longer_gap_sees_farther();
+  a_million_waypoints_and_thousands_of_paths_fit_in_one_call();
   std::puts("The C++ tests passed.");
 }
