@@ -8,12 +8,12 @@ must only panic explicitly
 import ./core/clearance { Clearance }
 import ./core/grouping { is_regrouping, regroup }
 import ./core/motion as motions
-import ./core/paths as answering
+import ./core/paths as answering { answer_all }
 import ./core/point as laser
 import ./core/profile { Class, Limits, max_slope, slope_scale }
 import ./core/route { Route, lay_out }
 import ./core/units { is_in_meters, is_nearest_millimeter, to_length, to_meters }
-import ./core/wedges { Spot, Survey, is_within, keeps_rules, locate, survey }
+import ./core/wedges { Spot, Survey, is_within, keeps_rules, lists_wedges, locate, survey }
 
 pub type Point = laser.Point
 pub type Vector = motions.Vector
@@ -160,6 +160,30 @@ export fn split_with_paths(
   paths: [Path],
   edit answers: [PathAnswer],
 ) -> Counts fails Problem {
+  // **Paths change no point, count or direction.** So all that's claimed of `split` holds here.
+  claim if succeeds {
+    identical(
+      split_copy(settings, motion, old points, old directions),
+      (points, directions, result),
+    )
+  }
+
+  // **It's refused only if `split` would be, or for its paths.**
+  claim succeeds
+    == (split_copy(settings, motion, old points, old directions) succeeds
+      and answers.size == paths.size
+      and every path in paths { lay_out(path) is not none })
+
+  // **A refusal is safe.**
+  claim if fails {
+    identical(points, old points)
+      and every direction in directions { identical(direction, Direction {}) }
+      and every answer in answers { identical(answer, PathAnswer {}) }
+  }
+
+  // **It never hangs.**
+  claim terminates
+
   directions.fill(Direction {})
   answers.fill(PathAnswer {})
 
@@ -167,9 +191,10 @@ export fn split_with_paths(
   if answers.size != paths.size { fail :wrong_answer_count }
   routes = lay_out_all(paths)
 
-  answering.answer_all(routes, corrected, found, edit answers)
   report_all(found.clearances, edit directions)
-  regroup(corrected, found.classes, edit points)
+  counts = regroup(corrected, found.classes, edit points)
+  answer_all(routes, points[counts.ground..counts.ground + counts.obstacle], found, edit answers)
+  counts
 }
 
 // Checks a sweep, and returns its corrected points and their survey.
@@ -261,6 +286,18 @@ fn report(measured: Clearance) -> Direction {
     clear_distance: measured.ground_end.map(to_meters) else 0.0,
     obstacle_distance: measured.obstacle.map(to_meters),
   }
+}
+
+// What `split` leaves and returns, for a claim to compare with.
+fn split_copy(
+  settings: Settings,
+  motion: Motion,
+  sweep: [Point],
+  before: [Direction],
+) -> (List<Point>, List<Direction>, Counts) fails Problem {
+  var points = copy sweep, directions = copy before
+  counts = split(settings, motion, edit points, edit directions)
+  (points, directions, counts)
 }
 
 // The headroom needs 2 mm to be sure that it's still more than the step once both are rounded.

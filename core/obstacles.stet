@@ -3,7 +3,6 @@
 import ./pieces { Piece, earlier }
 import ./plane { Bounds, Coordinate, Place, horizon, place_of }
 import ./point { Point }
-import ./profile { Class }
 
 // Clusters and districts are runs of this many places.
 const cluster_size = 32
@@ -11,15 +10,16 @@ const district_size = 64 * cluster_size
 
 // A sweep's obstacles, in an order that keeps neighbors together, with a box around each run.
 pub type Obstacles { places: List<Place>, clusters: List<Bounds>, districts: List<Bounds> }
+  claim are_bounded(@places, @clusters, cluster_size)
+  claim are_bounded(@places, @districts, district_size)
 
-pub fn Obstacles.new(points: [Point], classes: [Class]) -> Obstacles {
-  require classes.size == points.size
+spec fn are_bounded(places: [Place], boxes: [Bounds], size: Int) -> Bool {
+  size > 0
+    and every at, place in places { at / size < boxes.size and boxes[at / size].holds(place) }
+}
 
-  var places = List<Place>()
-  for index, point in points {
-    if classes[index] is :obstacle and place_of(point) is some(place) { places.push(place) }
-  }
-
+pub fn Obstacles.new(points: [Point]) -> Obstacles {
+  var places = points.filter_map(place_of)
   places.sort_by_int(place => z_order(place))
   clusters = bound_runs(places, cluster_size)
   districts = bound_runs(places, district_size)
@@ -55,8 +55,11 @@ fn Obstacles.first_on_piece(self, piece: Piece) -> Size? {
 
 fn bound_runs(places: [Place], size: Size) -> List<Bounds> {
   require size > 0
+  claim are_bounded(places, result, size)
 
-  places.chunks(size).map(run => Bounds.around(run))
+  List.filled_by(places.size.ceil_div(size), run => {
+    Bounds.around(places[run * size..].first_items(size))
+  })
 }
 
 // Interleaves the bits of a place's column and row, in a grid of 20 cm. Only speed depends on it.

@@ -20,12 +20,16 @@ pub data PathAnswer {
   obstacle_distance: F32? = none,
 }
 
-// `found` is the survey of these points, which have been corrected.
+// `points` are a sweep's corrected obstacles, and `found` is the survey of the whole sweep.
 pub fn answer_all(routes: [Route], points: [Point], found: Survey, edit answers: [PathAnswer]) {
-  require answers.size == routes.size, found.classes.size == points.size
+  require answers.size == routes.size
+  require found.wedges.size > 0, found.wedges.size == found.clearances.size
+  proved require every members in found.wedges {
+    every member in members { member.index < found.classes.size }
+  }
 
   if routes.is_empty() { return }
-  standing = Obstacles.new(points, found.classes)
+  standing = Obstacles.new(points)
   seen = View.new(List.filled_by(found.wedges.size, wedge => {
     Sight.new(found.wedges[wedge], found.classes, found.clearances[wedge].ground_end else 0)
   }))

@@ -43,8 +43,13 @@ pub fn Offset.left(self) -> Offset { Offset { x: -@y, y: @x } }
 // A box whose sides are along the axes.
 pub data Bounds { low: Place, high: Place }
 
+pub spec fn Bounds.holds(self, place: Place) -> Bool {
+  @low.x <= place.x <= @high.x and @low.y <= place.y <= @high.y
+}
+
 pub fn Bounds.around(places: [Place]) -> Bounds {
   require places.size > 0
+  claim every place in places { result.holds(place) }
 
   var low = places[0], high = places[0]
   for place in places {

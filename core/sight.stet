@@ -14,6 +14,8 @@ pub type Sight {
 
 // `members` go outward, and `classes` is for the whole sweep.
 pub fn Sight.new(members: [Member], classes: [Class], clear_distance: Length) -> Sight {
+  proved require every member in members { member.index < classes.size }
+
   var gaps = List<Gap>(), last: Length = 0, longest: Length = 0
   for member in members {
     if classes[member.index] is not :ground { continue }

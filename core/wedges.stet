@@ -57,6 +57,7 @@ pub fn wedge_at(bearing: F64, wedge_count: Size) -> Size {
 pub fn survey(spots: [Spot], wedge_count: Size, limits: Limits) -> Survey {
   proved require every spot in spots { spot.wedge < wedge_count }
   claim result.classes.size == spots.size and result.clearances.size == wedge_count
+  claim lists_wedges(result, spots)
 
   // **No steep ground.**
   claim every wedge in 0..wedge_count { has_no_steep_ground(spots, result.classes, wedge, limits) }
@@ -106,7 +107,14 @@ pub fn survey(spots: [Spot], wedge_count: Size, limits: Limits) -> Survey {
   Survey { classes, clearances, wedges }
 }
 
-// All that `survey` claims.
+// The survey has each wedge's spots, in order.
+pub spec fn lists_wedges(found: Survey, spots: [Spot]) -> Bool {
+  found.wedges.size == found.clearances.size and every wedge, members in found.wedges {
+    lists_wedge(members, spots, wedge) and is_in_order(members.map(member => member.sample))
+  }
+}
+
+// All that `survey` claims of the classes and the clearances.
 pub spec fn keeps_rules(found: Survey, spots: [Spot], limits: Limits) -> Bool {
   found.classes.size == spots.size and every wedge, clearance in found.clearances {
     has_no_steep_ground(spots, found.classes, wedge, limits)
