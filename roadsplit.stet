@@ -8,7 +8,7 @@ must only panic explicitly
 import ./core/clearance { Clearance }
 import ./core/grouping { is_regrouping, regroup }
 import ./core/motion as motions
-import ./core/paths as answering { answer_all }
+import ./core/paths as answering { answer_all, stops_at_obstacles }
 import ./core/point as laser
 import ./core/profile { Class, Limits, max_slope, slope_scale }
 import ./core/route { Route, lay_out }
@@ -166,6 +166,14 @@ export fn split_with_paths(
       split_copy(settings, motion, old points, old directions),
       (points, directions, result),
     )
+  }
+
+  // **A path is never clear past an obstacle,** anywhere across its width.
+  claim if succeeds {
+    obstacles = points[result.ground..result.ground + result.obstacle]
+    every at, answer in answers {
+      lay_out(paths[at]) is some(laid) and stops_at_obstacles(answer, laid, obstacles)
+    }
   }
 
   // **It's refused only if `split` would be, or for its paths.**

@@ -1,6 +1,6 @@
 // Finds the first obstacle on a path, without trying every obstacle against every piece.
 
-import ./pieces { Piece, earlier }
+import ./pieces { Piece, earlier, is_no_later }
 import ./plane { Bounds, Coordinate, Place, horizon, place_of }
 import ./point { Point }
 
@@ -9,7 +9,11 @@ const cluster_size = 32
 const district_size = 64 * cluster_size
 
 // A sweep's obstacles, in an order that keeps neighbors together, with a box around each run.
-pub type Obstacles { places: List<Place>, clusters: List<Bounds>, districts: List<Bounds> }
+pub type Obstacles {
+  pub readonly places: List<Place>,
+  clusters: List<Bounds>,
+  districts: List<Bounds>,
+}
   claim are_bounded(@places, @clusters, cluster_size)
   claim are_bounded(@places, @districts, district_size)
 
@@ -19,6 +23,10 @@ spec fn are_bounded(places: [Place], boxes: [Bounds], size: Int) -> Bool {
 }
 
 pub fn Obstacles.new(points: [Point]) -> Obstacles {
+  claim every point in points {
+    if place_of(point) is some(place) { result.places.has(place) }
+  }
+
   var places = points.filter_map(place_of)
   places.sort_by_int(place => z_order(place))
   clusters = bound_runs(places, cluster_size)
@@ -28,6 +36,10 @@ pub fn Obstacles.new(points: [Point]) -> Obstacles {
 
 // Returns the least distance along of any obstacle that a piece covers.
 pub fn Obstacles.first_on(self, pieces: [Piece]) -> Size? {
+  claim every piece in pieces {
+    every place in @places { is_no_later(result, piece.distance_along(place)) }
+  }
+
   var first: Size? = none
   for piece in pieces {
     if first is some(distance) and distance <= piece.start { continue }
@@ -38,8 +50,14 @@ pub fn Obstacles.first_on(self, pieces: [Piece]) -> Size? {
 }
 
 fn Obstacles.first_on_piece(self, piece: Piece) -> Size? {
+  claim every place in @places { is_no_later(result, piece.distance_along(place)) }
+
   var first: Size? = none, at = 0
   while at < @places.size {
+    invariant at >= 0 and every done, place in @places {
+      if done < at { is_no_later(first, piece.distance_along(place)) }
+    }
+
     if at % district_size == 0 and not piece.may_cover(@districts[at / district_size]) {
       at += district_size
     } else if at % cluster_size == 0 and not piece.may_cover(@clusters[at / cluster_size]) {

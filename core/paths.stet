@@ -2,7 +2,8 @@
 
 import ./clearance { Verdict }
 import ./obstacles { Obstacles }
-import ./plane { ticks_per_meter }
+import ./pieces { covers, is_past, nothing_earlier_is_past }
+import ./plane { place_of, ticks_per_meter }
 import ./point { Point }
 import ./route { Route }
 import ./sight { Sight }
@@ -28,6 +29,8 @@ pub fn answer_all(routes: [Route], points: [Point], found: Survey, edit answers:
     every member in members { member.index < found.classes.size }
   }
 
+  claim every at, answer in answers { stops_at_obstacles(answer, routes[at], points) }
+
   if routes.is_empty() { return }
   standing = Obstacles.new(points)
   seen = View.new(List.filled_by(found.wedges.size, wedge => {
@@ -35,11 +38,54 @@ pub fn answer_all(routes: [Route], points: [Point], found: Survey, edit answers:
   }))
 
   for at, each in routes {
-    answers[at] = judge(each.length, standing.first_on(each.pieces), seen.first_unseen(each))
+    invariant every done in 0..at { stops_at_obstacles(answers[done], routes[done], points) }
+
+    obstacle = standing.first_on(each.pieces)
+    answer = judge(each.length, obstacle, seen.first_unseen(each))
+    prove every piece in each.pieces {
+      every place in standing.places {
+        if covers(piece, place) {
+          obstacle is some(distance) and not is_past(distance, piece, place)
+        }
+      }
+    } by {
+      nothing_earlier_is_past(obstacle, piece, place)
+    }
+
+    prove is_before_all(obstacle, each, points)
+    prove stops_at_obstacles(answer, each, points)
+    answers[at] = answer
   }
 }
 
+// If the route covers any of the points, it's blocked, and neither distance is past any of those.
+pub spec fn stops_at_obstacles(answer: PathAnswer, laid: Route, points: [Point]) -> Bool {
+  any obstacle: Size? {
+    shows_obstacle(answer, obstacle) and is_before_all(obstacle, laid, points)
+  }
+}
+
+spec fn is_before_all(obstacle: Size?, laid: Route, points: [Point]) -> Bool {
+  every piece in laid.pieces {
+    every point in points {
+      if place_of(point) is some(place) and covers(piece, place) {
+        obstacle is some(distance) and not is_past(distance, piece, place)
+      }
+    }
+  }
+}
+
+spec fn shows_obstacle(answer: PathAnswer, obstacle: Size?) -> Bool {
+  ticks = obstacle else return answer.verdict is not :blocked and answer.obstacle_distance is none
+  answer.verdict is :blocked
+    and answer.obstacle_distance is some(meters)
+    and (F64(meters) * 1e4 - F64(ticks)).abs() <= F64(ticks) * 1e-7
+    and answer.clear_distance <= meters
+}
+
 fn judge(length: Size, obstacle: Size?, unseen: Size?) -> PathAnswer {
+  claim shows_obstacle(result, obstacle)
+
   PathAnswer {
     verdict: if obstacle is not none {
       :blocked

@@ -18,10 +18,39 @@ pub data Piece {
   heading: Offset,
   half_width: Distance,
   shape: Shape,
+} where if shape is :leg(length) { heading.length_squared() <= length * length } else { true }
+
+// Whether a piece covers a place, with no margin.
+pub spec fn covers(piece: Piece, place: Place) -> Bool {
+  (x, y) = (place.x - piece.origin.x, place.y - piece.origin.y)
+  ahead = x * piece.heading.x + y * piece.heading.y
+  aside = y * piece.heading.x - x * piece.heading.y
+  squared = piece.heading.x * piece.heading.x + piece.heading.y * piece.heading.y
+  ahead >= 0 and match piece.shape {
+    :leg(_) => ahead <= squared and aside * aside <= piece.half_width * piece.half_width * squared
+    :bend(next) => {
+      x * next.x + y * next.y <= 0 and x * x + y * y <= piece.half_width * piece.half_width
+    }
+  }
+}
+
+// Whether a distance along the path is more than that of a place that the piece covers.
+pub spec fn is_past(distance: Int, piece: Piece, place: Place) -> Bool {
+  beyond = distance - piece.start
+  ahead =
+    (place.x - piece.origin.x) * piece.heading.x + (place.y - piece.origin.y) * piece.heading.y
+  squared = piece.heading.x * piece.heading.x + piece.heading.y * piece.heading.y
+  beyond > 0 and (piece.shape is :bend(_) or beyond * beyond * squared > ahead * ahead)
 }
 
 // Returns a place's distance along the path, or none if this piece doesn't cover it.
 pub fn Piece.distance_along(self, place: Place) -> Size? {
+  claim if covers(self, place) {
+    result is some(distance) and not is_past(distance, self, place)
+  }
+
+  claim if result is some(distance) { distance >= @start }
+
   offset = place.minus(@origin)
   radius = @half_width + margin
 
@@ -35,7 +64,13 @@ pub fn Piece.distance_along(self, place: Place) -> Size? {
 
       aside = i128(offset.dot(@heading.left()))
       if aside * aside > i128(radius * radius) * i128(@heading.length_squared()) { return none }
-      @start + min(max(ahead, 0), @heading.length_squared()) / length
+      abreast = min(max(ahead, 0), @heading.length_squared())
+      prove if covers(self, place) { abreast == ahead }
+      prove if covers(self, place) { not is_past(@start + abreast / length, self, place) } by {
+        quotient_is_not_past(self, place, abreast, length)
+      }
+
+      @start + abreast / length
     }
     :bend(next) => {
       // The slice's straight edges get their margins from the two legs.
@@ -50,6 +85,10 @@ pub fn Piece.distance_along(self, place: Place) -> Size? {
 
 // This is false only if the piece covers no place in the box.
 pub fn Piece.may_cover(self, bounds: Bounds) -> Bool {
+  claim result or every place: Place {
+    if bounds.holds(place) { @distance_along(place) is none }
+  }
+
   radius = @half_width + margin
   (back, front) = bounds.shadow(@origin, @heading)
   match @shape {
@@ -59,6 +98,19 @@ pub fn Piece.may_cover(self, bounds: Bounds) -> Bool {
       }
 
       (right, left) = bounds.shadow(@origin, @heading.left())
+      prove every place: Place {
+        if @distance_along(place) is not none {
+          place.minus(@origin).dot(@heading.left()).abs() <= radius * length
+        }
+      } by {
+        root_is_within(
+          place.minus(@origin).dot(@heading.left()),
+          radius,
+          length,
+          @heading.length_squared(),
+        )
+      }
+
       right <= radius * length and left >= -radius * length
     }
     :bend(next) => {
@@ -69,9 +121,54 @@ pub fn Piece.may_cover(self, bounds: Bounds) -> Bool {
   }
 }
 
+// Whether `first` is no farther along than `other`, where none means never.
+pub spec fn is_no_later(first: Size?, other: Size?) -> Bool {
+  if other is some(limit) { first is some(distance) and distance <= limit }
+}
+
 // The lesser of two distances along a path, where none means never.
 pub fn earlier(a: Size?, b: Size?) -> Size? {
   first = a else return b
   second = b else return a
   min(first, second)
+}
+
+pub proof fn nothing_earlier_is_past(first: Size?, piece: Piece, place: Place) {
+  require covers(piece, place), is_no_later(first, piece.distance_along(place))
+  claim first is some(distance) and not is_past(distance, piece, place)
+
+  if first is some(near) and piece.distance_along(place) is some(far) and near > piece.start {
+    squares_keep_order(near - piece.start, far - piece.start, piece.heading.length_squared())
+  }
+}
+
+proof fn quotient_is_not_past(piece: Piece, place: Place, ahead: Int, length: Int) {
+  require ahead >= 0, ahead == place.minus(piece.origin).dot(piece.heading)
+  require piece.shape is :leg(rounded_up) and length == rounded_up
+  claim not is_past(piece.start + ahead / length, piece, place)
+
+  quotient_is_short(ahead, length, piece.heading.length_squared())
+}
+
+proof fn quotient_is_short(ahead: Int, length: Int, squared: Int) {
+  require ahead >= 0, length > 0, squared <= length * length
+  claim (ahead / length) * (ahead / length) * squared <= ahead * ahead
+
+  squares_keep_order(ahead / length * length, ahead, 1)
+}
+
+proof fn root_is_within(aside: Int, radius: Int, length: Int, squared: Int) {
+  require radius >= 0, length > 0, squared <= length * length
+  claim if aside * aside <= radius * radius * squared { aside.abs() <= radius * length }
+
+  prove radius * radius * squared <= radius * radius * (length * length)
+
+  if aside.abs() > radius * length { squares_keep_order(radius * length + 1, aside.abs(), 1) }
+}
+
+proof fn squares_keep_order(small: Int, large: Int, scale: Int) {
+  require 0 <= small <= large, scale >= 0
+  claim small * small * scale <= large * large * scale
+
+  prove small * small <= large * large
 }

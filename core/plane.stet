@@ -24,11 +24,23 @@ pub data Offset { x: Shift, y: Shift }
 
 // Returns none for a point that's too far away for any path to cover.
 pub fn place_of(point: Point) -> Place? {
+  claim if F64(point.x).abs() <= 2e3 and F64(point.y).abs() <= 2e3 { result is not none }
+  claim if result is some(place) {
+    is_nearest_tick(place.x, point.x) and is_nearest_tick(place.y, point.y)
+  }
+
   Place { x: try to_coordinate(point.x), y: try to_coordinate(point.y) }
 }
 
 fn to_coordinate(meters: F32) -> Coordinate? {
+  claim if F64(meters).abs() <= 2e3 { result is not none }
+  claim if result is some(ticks) { is_nearest_tick(ticks, meters) }
+
   (F64(meters) * F64(ticks_per_meter)).round().to_int(-horizon, horizon)
+}
+
+spec fn is_nearest_tick(ticks: Coordinate, meters: F32) -> Bool {
+  (F64(ticks) - F64(meters) * 1e4).abs() <= 0.501
 }
 
 pub fn Place.minus(self, from: Place) -> Offset { Offset { x: @x - from.x, y: @y - from.y } }
@@ -66,6 +78,10 @@ pub fn Bounds.nearest_to(self, place: Place) -> Place {
 
 // The least and the most that `place.minus(origin).dot(axis)` is for a place in the box.
 pub fn Bounds.shadow(self, origin: Place, axis: Offset) -> (Int, Int) {
+  claim every place: Place {
+    if @holds(place) { result.0 <= place.minus(origin).dot(axis) <= result.1 }
+  }
+
   (low, high) = (@low.minus(origin), @high.minus(origin))
   (a, b) = (low.x * axis.x, high.x * axis.x)
   (c, d) = (low.y * axis.y, high.y * axis.y)
