@@ -5,6 +5,7 @@ import ./obstacles { Obstacles }
 import ./pieces { covers, is_past, nothing_earlier_is_past }
 import ./plane { place_of, ticks_per_meter }
 import ./point { Point }
+import ./profile { is_outward }
 import ./route { Route }
 import ./sight { Sight }
 import ./view { View }
@@ -27,6 +28,7 @@ pub fn answer_all(routes: [Route], points: [Point], found: Survey, edit answers:
   require found.wedges.size > 0, found.wedges.size == found.clearances.size
   proved require every members in found.wedges {
     every member in members { member.index < found.classes.size }
+      and is_outward(members.map(member => member.sample))
   }
 
   claim every at, answer in answers { stops_at_obstacles(answer, routes[at], points) }
