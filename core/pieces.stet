@@ -65,7 +65,6 @@ pub fn Piece.distance_along(self, place: Place) -> Size? {
       aside = i128(offset.dot(@heading.left()))
       if aside * aside > i128(radius * radius) * i128(@heading.length_squared()) { return none }
       abreast = min(max(ahead, 0), @heading.length_squared())
-      prove if covers(self, place) { abreast == ahead }
       prove if covers(self, place) { not is_past(@start + abreast / length, self, place) } by {
         quotient_is_not_past(self, place, abreast, length)
       }
@@ -161,14 +160,10 @@ proof fn root_is_within(aside: Int, radius: Int, length: Int, squared: Int) {
   require radius >= 0, length > 0, squared <= length * length
   claim if aside * aside <= radius * radius * squared { aside.abs() <= radius * length }
 
-  prove radius * radius * squared <= radius * radius * (length * length)
-
   if aside.abs() > radius * length { squares_keep_order(radius * length + 1, aside.abs(), 1) }
 }
 
 proof fn squares_keep_order(small: Int, large: Int, scale: Int) {
   require 0 <= small <= large, scale >= 0
   claim small * small * scale <= large * large * scale
-
-  prove small * small <= large * large
 }

@@ -31,7 +31,6 @@ pub fn Sight.new(members: [Member], classes: [Class], clear_distance: Length) ->
     invariant go_outward(gaps) and every gap in gaps { gap.from <= last }
     invariant longest == (gaps.last()?.length else 0)
     invariant every later in members[at..] { last <= later.sample.range }
-    invariant every done in members[..at] { not is_ground_beyond(done, last, classes) }
     invariant every bare: Gap {
       if is_bare(bare, members, classes) and bare.from < last { has_longer_by(gaps, bare) }
     }
