@@ -172,3 +172,27 @@ test "the first bad path refuses the sweep, unless that has a problem of its own
 test "there has to be one answer for each path" {
   expect_refusal(:wrong_answer_count, post(20.5, 1.0) + road(), [path(ahead)], each(0, 2))
 }
+
+test "with no returns, no path is clear, however large or small" (
+  corners: List<(i16, i16)>,
+  width: u16,
+  wedge_count: u8,
+) {
+  unit = each(0.001, 0.015)
+  waypoints = corners.map(((x, y)) => Waypoint { x: unit * F64(x), y: unit * F64(y) })
+  paths = [path(waypoints, unit * F64(width))]
+  var points = List<Point>(), directions = List.filled(Int(wedge_count) + 1, Direction {})
+  var answers = [PathAnswer { verdict: :clear, clear_distance: 9.0 }]
+  _ = split_with_paths(
+    car,
+    Motion {},
+    edit points,
+    edit directions,
+    paths,
+    edit answers,
+  ) catch problem {
+    expect problem == :bad_path(0)
+  }
+
+  expect answers == [PathAnswer {}]
+}
