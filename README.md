@@ -2,7 +2,8 @@
 
 A library for C++ that splits one sweep of a spinning laser scanner into **ground**, **obstacles**
 and **overhead** structures. One call corrects the points for the car's motion, follows the ground
-outward in each wedge, regroups the array in place, and says how far each direction is clear.
+outward in each wedge, regroups the array in place, and says how far each direction is clear. A
+second call also says how far the car's own paths are.
 
 ## Using it
 
@@ -55,6 +56,70 @@ out/roadsplit.h describes every field and failure.
 - **Calls** keep no state, so threads can make them at once. A sweep of 200,000 points takes about
   12 ms on one core. A call borrows about 80 bytes a point from malloc, or up to 150 if they're all
   in one wedge, and 50 to 100 a direction. It aborts if it can't.
+
+## Asking about paths
+
+A car isn't a wedge. `roadsplit_split_with_paths` does all that `roadsplit_split` does, and also
+answers any number of paths, each on its own. Use it in place of the call above:
+
+```cpp
+  // From the bumper, straight on and then to the left.
+  const roadsplit_Waypoint waypoints[] = {{2.5, 0}, {15, 0}, {25, 4}};
+  const roadsplit_Path path = {.waypoints = {waypoints, 3}, .width = 2, .longest_gap = 5};
+  roadsplit_PathAnswer answer = {};
+
+  const auto result = roadsplit_split_with_paths(
+      &car, &motion, {points.data(), points.size()}, {directions.data(), directions.size()},
+      {&path, 1}, {&answer, 1});
+
+  // This prints "clear for 0.0 m, box at 9.5 m", since one return doesn't show the road.
+  if (answer.verdict == roadsplit_Verdict_blocked) {
+    std::printf("clear for %.1f m, box at %.1f m\n", answer.clear_distance,
+                answer.obstacle_distance.value);
+  }
+```
+
+Waypoints are from the scanner at time 0, like corrected points, and may lead any way. They, the
+width and the gap are rounded to the millimeter, and a waypoint that then repeats the one before is
+skipped. A path *covers* a rectangle of its width along each leg, and a slice of a circle that fills
+the outside of each bend. Its ends are square. A place's *distance along* is from the first waypoint
+to the spot abreast of it, or to the bend's waypoint. If it's covered twice, the least counts.
+
+A place is *seen* if it's no farther from the scanner than its wedge's clear distance. But where
+successive ground returns of a wedge differ in range by more than the path's *longest gap*, nothing
+beyond the nearer is seen. Range 0 counts as the first ground return.
+
+| Verdict | When | `clear_distance` |
+|-|-|-|
+| `blocked` | It covers an obstacle, seen or not. `obstacle_distance` is the first one's. | To that, or to the first place that isn't seen, if that's sooner |
+| `clear` | It covers no obstacle, and all that it covers is seen. | Its length |
+| `unknown` | Otherwise | To the first place that isn't seen, however thin a sliver |
+
+Edges are covered. An answer may be that of a path up to 2 mm larger all round, but never smaller.
+Distances are along the path, and are right to a centimeter.
+
+- **Start a path at the bumper,** or at the back one to reverse. Its distances are then how far the
+  car can go. One that starts at the scanner also covers the wedges to each side, so a blind spot or
+  an obstacle beside the car can leave it unknown.
+- **Choose the gap** as the longest stretch of road that you'd drive onto with no return from it. A
+  trench or a child can hide in one, so a shorter gap is safer. But returns thin out with range, so
+  it also ends the path sooner. It has to reach the first return too, which is 3.9 m out with the
+  tests' scanner, plus what the car drives in a sweep. Parked on level road, with those 64 beams, a gap
+  of 3 m sees nothing, 5 m sees 28 m from the bumper, 10 m sees 35 m, and 20 m sees 46 m.
+- **Something close beside a path can make it unknown,** since it ends the clear distance of a wedge
+  that the path covers part of. More directions help. A person 20 m ahead and 20 cm from a path's edge
+  leaves it unknown with 360 directions, and clear with 720. But keep to fewer directions than the
+  scanner has columns, since a wedge with no returns isn't seen.
+- **Pass one answer for each path,** zeroed or as a call left it, like the directions.
+- **A bad path** refuses the sweep, if that has no problem of its own, and `bad_path` is the first
+  one's index. A path is bad if a number isn't finite or, once rounded, it has under two waypoints,
+  its width or gap isn't above 0, or its width, gap, length or a waypoint's distance from the scanner
+  is over 1 km. Any refusal leaves every path unknown, clear for 0, with no obstacle distance.
+- **The cost** of 20 paths of 50 waypoints, with 200,000 points and 360 directions, is under a tenth
+  more time on open road, about a third more in a street, and up to double where nearly every point is
+  an obstacle. They borrow about 60 bytes more a direction, and up to 300 a waypoint.
+
+A path goes by the classes and the clear distances, so it shares all of the limits below.
 
 ## What one sweep can't show
 
@@ -118,7 +183,7 @@ overhead. So may a hill whose crest is above the beam to a far gantry in the sam
 
 ## What's proved
 
-All of this is proved of `split`, the function that C++ calls, for every sweep. It's about the points
+All of this is proved of `split`, unless it's about paths, for every sweep. It's about the points
 once they're corrected, in the wedges that they're put in. Those two steps are only tested. The rules
 compare ranges, heights and settings that are rounded to the nearest millimeter, and a slope limit
 that's rounded to the nearest millionth. Ground and obstacles here are the points that get those
@@ -166,8 +231,20 @@ What always does:
   is outside its limits by as much as the unit that it's rounded to. The scanner's height is one of
   those, and its limit is 1,000 km.
 
+And of paths:
+
+- Asking about them changes no point, count or direction. `split_with_paths` refuses just what `split`
+  does, a wrong number of answers, and a path that it finds to be bad. A refusal leaves every path
+  unknown, clear for 0, with no obstacle distance.
+- If a leg or a bend covers an obstacle, anywhere across its width, the path is blocked, and neither
+  of its distances is past that obstacle. That's to one part in ten million, with the obstacle rounded
+  to a tenth of a millimeter. Laying out the legs and bends from the waypoints is only tested.
+- The range to which a wedge is seen is never past its clear distance, or past the start of a gap
+  that's too long. This one is proved of core/sight.stet alone. That a path stops there is only tested.
+
 To read the claims, start at `split` in roadsplit.stet and `keeps_rules` in core/wedges.stet. Their
-terms are in core/rules.stet, core/exact.stet and core/expected.stet.
+terms are in core/rules.stet, core/exact.stet and core/expected.stet. For paths, start at
+`split_with_paths`, and `stops_at_obstacles` in core/paths.stet.
 
 ## What's only tested
 
@@ -176,7 +253,9 @@ terms are in core/rules.stet, core/exact.stet and core/expected.stet.
 - That the order of the points makes no difference to their classes.
 - That an overhead return with room under it for all of its wedge changes no other class or distance,
   unless its beam passes under a return.
-- Which problem a refusal names.
+- Which problem a refusal names, and which paths are bad.
+- That a path is never clear past road that wasn't seen, and that it's never blocked or cut short
+  without cause. tests/path_model.tests compares its answers with a slow model that clips polygons.
 - That core/exact.stet says what NOTES.md does. core/model.tests is written from the notes, and
   searches for the one answer that they allow. Classes and clear distances also have plain versions.
 - That the rules suit real streets. tests/streets.tests builds streets whose answers it knows, and

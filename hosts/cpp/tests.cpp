@@ -265,7 +265,17 @@ static void a_tree_beyond_a_bend_leaves_the_path_clear() {
   CHECK(answer.clear_distance == 32.5f);
 }
 
-// These are README.md's figures.
+// This test and the next have README.md's figures.
+static void more_directions_see_past_a_person_beside_the_path() {
+  const sim::Scene scene = {.boxes = {{{21.2, 1.2, 0}, {21.5, 1.6, 1.7}}}};
+  const Waypoints ahead = {{2.5, 0}, {32.5, 0}};
+  CHECK(ask(scene, {}, {path(ahead)}, 360)[0].verdict == roadsplit_Verdict_unknown);
+  CHECK(ask(scene, {}, {path(ahead)}, 720)[0].verdict == roadsplit_Verdict_clear);
+
+  // This leaves wedges empty. 3,600 wouldn't, since each column then lies on the edge between two.
+  CHECK(ask(scene, {}, {path(ahead)}, 3000)[0].clear_distance == 0);
+}
+
 static void a_longer_gap_sees_farther() {
   const std::pair<double, double> figures[] = {{3, 0}, {5, 28}, {10, 35}, {20, 46}};
   for (const auto &[gap, clear_distance] : figures) {
@@ -304,6 +314,7 @@ int main() {
   millions_of_points_fit_in_one_wedge();
   a_person_off_center_blocks_the_path();
   a_tree_beyond_a_bend_leaves_the_path_clear();
+  more_directions_see_past_a_person_beside_the_path();
   a_longer_gap_sees_farther();
   a_million_waypoints_and_thousands_of_paths_fit_in_one_call();
   std::puts("The C++ tests passed.");
