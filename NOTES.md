@@ -23,9 +23,13 @@ None.
 11. Open road that no beam passes under is all ground, and clear to its last return.
 12. A path is never clear past an obstacle, or past road that wasn't seen, anywhere across its width.
 13. Asking about valid paths changes no point, count or direction.
+14. The car's own body never blocks a direction or a path, however the car moves. Every other point,
+    direction and path gets the answer that it would without the car's own returns.
+15. Nothing outside the body is taken for the car.
 
-Rules 2, 4, 5 and 9 to 11 go by the returns of one wedge, as below. README.md says what those can't
-show. It also says what a path *covers*, and which places are *seen*.
+Rules 2 to 5 and 9 to 11 go by the returns of one wedge, as below, and the car's own are in no wedge.
+README.md says what a wedge's returns can't show. It also says which returns are the car's *own*, what
+a path *covers*, and which places are *seen*.
 
 ## Other rules
 README.md says what a *short run* is, when the road is *hidden*, and when a beam *passes under*.
@@ -33,7 +37,10 @@ README.md says what a *short run* is, when the road is *hidden*, and when a beam
   beam hits is accepted as a gentle change of slope, unless a beam passes under it.
 - A return that only rule 10 keeps from being ground is an obstacle, for every other rule too.
 - Points come back corrected, each with its time and id. A caller that logs raw points does so first.
-- A point that isn't a measurement, such as a NaN or (0, 0, 0), refuses the whole sweep.
+- The body moves with the car, so a return is the car's own by where it was measured, before it's
+  corrected. It still comes back corrected, as rule 6 needs if it's really from something else.
+- A point that isn't a measurement, such as a NaN or (0, 0, 0), refuses the whole sweep, even if it's
+  inside the body. Its index counts the car's own returns too.
 - A steep drop is an obstacle. So a false return from under the road, as off a puddle, blocks its
   direction too.
 - Along a wedge, returns go by range, and upward where ranges tie. Two at the same range and height
