@@ -1,10 +1,12 @@
-// Splits one sweep of a spinning laser scanner into ground, obstacles and overhead structures.
+// Splits one sweep of a spinning laser scanner into ground, obstacles, overhead structures and the
+// car's own body.
 
 pub module
 
 // A panic would abort the C++ program, so each index and sum has to be proved.
 must only panic explicitly
 
+import ./core/body as bodies { Hull, to_hull }
 import ./core/clearance { Clearance }
 import ./core/grouping { is_regrouping, regroup }
 import ./core/motion as motions
@@ -18,6 +20,7 @@ import ./core/wedges { Spot, Survey, is_within, keeps_rules, lists_wedges, locat
 pub type Point = laser.Point
 pub type Vector = motions.Vector
 pub type Motion = motions.Motion
+pub type Body = bodies.Body
 pub type Verdict = clearance.Verdict
 pub type Counts = grouping.Counts
 pub type Waypoint = route.Waypoint
@@ -34,6 +37,8 @@ pub data Settings {
   step_allowance: F64,
   // The room that the car needs above the ground. Only what's higher can be overhead.
   headroom: F64,
+  // The car's own body, if the scanner can see it. With none, no return is the car's own.
+  body: Body? = none,
 }
 
 // What was seen in one wedge. Distances are horizontal, in meters from the scanner.
@@ -67,9 +72,12 @@ pub type Problem =
   // two waypoints, and a width and a gap above 0. Those two, its length and each waypoint's
   // distance from the scanner have to be at most 1 km.
   | bad_path(Size)
+  // The body's numbers have to be finite. Once they're rounded, each has to be within 30 m of 0,
+  // and each lowest below its highest. This is checked after the motion, and before the points.
+  | bad_body
 
-// Corrects `points` to time 0, and regroups them in place: ground, then obstacles, then overhead,
-// each in its original order. Returns the size of each group.
+// Corrects `points` to time 0, and regroups them in place: ground, obstacles, overhead and then the
+// car's own, each in its original order. Returns the size of each group.
 //
 // There's one wedge for each item of `directions`, which is filled in. Direction i is centered
 // i / size of a turn to the left of straight ahead. Pass it zeroed, or as an earlier call left it.
@@ -81,23 +89,25 @@ export fn split(
   edit points: [Point],
   edit directions: [Direction],
 ) -> Counts fails Problem {
-  spec moved = (old points).map(point => motion.at(settings.scanner).correct(point))
+  spec moved = correct_all(old points, settings, motion)
+  spec own = correct_all(own_among(old points, settings), settings, motion)
+  spec others = correct_all(others_among(old points, settings), settings, motion)
 
   // **Each point once, in order.**
   claim if succeeds {
-    any classes: List<Class> { is_regrouping(points, result, moved, classes) }
+    any classes: List<Class> { is_regrouping(points, result, others, classes, own) }
   }
 
   // **The groups and the distances keep every wedge's rules,** on steep ground, clear stretches,
   // what a beam passes under, headroom, bridges and open road.
   claim if succeeds {
     any spots: List<Spot>, found: Survey {
-      spots.size == moved.size
+      spots.size == others.size
         and every index, spot in spots {
-          locate(moved[index], settings.scanner.z, directions.size) == some(spot)
+          locate(others[index], settings.scanner.z, directions.size) == some(spot)
         }
         and keeps_rules(found, spots, settings.limits())
-        and is_regrouping(points, result, moved, found.classes)
+        and is_regrouping(points, result, others, found.classes, own)
         and found.clearances.size == directions.size
         and every wedge, direction in directions { shows(direction, found.clearances[wedge]) }
     }
@@ -110,7 +120,7 @@ export fn split(
 
   // **No returns means unknown.**
   claim every wedge, direction in directions {
-    identical(direction, Direction {}) or any point in moved {
+    identical(direction, Direction {}) or any point in others {
       locate(point, settings.scanner.z, directions.size)?.wedge == some(wedge)
     }
   }
@@ -143,9 +153,9 @@ export fn split(
   // This comes first, so that a caller who misses a failure can't read the last sweep's distances.
   directions.fill(Direction {})
 
-  (corrected, found) = examine(settings, motion, points, directions.size)
+  (sweep, found) = examine(settings, motion, points, directions.size)
   report_all(found.clearances, edit directions)
-  regroup(corrected, found.classes, edit points)
+  regroup(sweep.others, found.classes, sweep.own, edit points)
 }
 
 // Does all that `split` does, and also says how far each path is clear, in the item of `answers`
@@ -195,32 +205,65 @@ export fn split_with_paths(
   directions.fill(Direction {})
   answers.fill(PathAnswer {})
 
-  (corrected, found) = examine(settings, motion, points, directions.size)
+  (sweep, found) = examine(settings, motion, points, directions.size)
   if answers.size != paths.size { fail :wrong_answer_count }
   routes = lay_out_all(paths)
 
   report_all(found.clearances, edit directions)
-  counts = regroup(corrected, found.classes, edit points)
+  counts = regroup(sweep.others, found.classes, sweep.own, edit points)
   answer_all(routes, points[counts.ground..counts.ground + counts.obstacle], found, edit answers)
   counts
 }
 
-// Checks a sweep, and returns its corrected points and their survey.
+// A sweep's corrected points, with the car's own set aside, and a spot for each of the others.
+data Sweep { own: List<Point>, others: List<Point>, spots: List<Spot> }
+
+// Checks and corrects a sweep, and surveys the points that aren't the car's own.
 fn examine(
   settings: Settings,
   motion: Motion,
   points: [Point],
   wedge_count: Size,
-) -> (List<Point>, Survey) fails Problem {
+) -> (Sweep, Survey) fails Problem {
   if wedge_count == 0 { fail :no_directions }
   if not settings.scanner.is_finite() or settings.scanner.z <= 0.0 { fail :bad_scanner }
   limits = settings.limits()
   if not motion.is_finite() { fail :bad_motion }
+  hull: Hull? = if settings.body is some(body) {
+    some(to_hull(body) else fail :bad_body)
+  } else {
+    none
+  }
 
   scanner_motion = motion.at(settings.scanner)
   corrected = points.map(point => scanner_motion.correct(point))
+
+  // Every point is located, so that a bad one is refused even if it's inside the body.
   spots = locate_all(points, corrected, settings.scanner.z, wedge_count)
-  (corrected, survey(spots, wedge_count, limits))
+  var sweep = Sweep { own: [], others: corrected, spots }
+  if hull is some(given) { sweep.set_aside(points, given, settings.scanner) }
+
+  found = survey(sweep.spots, wedge_count, limits)
+  (sweep, found)
+}
+
+// Moves the car's own returns out of the others. `raw` has the others as they were measured.
+fn Sweep.set_aside(edit self, raw: [Point], hull: Hull, scanner: Vector) {
+  require @others.size == raw.size, @spots.size == raw.size
+
+  var kept: Size = 0
+  for at, measured in raw {
+    if hull.holds(measured, scanner) {
+      @own.push(@others[at])
+    } else {
+      @others[kept] = @others[at]
+      @spots[kept] = @spots[at]
+      kept += 1
+    }
+  }
+
+  @others.truncate(kept)
+  @spots.truncate(kept)
 }
 
 fn lay_out_all(paths: [Path]) -> List<Route> fails Problem {
@@ -306,6 +349,24 @@ fn split_copy(
   var points = copy sweep, directions = copy before
   counts = split(settings, motion, edit points, edit directions)
   (points, directions, counts)
+}
+
+spec fn correct_all(points: [Point], settings: Settings, motion: Motion) -> [Point] {
+  points.map(point => motion.at(settings.scanner).correct(point))
+}
+
+spec fn own_among(raw: [Point], settings: Settings) -> [Point] {
+  raw.filter(point => is_own(point, settings))
+}
+
+spec fn others_among(raw: [Point], settings: Settings) -> [Point] {
+  raw.filter(point => not is_own(point, settings))
+}
+
+spec fn is_own(measured: Point, settings: Settings) -> Bool {
+  settings.body is some(body)
+    and to_hull(body) is some(hull)
+    and hull.holds(measured, settings.scanner)
 }
 
 // The headroom needs 2 mm to be sure that it's still more than the step once both are rounded.

@@ -19,11 +19,11 @@ pub type Hull { x: Span, y: Span, z: Span }
 data Span { lowest: Height, highest: Height }
 
 // Returns none for a bad body.
-pub fn Body.hull(self) -> Hull? {
+pub fn to_hull(body: Body) -> Hull? {
   Hull {
-    x: try to_span(@lowest.x, @highest.x),
-    y: try to_span(@lowest.y, @highest.y),
-    z: try to_span(@lowest.z, @highest.z),
+    x: try to_span(body.lowest.x, body.highest.x),
+    y: try to_span(body.lowest.y, body.highest.y),
+    z: try to_span(body.lowest.z, body.highest.z),
   }
 }
 

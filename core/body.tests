@@ -15,7 +15,7 @@ fn moved(vector: Vector, axis: Axis, to: F64) -> Vector {
 
 fn is_accepted(axis: Axis, from: F64, to: F64) -> Bool {
   body = Body { lowest: moved(sedan.lowest, axis, from), highest: moved(sedan.highest, axis, to) }
-  body.hull() is not none
+  to_hull(body) is not none
 }
 
 test "a body's numbers have to be finite, and within 30 m once they're rounded" {
@@ -56,5 +56,5 @@ test "each face is inside, to the nearest millimeter, wherever the scanner is" {
     id: 0,
   }
 
-  expect sedan.hull().map(hull => hull.holds(measured, scanner)) == some(is_inside)
+  expect to_hull(sedan).map(hull => hull.holds(measured, scanner)) == some(is_inside)
 }

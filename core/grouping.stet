@@ -3,8 +3,14 @@
 import ./point { Point }
 import ./profile { Class }
 
-// The sizes of the three groups, which lie in this order in the array.
-pub data Counts { ground: Size, obstacle: Size, overhead: Size }
+// The sizes of the four groups, which lie in this order in the array.
+pub data Counts {
+  ground: Size,
+  obstacle: Size,
+  overhead: Size,
+  // The returns from inside the car's own body.
+  own: Size = 0,
+}
 
 // The points that have one class, in their original order.
 pub spec fn members(points: [Point], classes: [Class], wanted: Class) -> [Point] {
@@ -13,33 +19,37 @@ pub spec fn members(points: [Point], classes: [Class], wanted: Class) -> [Point]
   if classes.get(points.size - 1) == some(wanted) { earlier + [last] } else { earlier }
 }
 
-// `grouped` is the members of each class in turn, and `counts` says where they meet.
+// `grouped` is the members of each class in turn and then `own`, and `counts` says where they meet.
 pub spec fn is_regrouping(
   grouped: [Point],
   counts: Counts,
   points: [Point],
   classes: [Class],
+  own: [Point],
 ) -> Bool {
   overhead_from = counts.ground + counts.obstacle
+  own_from = overhead_from + counts.overhead
   classes.size == points.size
-    and overhead_from + counts.overhead == grouped.size
+    and own_from + counts.own == grouped.size
     and identical(grouped[..counts.ground], members(points, classes, :ground))
     and identical(grouped[counts.ground..overhead_from], members(points, classes, :obstacle))
-    and identical(grouped[overhead_from..], members(points, classes, :overhead))
+    and identical(grouped[overhead_from..own_from], members(points, classes, :overhead))
+    and identical(grouped[own_from..], own)
 }
 
-// Fills `grouped` with the ground, then the obstacles and then the overhead points.
-pub fn regroup(points: [Point], classes: [Class], edit grouped: [Point]) -> Counts {
-  require classes.size == points.size, grouped.size == points.size
+// Fills `grouped` with the ground, the obstacles, the overhead points and then the car's own.
+pub fn regroup(points: [Point], classes: [Class], own: [Point], edit grouped: [Point]) -> Counts {
+  require classes.size == points.size, grouped.size == points.size + own.size
 
   // **Each point once, in order.**
-  claim is_regrouping(grouped, result, points, classes)
+  claim is_regrouping(grouped, result, points, classes, own)
 
   proof members_add_up(points, classes)
   ground = copy_members(points, classes, :ground, edit grouped)
   obstacle = copy_members(points, classes, :obstacle, edit grouped[ground..])
   overhead = copy_members(points, classes, :overhead, edit grouped[ground + obstacle..])
-  Counts { ground, obstacle, overhead }
+  grouped[points.size..].copy_from(own)
+  Counts { ground, obstacle, overhead, own: own.size }
 }
 
 // Copies one class's points to the start of `into`, and returns how many there were.

@@ -12,12 +12,14 @@ const car = Settings {
   headroom: 2.5,
 }
 
-fn through(corners: [(F64, F64)]) -> List<Waypoint> { corners.map(((x, y)) => Waypoint { x, y }) }
+pub fn through(corners: [(F64, F64)]) -> List<Waypoint> {
+  corners.map(((x, y)) => Waypoint { x, y })
+}
 
 const ahead = through([(3.0, 0.0), (43.0, 0.0)])
 const bend = through([(3.0, 0.0), (20.0, 0.0), (20.0, 20.0)])
 
-fn path(waypoints: [Waypoint], width: F64 = 2.0, longest_gap: F64 = 5.0) -> Path {
+pub fn path(waypoints: [Waypoint], width: F64 = 2.0, longest_gap: F64 = 5.0) -> Path {
   Path { waypoints, width, longest_gap }
 }
 
@@ -25,7 +27,7 @@ fn above_road(x: F64, y: F64, height: F64) -> Point {
   Point { x: F32(x), y: F32(y), z: F32(height - 1.8), time: 0.0, id: 0 }
 }
 
-fn post(x: F64, y: F64) -> List<Point> { [above_road(x, y, 0.5), above_road(x, y, 1.0)] }
+pub fn post(x: F64, y: F64) -> List<Point> { [above_road(x, y, 0.5), above_road(x, y, 1.0)] }
 
 // A return at each whole degree and meter, unless it's left out.
 fn road_without(is_left_out: fn(Int, Int) -> Bool) -> List<Point> {
@@ -41,7 +43,7 @@ fn road_without(is_left_out: fn(Int, Int) -> Bool) -> List<Point> {
   points
 }
 
-fn road() -> List<Point> { road_without((_, _) => false) }
+pub fn road() -> List<Point> { road_without((_, _) => false) }
 
 // Returns the answers and the first direction. All but the answers has to be as `split` leaves it.
 fn ask(sweep: [Point], paths: [Path], motion: Motion = Motion {}) -> (List<Text>, Direction) {
@@ -57,12 +59,12 @@ fn ask(sweep: [Point], paths: [Path], motion: Motion = Motion {}) -> (List<Text>
 
 fn answer(sweep: [Point], waypoints: [Waypoint]) -> Text { ask(sweep, [path(waypoints)]).0[0] }
 
-fn describe(given: PathAnswer) -> Text {
+pub fn describe(given: PathAnswer) -> Text {
   obstacle = given.obstacle_distance.map(meters => ", obstacle {F64(meters).to_fixed(2)}") else ""
   "{given.verdict.name} {F64(given.clear_distance).to_fixed(2)}{obstacle}"
 }
 
-const open_direction = Direction { verdict: :clear, clear_distance: 60.0 }
+pub const open_direction = Direction { verdict: :clear, clear_distance: 60.0 }
 
 test "a path on open road is clear to its end, or as far as the road is seen" {
   repeating = through([(3.0, 0.0), (13.0, 0.0), (13.0, 0.0), (43.0, 0.0)])

@@ -37,6 +37,7 @@ struct Car {
       .slope_limit = 0.15,
       .step_allowance = 0.15,
       .headroom = 2.5,
+      .body = {},
   };
 
   roadsplit_Motion motion() const {

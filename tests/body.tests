@@ -1,0 +1,179 @@
+// Splits sweeps in which the scanner sees the car's own body.
+
+import roadsplit {
+  Body, Counts, Direction, Motion, PathAnswer, Point, Problem, Settings, Vector, split,
+  split_with_paths,
+}
+import ./paths { describe, open_direction, path, post, road, through }
+
+const sedan = Body {
+  lowest: Vector { x: -1.0, y: -0.9, z: 0.2 },
+  highest: Vector { x: 3.7, y: 0.9, z: 1.5 },
+}
+
+const bodiless = Settings {
+  scanner: Vector { x: 1.2, z: 1.8 },
+  slope_limit: 0.15,
+  step_allowance: 0.15,
+  headroom: 2.5,
+}
+
+const car = Settings { ..bodiless, body: sedan }
+const ahead = through([(2.5, 0.0), (42.5, 0.0)])
+const over_hood = through([(0.0, 0.0), (40.0, 0.0)])
+const hood: List<Point> = [at(2.0, 0.0, -0.8), at(2.4, 0.0, -0.85)]
+
+fn at(x: F32, y: F32, z: F32, time: F32 = 0.0) -> Point { Point { x, y, z, time, id: 0 } }
+
+fn numbered(sweep: [Point]) -> List<Point> {
+  List.filled_by(sweep.size, index => Point { ..sweep[index], id: u32(index) })
+}
+
+data Outcome {
+  counts: Counts,
+  points: List<Point>,
+  directions: List<Direction>,
+  answers: List<PathAnswer>,  // For `ahead` and `over_hood`.
+}
+
+// Makes both calls, which have to agree.
+fn ask(
+  settings: Settings,
+  sweep: [Point],
+  motion: Motion = Motion {},
+  wedge_count: Size = 360,
+) -> Outcome {
+  var points = copy sweep, directions = List.filled(wedge_count, Direction {})
+  var answers = List.filled(2, PathAnswer {})
+  asked = [path(ahead), path(over_hood)]
+  counts = split_with_paths(settings, motion, edit points, edit directions, asked, edit answers)
+
+  var plain_points = copy sweep, plain_directions = List.filled(wedge_count, Direction {})
+  expect counts == split(settings, motion, edit plain_points, edit plain_directions)
+  expect points == plain_points and directions == plain_directions
+  Outcome { counts, points, directions, answers }
+}
+
+test "with no body, the hood blocks the way" {
+  seen = ask(bodiless, road() + hood)
+  expect seen.counts.obstacle == 2 and seen.counts.own == 0
+  expect seen.directions[0] == Direction { verdict: :blocked, obstacle_distance: 2.0 }
+  expect describe(seen.answers[0]) == "unknown 0.00"
+}
+
+test "with a body, the hood blocks nothing, even a path that covers it" {
+  seen = ask(car, road() + hood)
+  expect seen.counts == Counts { ground: 20_520, obstacle: 0, overhead: 0, own: 2 }
+  expect seen.directions == [open_direction; 360]
+  expect seen.answers.map(describe) == ["clear 40.00", "clear 40.00"]
+}
+
+test "the car's own returns come back last, in their order" {
+  sweep = [hood[0], at(9.0, 0.0, 3.0), at(11.0, 0.0, -1.8), hood[1], at(13.0, 0.0, -0.8)]
+  seen = ask(car, numbered(sweep))
+  expect seen.points.map(point => point.id) == [2, 4, 1, 0, 3]
+  expect seen.counts == Counts { ground: 1, obstacle: 1, overhead: 1, own: 2 }
+  expect seen.directions[0]
+    == Direction { verdict: :blocked, clear_distance: 11.0, obstacle_distance: 13.0 }
+}
+
+const one_own = Counts { ground: 20_520, obstacle: 0, overhead: 0, own: 1 }
+const one_obstacle = Counts { ground: 20_520, obstacle: 1, overhead: 0, own: 0 }
+
+test "a return on a face is the car's own" {
+  added = each(
+    at(2.5, 0.0, -1.0),
+    at(2.5004, 0.0, -1.0),
+    at(-2.2, 0.0, -1.0),
+    at(2.0, 0.9, -0.8),
+    at(2.0, 0.0, -0.3),
+  )
+  expect ask(car, road() + [added]).counts == one_own
+}
+
+test "a return a millimeter outside is an obstacle" {
+  added =
+    each(at(2.501, 0.0, -1.0), at(-2.201, 0.0, -1.0), at(2.0, 0.901, -0.8), at(2.0, 0.0, -0.299))
+  expect ask(car, road() + [added]).counts == one_obstacle
+}
+
+test "the road under the body is ground" {
+  expect ask(car, road() + [at(2.0, 0.0, -1.8)]).counts.ground == 20_521
+}
+
+test "the body is from the car's origin, and not from the scanner" {
+  off_center = Settings { ..car, scanner: Vector { x: 1.2, y: 0.5, z: 1.8 } }
+  expect ask(off_center, road() + [at(2.0, -1.3, -0.8)]).counts == one_own
+  expect ask(off_center, road() + [at(2.0, 0.5, -0.8)]).counts == one_obstacle
+}
+
+test "a post still blocks a path, even just off the bumper" {
+  far = ask(car, road() + hood + post(20.5, 1.0))
+  expect describe(far.answers[0]) == "blocked 17.47, obstacle 18.00"
+
+  near = ask(car, road() + hood + post(2.8, 0.0))
+  expect near.directions[0] == Direction { verdict: :blocked, obstacle_distance: 2.8 }
+  expect describe(near.answers[0]) == "blocked 0.00, obstacle 0.30"
+}
+
+test "a direction with only the car's own returns is unknown" {
+  seen = ask(car, hood)
+  expect seen.directions == [Direction {}; 360] and seen.answers == [PathAnswer {}; 2]
+}
+
+test "a return is the car's own by where it was measured, and comes back corrected" {
+  // The car has since driven 2 m, which leaves the first behind the body and the second inside it.
+  sweep = [at(-2.0, 0.0, -0.8, time: -0.125), at(4.0, 0.0, -0.8, time: -0.125)]
+  seen = ask(car, sweep, Motion { velocity: Vector { x: 16.0 } })
+  expect seen.counts == Counts { ground: 0, obstacle: 1, overhead: 0, own: 1 }
+  expect seen.points == [at(2.0, 0.0, -0.8, time: -0.125), at(-4.0, 0.0, -0.8, time: -0.125)]
+}
+
+fn bits_of(points: [Point]) -> List<[u32; 4]> {
+  points.map(point => [point.x.bits(), point.y.bits(), point.z.bits(), point.time.bits()])
+}
+
+fn expect_refusal(
+  problem: Problem,
+  settings: Settings,
+  sweep: [Point],
+  motion: Motion = Motion {},
+) {
+  var points = copy sweep, directions = [open_direction; 360]
+  expect split(settings, motion, edit points, edit directions) fails problem
+  expect bits_of(points) == bits_of(sweep) and directions == [Direction {}; 360]
+
+  directions.fill(open_direction)
+  var answers = [PathAnswer { verdict: :clear, clear_distance: 40.0 }]
+  expect split_with_paths(
+    settings,
+    motion,
+    edit points,
+    edit directions,
+    [path(ahead)],
+    edit answers,
+  ) fails problem
+  expect bits_of(points) == bits_of(sweep) and directions == [Direction {}; 360]
+  expect answers == [PathAnswer {}]
+}
+
+fn reaching(x: F64, z: F64 = 1.5) -> Settings {
+  Settings { ..car, body: Body { ..sedan, highest: Vector { ..sedan.highest, x, z } } }
+}
+
+test "a bad body is refused after the other settings and the motion, and before the points" {
+  bad = reaching(each(F64.nan(), -2.0, -0.9996, 30.001))
+  sweep = road() + hood + [at(0.0, 0.0, 0.0)]
+  expect_refusal(:bad_body, bad, road() + hood)
+  expect_refusal(:bad_body, bad, sweep)
+  expect_refusal(:bad_motion, bad, sweep, Motion { velocity: Vector { x: F64.nan() } })
+  expect_refusal(:bad_headroom, Settings { ..bad, headroom: 0.0 }, sweep)
+}
+
+test "a body can reach 30 m" { expect ask(reaching(30.0), road() + hood).counts.own == 2 }
+
+test "a bad point inside the body is refused, by its index in the whole sweep" {
+  bad = each(at(0.0, 0.0, 0.0), at(2.0, 0.0, -0.8, time: F32.nan()), at(2.0, 0.0, -0.8, time: 1e6))
+  motion = Motion { velocity: Vector { x: 16.0 } }
+  expect_refusal(:bad_point(2), reaching(3.7, z: 2.0), hood + [bad], motion)
+}
