@@ -1,5 +1,6 @@
 // Splits sweeps in which the scanner sees the car's own body.
 
+import random
 import roadsplit {
   Body, Counts, Direction, Motion, PathAnswer, Point, Problem, Settings, Vector, split,
   split_with_paths,
@@ -176,4 +177,83 @@ test "a bad point inside the body is refused, by its index in the whole sweep" {
   bad = each(at(0.0, 0.0, 0.0), at(2.0, 0.0, -0.8, time: F32.nan()), at(2.0, 0.0, -0.8, time: 1e6))
   motion = Motion { velocity: Vector { x: 16.0 } }
   expect_refusal(:bad_point(2), reaching(3.7, z: 2.0), hood + [bad], motion)
+}
+
+fn in_meters(millimeters: [Int]) -> Vector {
+  Vector {
+    x: F64(millimeters[0]) / 1e3,
+    y: F64(millimeters[1]) / 1e3,
+    z: F64(millimeters[2]) / 1e3,
+  }
+}
+
+fn around_zero(most: F64, edit rng: random.Rng) -> F64 { most * (2.0 * rng.float() - 1.0) }
+
+fn near(center: Vector, most: F64, edit rng: random.Rng) -> Vector {
+  Vector {
+    x: center.x + around_zero(most, edit rng),
+    y: center.y + around_zero(most, edit rng),
+    z: center.z + around_zero(most, edit rng),
+  }
+}
+
+// The body and the places are drawn in whole millimeters, which say what's inside. The library gets
+// them moved by less than half of one.
+test "all else is as it would be without the car's own returns, however it moves" (seed: u64) {
+  var rng = random.new(seed)
+  lowest = [-rng.below(3000), -rng.below(1500), rng.below(600) - 100]
+  highest = lowest.map(face => face + 1 + rng.below(6000))
+  body = Body {
+    lowest: near(in_meters(lowest), 0.00049, edit rng),
+    highest: near(in_meters(highest), 0.00049, edit rng),
+  }
+
+  scanner = near(Vector { z: 2.0 }, 1.5, edit rng)
+  motion = Motion {
+    velocity: near(Vector {}, 40.0, edit rng),
+    turn_rate: near(Vector {}, 1.5, edit rng),
+  }
+
+  var sweep = List<Point>(), others = List<Point>(), own_ids = List<u32>()
+  for id in 0..rng.below(200) {
+    // The road is measured at time 0, so that it stays level and the paths get somewhere.
+    (place, time) = if rng.below(20) > 0 {
+      ([rng.below(50_000) - 5000, rng.below(6000) - 3000, 0].list(), 0.0)
+    } else {
+      (
+        List.filled_by(3, axis => by_a_face(lowest[axis], highest[axis], edit rng)),
+        around_zero(0.1, edit rng),
+      )
+    }
+
+    Vector { x, y, z } = near(in_meters(place), 0.00049, edit rng)
+    point = Point {
+      x: F32(x - scanner.x),
+      y: F32(y - scanner.y),
+      z: F32(z - scanner.z),
+      time: F32(time),
+      id: u32(id),
+    }
+
+    sweep.push(point)
+    if [0, 1, 2].all(axis => lowest[axis] <= place[axis] <= highest[axis]) {
+      own_ids.push(point.id)
+    } else {
+      others.push(point)
+    }
+  }
+
+  wedge_count = 1 + rng.below(4)
+  seen = ask(Settings { ..car, scanner, body }, sweep, motion, wedge_count)
+  without = ask(Settings { ..bodiless, scanner }, others, motion, wedge_count)
+  expect seen.counts == Counts { ..without.counts, own: own_ids.size }
+  expect seen.points[..others.size] == without.points
+  expect seen.points[others.size..].map(point => point.id) == own_ids
+  expect seen.directions == without.directions and seen.answers == without.answers
+}
+
+// A place on a face, just inside it, or a millimeter outside.
+fn by_a_face(lowest: Int, highest: Int, edit rng: random.Rng) -> Int {
+  depth = rng.below(8) - 1
+  if rng.below(2) == 0 { lowest + depth } else { highest - depth }
 }

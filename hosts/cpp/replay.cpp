@@ -26,7 +26,7 @@ static void print_answer(const char *name, const auto &answer) {
 }
 
 int main(int argc, char **argv) {
-  sim::Car car = {.speed = 20};
+  sim::Car car = sim::with_body({.speed = 20});
   if (argc == 3) {
     car.beams = std::atoi(argv[1]);
     car.columns = std::atoi(argv[2]);
@@ -51,7 +51,7 @@ int main(int argc, char **argv) {
 
   std::vector<roadsplit_PathAnswer> answers(std::size(paths));
   std::vector<roadsplit_Direction> directions(360);
-  std::puts("sweep   ground obstacle overhead      ms");
+  std::puts("sweep   ground obstacle overhead      own      ms");
   for (int number = 0; number < 10; ++number, car.x += car.speed * sim::sweep_seconds) {
     std::vector<roadsplit_Point> points = sim::scan(scene, car).points;
     const roadsplit_Motion motion = car.motion();
@@ -68,8 +68,9 @@ int main(int argc, char **argv) {
       return 1;
     }
 
-    std::printf("%5d %8" PRId64 " %8" PRId64 " %8" PRId64 " %7.1f\n", number, result.ok.ground,
-                result.ok.obstacle, result.ok.overhead, took.count());
+    std::printf("%5d %8" PRId64 " %8" PRId64 " %8" PRId64 " %8" PRId64 " %7.1f\n", number,
+                result.ok.ground, result.ok.obstacle, result.ok.overhead, result.ok.own,
+                took.count());
     print_answer("straight ahead", directions[0]);
     print_answer("path in lane", answers[0]);
     print_answer("passing path", answers[1]);

@@ -32,6 +32,7 @@ struct Car {
   double x = 0, speed = 0, yaw_rate = 0;
   int beams = 64, columns = 1800;
   double noise = 0.02;  // The most that a measured distance is off by.
+  std::vector<Box> panels = {};  // The parts of it that beams can hit, from its origin.
   roadsplit_Settings settings = {
       .scanner = {.x = 1.2, .y = 0, .z = 1.8},
       .slope_limit = 0.15,
@@ -54,8 +55,16 @@ struct Car {
   }
 };
 
+// Gives a car a hood and a trunk that the scanner sees, and a body with room for the noise.
+inline Car with_body(Car car) {
+  car.panels = {{{-0.97, -0.87, 0.3}, {3.67, 0.87, 1}}};
+  car.settings.body = {.is_some = true,
+                       .value = {.lowest = {-1, -0.9, 0.2}, .highest = {3.7, 0.9, 1.5}}};
+  return car;
+}
+
 // What a beam really hit, and where that is in the scene.
-struct Hit { Vec position; bool is_road; };
+struct Hit { Vec position; bool is_road, is_own; };
 
 struct Sweep {
   std::vector<roadsplit_Point> points;
@@ -104,6 +113,14 @@ inline Sweep scan(const Scene &scene, const Car &car) {
       const double to_road = distance_to(scene.road, from, ray);
       double distance = to_road;
       for (const Box &box : scene.boxes) distance = std::min(distance, distance_to(box, from, ray));
+
+      // The panels move with the scanner, so they're hit along the car's own axes.
+      const roadsplit_Vector &mount = car.settings.scanner;
+      const Vec aim = {out * std::cos(azimuth), out * std::sin(azimuth), up};
+      const double to_scene = distance;
+      for (const Box &panel : car.panels) {
+        distance = std::min(distance, distance_to(panel, {mount.x, mount.y, mount.z}, aim));
+      }
       if (distance > max_range) continue;
 
       const double measured = distance + car.noise * (2.0 * random() / random.max() - 1);
@@ -115,7 +132,7 @@ inline Sweep scan(const Scene &scene, const Car &car) {
 
       Vec position = from;
       for (int axis = 0; axis < 3; ++axis) position[axis] += distance * ray[axis];
-      sweep.hits.push_back({position, distance == to_road});
+      sweep.hits.push_back({position, distance == to_road, distance < to_scene});
     }
   }
   return sweep;

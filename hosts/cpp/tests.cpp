@@ -30,18 +30,21 @@ struct Split : sim::Sweep {
                                         {directions.data(), directions.size()});
     CHECK(result.kind == roadsplit_CountsOrProblem_ok);
     counts = result.ok;
-    CHECK(counts.ground + counts.obstacle + counts.overhead == std::ssize(points));
+    CHECK(counts.ground + counts.obstacle + counts.overhead + counts.own == std::ssize(points));
 
     std::vector<int> times_seen(points.size());
     for (const auto &point : points) CHECK(++times_seen.at(point.id) == 1);
-    for (Points group : {ground(), obstacles(), overhead()}) {
+    for (Points group : {ground(), obstacles(), overhead(), own()}) {
       CHECK(std::ranges::is_sorted(group, {}, &roadsplit_Point::id));
     }
   }
 
   Points ground() const { return Points(points).first(counts.ground); }
   Points obstacles() const { return Points(points).subspan(counts.ground, counts.obstacle); }
-  Points overhead() const { return Points(points).last(counts.overhead); }
+  Points overhead() const {
+    return Points(points).subspan(counts.ground + counts.obstacle, counts.overhead);
+  }
+  Points own() const { return Points(points).last(counts.own); }
   double true_height(const roadsplit_Point &point) const { return hits[point.id].position[2]; }
 };
 
@@ -298,6 +301,46 @@ static void a_million_waypoints_and_thousands_of_paths_fit_in_one_call() {
   CHECK(answers.back().verdict == roadsplit_Verdict_blocked && answers.back().clear_distance == 0);
 }
 
+static void just_the_returns_from_the_car_are_its_own() {
+  const sim::Scene scene = {.boxes = {{{3.8, -0.2, 0}, {4, 0.2, 1.7}}}};  // 10 cm off the bumper.
+  for (const sim::Car &car : {sim::Car{}, swerving, sim::Car{.speed = 40, .yaw_rate = -1.2}}) {
+    const Split split(scene, sim::with_body(car));
+    CHECK(split.counts.own > 1000);
+    CHECK(split.counts.own == std::ranges::count_if(split.hits, &sim::Hit::is_own));
+    for (const auto &point : split.own()) CHECK(split.hits[point.id].is_own);
+    CHECK(std::abs(split.directions[0].obstacle_distance.value - 2.6) < 0.03);
+  }
+}
+
+static void the_hood_blocks_nothing_but_still_hides_the_road() {
+  const Waypoints ahead = {{2.5, 0}, {27.5, 0}};
+  for (const sim::Car &car : {sim::Car{}, swerving, sim::Car{.speed = -10}}) {
+    for (const auto &direction : Split({}, sim::with_body(car)).directions) {
+      CHECK(direction.verdict != roadsplit_Verdict_blocked);
+    }
+    CHECK(ask({}, sim::with_body(car), {path(ahead)})[0].verdict == roadsplit_Verdict_clear);
+  }
+
+  // These are README.md's figures.
+  const auto answers = ask({}, sim::with_body({}), {path(ahead, 5), path(ahead, 6)});
+  CHECK(answers[0].verdict == roadsplit_Verdict_unknown && answers[0].clear_distance == 0);
+  CHECK(answers[1].verdict == roadsplit_Verdict_clear);
+}
+
+#pragma GCC diagnostic push
+#pragma GCC diagnostic ignored "-Wmissing-field-initializers"
+static void settings_that_do_not_mention_a_body_have_none() {
+  sim::Car car = sim::with_body({});
+  car.settings = {{1.2, 0, 1.8}, 0.15, 0.15, 2.5};
+  const Split split({}, car);
+  CHECK(split.own().empty() && split.directions[0].verdict == roadsplit_Verdict_blocked);
+}
+#pragma GCC diagnostic pop
+
+// Callers log these numbers, so a new problem goes last.
+static_assert(roadsplit_Problem_bad_motion == 5 && roadsplit_Problem_bad_point == 6 &&
+              roadsplit_Problem_bad_path == 8 && roadsplit_Problem_bad_body == 9);
+
 int main() {
   points_come_back_where_they_really_are();
   rolling_hills_are_all_ground();
@@ -317,5 +360,8 @@ int main() {
   more_directions_see_past_a_person_beside_the_path();
   a_longer_gap_sees_farther();
   a_million_waypoints_and_thousands_of_paths_fit_in_one_call();
+  just_the_returns_from_the_car_are_its_own();
+  the_hood_blocks_nothing_but_still_hides_the_road();
+  settings_that_do_not_mention_a_body_have_none();
   std::puts("The C++ tests passed.");
 }
