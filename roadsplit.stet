@@ -229,41 +229,57 @@ fn examine(
   if not settings.scanner.is_finite() or settings.scanner.z <= 0.0 { fail :bad_scanner }
   limits = settings.limits()
   if not motion.is_finite() { fail :bad_motion }
-  hull: Hull? = if settings.body is some(body) {
-    some(to_hull(body) else fail :bad_body)
-  } else {
-    none
-  }
+  if settings.body is not none and settings.hull() is none { fail :bad_body }
 
-  scanner_motion = motion.at(settings.scanner)
-  corrected = points.map(point => scanner_motion.correct(point))
-
-  // Every point is located, so that a bad one is refused even if it's inside the body.
-  spots = locate_all(points, corrected, settings.scanner.z, wedge_count)
-  var sweep = Sweep { own: [], others: corrected, spots }
-  if hull is some(given) { sweep.set_aside(points, given, settings.scanner) }
-
+  sweep = correct_and_divide(points, settings, motion, wedge_count)
   found = survey(sweep.spots, wedge_count, limits)
   (sweep, found)
 }
 
-// Moves the car's own returns out of the others. `raw` has the others as they were measured.
-fn Sweep.set_aside(edit self, raw: [Point], hull: Hull, scanner: Vector) {
-  require @others.size == raw.size, @spots.size == raw.size
+fn correct_and_divide(raw: [Point], settings: Settings, motion: Motion, wedge_count: Size) -> Sweep
+    fails Problem {
+  require wedge_count > 0
+  spec moved = correct_all(raw, settings, motion)
 
-  var kept: Size = 0
+  claim if are_measurements(raw, moved, settings, 1e6) { succeeds }
+  claim if succeeds { are_measurements(raw, moved, settings, 1e6 + 0.001) }
+  claim if succeeds {
+    identical(result.own, correct_all(own_among(raw, settings), settings, motion))
+      and identical(result.others, correct_all(others_among(raw, settings), settings, motion))
+      and result.own.size + result.others.size == raw.size
+      and are_located(result.others, result.spots, settings, wedge_count)
+  }
+
+  // Every point is located, so that a bad one is refused even if it's inside the body.
+  scanner_motion = motion.at(settings.scanner)
+  var points = raw.map(point => scanner_motion.correct(point))
+  var spots = locate_all(raw, points, settings.scanner.z, wedge_count)
+  hull = settings.hull() else return Sweep { own: [], others: points, spots }
+
+  // The others close up in place, which saves a second copy of the sweep.
+  var own = List<Point>(), kept: Size = 0
   for at, measured in raw {
-    if hull.holds(measured, scanner) {
-      @own.push(@others[at])
+    invariant kept + own.size == at and points.size == raw.size
+    invariant identical(own, correct_all(own_among(raw[..at], settings), settings, motion))
+    invariant identical(
+      points[..kept],
+      correct_all(others_among(raw[..at], settings), settings, motion),
+    )
+    invariant every later in at..raw.size { identical(points[later], moved[later]) }
+    invariant are_located(points, spots, settings, wedge_count)
+
+    if hull.holds(measured, settings.scanner) {
+      own.push(points[at])
     } else {
-      @others[kept] = @others[at]
-      @spots[kept] = @spots[at]
+      points[kept] = points[at]
+      spots[kept] = spots[at]
       kept += 1
     }
   }
 
-  @others.truncate(kept)
-  @spots.truncate(kept)
+  points.truncate(kept)
+  spots.truncate(kept)
+  Sweep { own, others: points, spots }
 }
 
 fn lay_out_all(paths: [Path]) -> List<Route> fails Problem {
@@ -320,6 +336,9 @@ fn Settings.limits(self) -> Limits fails Problem {
   Limits { slope, step, headroom, scanner_height }
 }
 
+// Returns none if there's no body, or a bad one.
+fn Settings.hull(self) -> Hull? { to_hull(try @body) }
+
 fn report_all(clearances: [Clearance], edit directions: [Direction]) {
   require clearances.size == directions.size
 
@@ -364,9 +383,13 @@ spec fn others_among(raw: [Point], settings: Settings) -> [Point] {
 }
 
 spec fn is_own(measured: Point, settings: Settings) -> Bool {
-  settings.body is some(body)
-    and to_hull(body) is some(hull)
-    and hull.holds(measured, settings.scanner)
+  settings.hull() is some(hull) and hull.holds(measured, settings.scanner)
+}
+
+spec fn are_located(points: [Point], spots: [Spot], settings: Settings, wedge_count: Size) -> Bool {
+  wedge_count > 0 and spots.size == points.size and every index, spot in spots {
+    locate(points[index], settings.scanner.z, wedge_count) == some(spot)
+  }
 }
 
 // The headroom needs 2 mm to be sure that it's still more than the step once both are rounded.
@@ -376,6 +399,7 @@ spec fn are_valid(settings: Settings, motion: Motion) -> Bool {
     and 0.0 <= settings.slope_limit <= 1000.0
     and 0.0 <= settings.step_allowance <= 1e6
     and settings.step_allowance + 0.002 <= settings.headroom <= 1e6
+    and (if settings.body is some(body) { bodies.is_valid(body) })
 }
 
 // No setting is outside its limits by as much as the unit that it's rounded to.
@@ -385,6 +409,7 @@ spec fn are_valid_once_rounded(settings: Settings, motion: Motion) -> Bool {
     and -0.000001 < settings.slope_limit < 1000.000001
     and -0.001 < settings.step_allowance < 1e6 + 0.001
     and -0.001 < settings.headroom < 1e6 + 0.001
+    and (if settings.body is some(body) { bodies.is_valid_once_rounded(body) })
 }
 
 spec fn is_real_car(scanner: Vector, motion: Motion) -> Bool {

@@ -19,6 +19,17 @@ pub fn to_meters(millimeters: Length) -> F32 {
   F32(F64(millimeters) / 1000.0)
 }
 
+pub proof fn rounding_keeps_order(less: F64, more: F64) {
+  claim if less <= more and to_height(less) is some(low) and to_height(more) is some(high) {
+    low <= high
+  }
+
+  if less <= more and less.abs() <= 2e6 and more.abs() <= 2e6 {
+    prove less * 1000.0 <= more * 1000.0
+    prove (less * 1000.0).round() <= (more * 1000.0).round()
+  }
+}
+
 // The extra thousandth is for the rounding of this test's own arithmetic.
 pub spec fn is_nearest_millimeter(millimeters: Height, meters: F64) -> Bool {
   (F64(millimeters) - meters * 1e3).abs() <= 0.501
