@@ -370,6 +370,55 @@ fn split_copy(
   (points, directions, counts)
 }
 
+// All that `split_with_paths` leaves and returns.
+data Outcome {
+  counts: Counts,
+  points: List<Point>,
+  directions: List<Direction>,
+  answers: List<PathAnswer>,
+}
+
+fn outcome_of(
+  settings: Settings,
+  motion: Motion,
+  sweep: [Point],
+  wedge_count: Size,
+  paths: [Path],
+) -> Outcome fails Problem {
+  var points = copy sweep, directions = List.filled(wedge_count, Direction {})
+  var answers = List.filled(paths.size, PathAnswer {})
+  counts = split_with_paths(settings, motion, edit points, edit directions, paths, edit answers)
+  Outcome { counts, points, directions, answers }
+}
+
+// **The car's own returns change no other point, and no direction or path.**
+pub proof fn own_returns_change_nothing(
+  settings: Settings,
+  motion: Motion,
+  sweep: [Point],
+  others: [Point],
+  wedge_count: Size,
+  paths: [Path],
+) {
+  require identical(others, others_among(sweep, settings))
+
+  spec bodiless = Settings { ..settings, body: none }
+
+  claim if outcome_of(settings, motion, sweep, wedge_count, paths) returns seen
+      and outcome_of(bodiless, motion, others, wedge_count, paths) returns without {
+    seen.counts == Counts { ..without.counts, own: seen.counts.own }
+      and identical(seen.points.first_items(others.size), without.points)
+      and identical(seen.directions, without.directions)
+      and identical(seen.answers, without.answers)
+  }
+
+  prove identical(others_among(others, bodiless), others)
+  prove if examine(settings, motion, sweep, wedge_count) returns a
+      and examine(bodiless, motion, others, wedge_count) returns b {
+    identical(a.0.others, b.0.others) and a.0.spots == b.0.spots and identical(a.1, b.1)
+  }
+}
+
 spec fn correct_all(points: [Point], settings: Settings, motion: Motion) -> [Point] {
   points.map(point => motion.at(settings.scanner).correct(point))
 }
