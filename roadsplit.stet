@@ -283,6 +283,12 @@ fn correct_and_divide(raw: [Point], settings: Settings, motion: Motion, wedge_co
 }
 
 fn lay_out_all(paths: [Path]) -> List<Route> fails Problem {
+  claim succeeds == every path in paths { lay_out(path) is not none }
+  claim if succeeds {
+    result.size == paths.size
+      and every index, laid in result { lay_out(paths[index]) == some(laid) }
+  }
+
   var routes = List<Route>()
   for index, path in paths { routes.push(lay_out(path) else fail :bad_path(index)) }
   routes
@@ -413,9 +419,11 @@ pub proof fn own_returns_change_nothing(
   }
 
   prove identical(others_among(others, bodiless), others)
-  prove if examine(settings, motion, sweep, wedge_count) returns a
-      and examine(bodiless, motion, others, wedge_count) returns b {
-    identical(a.0.others, b.0.others) and a.0.spots == b.0.spots and identical(a.1, b.1)
+  prove if examine(settings, motion, sweep, wedge_count) returns (divided, found)
+      and examine(bodiless, motion, others, wedge_count) returns (alone, found_alone) {
+    identical(divided.others, alone.others)
+      and divided.spots == alone.spots
+      and identical(found, found_alone)
   }
 }
 
@@ -432,7 +440,9 @@ spec fn others_among(raw: [Point], settings: Settings) -> [Point] {
 }
 
 spec fn is_own(measured: Point, settings: Settings) -> Bool {
-  settings.hull() is some(hull) and hull.holds(measured, settings.scanner)
+  settings.body is some(body)
+    and to_hull(body) is some(hull)
+    and hull.holds(measured, settings.scanner)
 }
 
 spec fn are_located(points: [Point], spots: [Spot], settings: Settings, wedge_count: Size) -> Bool {
