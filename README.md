@@ -3,7 +3,8 @@
 A library for C++ that splits one sweep of a spinning laser scanner into **ground**, **obstacles**
 and **overhead** structures. One call corrects the points for the car's motion, follows the ground
 outward in each wedge, regroups the array in place, and says how far each direction is clear. A
-second call also says how far the car's own paths are.
+second call also says how far the car's own paths are. Given the car's body, both set its **own**
+returns aside.
 
 ## Using it
 
@@ -17,7 +18,8 @@ Put this in example.cpp:
 
 int main() {
   const roadsplit_Settings car = {
-      .scanner = {1.2, 0, 1.8}, .slope_limit = 0.15, .step_allowance = 0.15, .headroom = 2.5};
+      .scanner = {1.2, 0, 1.8}, .slope_limit = 0.15, .step_allowance = 0.15, .headroom = 2.5,
+      .body = {}};
   const roadsplit_Motion motion = {.velocity = {20, 0, 0}, .turn_rate = {0, 0, 0}};
   std::vector<roadsplit_Point> points = {
       {.x = 13, .y = 0, .z = -0.8f, .time = -0.05f, .id = 0},  // a box
@@ -47,7 +49,7 @@ out/roadsplit.h describes every field and failure.
 
 - **Points** are in meters from the scanner, with x forward, y left and z up. They come back
   corrected to time 0, which is an instant of your choice, such as the sweep's end. Ground comes
-  first, then obstacles, then overhead. Leave out beams that had no return.
+  first, then obstacles, then overhead, then the car's own. Leave out beams that had no return.
 - **Directions** set the number of wedges. The first is centered straight ahead, and they go round to
   the left. Each is `unknown`, `clear` or `blocked`. Its `clear_distance` reaches the last ground
   that was seen before any obstacle, and is 0 if there was none. A blocked one also has an
@@ -56,6 +58,35 @@ out/roadsplit.h describes every field and failure.
 - **Calls** keep no state, so threads can make them at once. A sweep of 200,000 points takes about
   12 ms on one core. A call borrows about 80 bytes a point from malloc, or up to 150 if they're all
   in one wedge, and 50 to 100 a direction. It aborts if it can't.
+
+## The car's own body
+
+A scanner on the roof sees the hood and the trunk, which are obstacles unless the settings give a
+body. That's a box along the car's axes, in meters from the car's origin, like the scanner's position:
+
+```cpp
+  const roadsplit_Settings car = {
+      .scanner = {1.2, 0, 1.8}, .slope_limit = 0.15, .step_allowance = 0.15, .headroom = 2.5,
+      .body = {.is_some = true, .value = {.lowest = {-1, -0.9, 0.2}, .highest = {3.7, 0.9, 1.5}}}};
+```
+
+A return that was inside the box when it was measured is the car's *own*, however the car moves. The
+faces count as inside, once the box and the return's place from the origin are rounded to the
+millimeter. These returns come back last, corrected like the rest, and `result.ok.own` counts them.
+Every other point, direction and path gets the answer that it would if the sweep didn't have them.
+
+- **Anything inside the box is taken for the car,** even a person who leans over the hood, or the road
+  if the box reaches down to it. So it should fit closely. But it has to take in the mirrors and the
+  scanner's noise, since a return that's a millimeter outside can block the way.
+- **The scanner still can't see what the body hides,** such as a child crouched by the bumper. A
+  direction is clear across that road, like any before its first return. So is a path, if its longest
+  gap reaches that return. With the tests' scanner parked and a hood 1 m high, a gap of 5 m sees
+  nothing, and 6 m is enough.
+- **A bad body** refuses the sweep with `bad_body`, which is checked after the other settings and the
+  motion, and before the points. A body is bad if a number isn't finite or, once rounded, one is more
+  than 30 m from 0, or a lowest isn't below its highest.
+- **For no body,** leave it out of the settings' initializer, or write `.body = {}`, which also quiets
+  `-Wextra`'s warning about a missing field. Zero the settings first if you fill them in one by one.
 
 ## Asking about paths
 
@@ -187,7 +218,8 @@ All of this is proved of `split`, unless it's about paths, for every sweep. It's
 once they're corrected, in the wedges that they're put in. Those two steps are only tested. The rules
 compare ranges, heights and settings that are rounded to the nearest millimeter, and a slope limit
 that's rounded to the nearest millionth. Ground and obstacles here are the points that get those
-classes, which the section above shows can differ from the real ones.
+classes, which the section above shows can differ from the real ones. The car's own returns are in no
+wedge.
 
 What never happens:
 
@@ -225,11 +257,21 @@ What always does:
 - A sweep is refused if a point is at (0, 0, 0), or once corrected isn't finite or has a range or
   height that's more than a millimeter over 1,000 km. It's accepted if no point is at (0, 0, 0) and
   all are within 1,000 km, given a direction, finite motion, and settings within their limits whose
-  headroom is at least 2 mm more than the step.
+  headroom is at least 2 mm more than the step, and whose body, if any, is at least 2 mm each way.
 - A sweep is refused if there's no direction, the motion or the scanner's position isn't finite, the
   scanner isn't above the road, the rounded headroom isn't more than the rounded step, or a setting
   is outside its limits by as much as the unit that it's rounded to. The scanner's height is one of
   those, and its limit is 1,000 km.
+
+And of the body:
+
+- A return that's measured inside the box, or on a face, is the car's own. One that's more than
+  1.01 mm beyond any face isn't, and with no body none is. These go by the box and the return before
+  they're rounded.
+- Each other point, count, direction and path gets the same answer as from a call with no body and
+  without the car's own returns, when both calls are accepted. So those returns block nothing.
+- A sweep is refused if a number of its body isn't finite or is 30.001 m or more from 0, or a lowest
+  isn't below its highest.
 
 And of paths:
 
@@ -244,7 +286,8 @@ And of paths:
 
 To read the claims, start at `split` in roadsplit.stet and `keeps_rules` in core/wedges.stet. Their
 terms are in core/rules.stet, core/exact.stet and core/expected.stet. For paths, start at
-`split_with_paths`, and `stops_at_obstacles` in core/paths.stet.
+`split_with_paths`, and `stops_at_obstacles` in core/paths.stet. For the body, read
+`own_returns_change_nothing` in roadsplit.stet, and `holds_just_the_body` in core/body.stet.
 
 ## What's only tested
 
@@ -254,6 +297,7 @@ terms are in core/rules.stet, core/exact.stet and core/expected.stet. For paths,
 - That an overhead return with room under it for all of its wedge changes no other class or distance,
   unless its beam passes under a return.
 - Which problem a refusal names, and which paths are bad.
+- How rounding decides a return within a millimeter outside the body, or a body within 2 mm of a limit.
 - That a path is never clear past road that wasn't seen, and that it's never blocked or cut short
   without cause. tests/path_model.tests compares its answers with a slow model that clips polygons.
 - That core/exact.stet says what NOTES.md does. core/model.tests is written from the notes, and
