@@ -214,21 +214,26 @@ overhead. So may a hill whose crest is above the beam to a far gantry in the sam
 
 ## What's proved
 
-All of this is proved of `split`, unless it's about paths, for every sweep. It's about the points
-once they're corrected, in the wedges that they're put in. Those two steps are only tested. The rules
-compare ranges, heights and settings that are rounded to the nearest millimeter, and a slope limit
-that's rounded to the nearest millionth. Ground and obstacles here are the points that get those
-classes, which the section above shows can differ from the real ones. The car's own returns are in no
-wedge.
+These rules are proved of both calls, for every sweep. They share four limits:
+
+- They're about the points once they're corrected, in the wedges that they're put in. Those two steps
+  are only tested. The car's own returns are in no wedge.
+- Each wedge is judged alone. Nothing is proved of a rise from one wedge to the next.
+- Ground and obstacles are the points that get those classes. The section above shows how they can
+  differ from the real ones, so `clear` is no proof that the road is empty.
+- Ranges, heights and settings are rounded to the nearest millimeter, and the slope limit to the
+  nearest millionth.
+
+A *step* is the step allowance. A *steep* rise or drop is both steeper than the slope limit and taller
+than a step. The *expected ground* is the road going on as it was, which NOTES.md defines.
 
 What never happens:
 
 - No point is lost or repeated. Each comes back with its id and time, in its original order within
   its group.
-- No ground point is above another return in its wedge by a rise that's both steeper than the slope
-  limit and taller than the step allowance. That covers every nearer return, and those up to a
-  short run beyond it. Nor is there such a rise between any two ground points of a wedge, or from
-  the road under the car.
+- No ground point is a steep rise above a nearer return in its wedge, or above one up to a short run
+  beyond it. Nor is there a steep rise or drop between two ground points of a wedge, or from the road
+  under the car to one of them.
 - No ground point that a beam passes under is more than a step above the expected ground.
 - A direction with no returns is never clear. It's unknown, with a clear distance of 0.
 - No obstacle in a wedge is nearer than its clear distance, which is 0 or that of a ground point there.
@@ -236,32 +241,39 @@ What never happens:
   wedge, and the first after it. Where the road is hidden, it's also more than the headroom above one
   that climbs at the slope limit from the last ground.
 - A refused sweep is untouched, and leaves every direction unknown.
-- No index is out of range, and no call runs forever. No integer overflows. For one count of a
-  wedge's returns, that's checked at run time and not proved.
+- No index is out of range, no call runs forever, and no integer overflows. One count of a wedge's
+  returns is the exception: it's checked for overflow on every call. A call can still abort if memory
+  runs out, or if the directions or answers aren't initialized.
 
 What always does:
 
 - A point with ground farther out in its wedge is overhead exactly when it's more than the headroom
-  above the last ground before it, the first after it and the expected ground. So if the ground
-  before it is all level with the car, room under it is enough, whatever obstacles come first.
-- If the ground before a point is all level with the car, and a beam passes under that point, it's an
-  obstacle whenever it's more than a step and at most the headroom above that ground.
-- Open road is all ground, and is clear to its last return. That's a wedge with no such steep rise or
-  drop between any two returns, or from the car, no return more than the headroom above the one
-  before, and no beam that passes under a return.
+  above all three of the last ground before it, the first after it and the expected ground.
+- After perfectly level ground, a point that a beam passes under is an obstacle if it's more than a
+  step and at most the headroom high. Any point above the headroom is overhead, even behind an
+  obstacle, if the next ground beyond it leaves room too. Both need every nearer ground point of the
+  wedge to be exactly 0 mm high, so with any noise, go by the rules on the expected ground.
+- Open road is all ground, and is clear to its last return. That's a wedge with no steep rise or drop
+  between any two returns, or from the car, no return more than the headroom above the one before,
+  and no beam that passes under a return.
 - A direction is blocked exactly when its wedge has an obstacle, and gives the nearest one's
   distance. The clear distance reaches the last ground before that, or before a hole beside it. Both
   are right to one part in ten million.
 - Every point gets the class that core/exact.stet defines, and two in a wedge at the same range and
   height get the same one.
-- A sweep is refused if a point is at (0, 0, 0), or once corrected isn't finite or has a range or
-  height that's more than a millimeter over 1,000 km. It's accepted if no point is at (0, 0, 0) and
-  all are within 1,000 km, given a direction, finite motion, and settings within their limits whose
-  headroom is at least 2 mm more than the step, and whose body, if any, is at least 2 mm each way.
-- A sweep is refused if there's no direction, the motion or the scanner's position isn't finite, the
-  scanner isn't above the road, the rounded headroom isn't more than the rounded step, or a setting
-  is outside its limits by as much as the unit that it's rounded to. The scanner's height is one of
-  those, and its limit is 1,000 km.
+
+Which sweeps `split` accepts:
+
+- It accepts any sweep that has all of these:
+  - at least one direction, and finite motion
+  - a scanner at a finite position, above the road by at most 1,000 km
+  - a slope limit from 0 to 1,000
+  - a step of 0 or more, and a headroom from 2 mm more than that to 1,000 km
+  - no body, or one that's at least 2 mm each way, with each number within 30 m of 0
+  - no point at (0, 0, 0), and every corrected point within 1,000 km in range and in height.
+- It refuses any sweep that lacks one of them, with two exceptions that rounding decides. A number may
+  be past its limit by at most the unit that it's rounded to. And either 2 mm may be less, so long as
+  the rounded headroom is more than the rounded step, and each lowest is below its highest.
 
 And of the body:
 
@@ -270,8 +282,6 @@ And of the body:
   they're rounded.
 - Each other point, count, direction and path gets the same answer as from a call with no body and
   without the car's own returns, when both calls are accepted. So those returns block nothing.
-- A sweep is refused if a number of its body isn't finite or is 30.001 m or more from 0, or a lowest
-  isn't below its highest.
 
 And of paths:
 
@@ -280,9 +290,11 @@ And of paths:
   unknown, clear for 0, with no obstacle distance.
 - If a leg or a bend covers an obstacle, anywhere across its width, the path is blocked, and neither
   of its distances is past that obstacle. That's to one part in ten million, with the obstacle rounded
-  to a tenth of a millimeter. Laying out the legs and bends from the waypoints is only tested.
-- The range to which a wedge is seen is never past its clear distance, or past the start of a gap
-  that's too long. This one is proved of core/sight.stet alone. That a path stops there is only tested.
+  to a tenth of a millimeter. Working out each leg's and bend's place, width and distance along from
+  the caller's path is only tested.
+- A wedge is never seen past its clear distance, or past the start of a gap that's too long. That's
+  proved only of the step that works it out, in core/sight.stet. **That a path stops where the road
+  isn't seen is only tested.**
 
 To read the claims, start at `split` in roadsplit.stet and `keeps_rules` in core/wedges.stet. Their
 terms are in core/rules.stet, core/exact.stet and core/expected.stet. For paths, start at
