@@ -12,25 +12,25 @@ const sedan = Body {
   highest: Vector { x: 3.7, y: 0.9, z: 1.5 },
 }
 
-const bodiless = Settings {
+pub const bodiless = Settings {
   scanner: Vector { x: 1.2, z: 1.8 },
   slope_limit: 0.15,
   step_allowance: 0.15,
   headroom: 2.5,
 }
 
-const car = Settings { ..bodiless, body: sedan }
+pub const car = Settings { ..bodiless, body: sedan }
 const ahead = through([(2.5, 0.0), (42.5, 0.0)])
 const over_hood = through([(0.0, 0.0), (40.0, 0.0)])
 const hood: List<Point> = [at(2.0, 0.0, -0.8), at(2.4, 0.0, -0.85)]
 
-fn at(x: F32, y: F32, z: F32, time: F32 = 0.0) -> Point { Point { x, y, z, time, id: 0 } }
+pub fn at(x: F32, y: F32, z: F32, time: F32 = 0.0) -> Point { Point { x, y, z, time, id: 0 } }
 
 fn numbered(sweep: [Point]) -> List<Point> {
   List.filled_by(sweep.size, index => Point { ..sweep[index], id: u32(index) })
 }
 
-data Outcome {
+pub data Outcome {
   counts: Counts,
   points: List<Point>,
   directions: List<Direction>,
@@ -38,7 +38,7 @@ data Outcome {
 }
 
 // Makes both calls, which have to agree.
-fn ask(
+pub fn ask(
   settings: Settings,
   sweep: [Point],
   motion: Motion = Motion {},
@@ -134,7 +134,7 @@ fn bits_of(points: [Point]) -> List<[u32; 4]> {
   points.map(point => [point.x.bits(), point.y.bits(), point.z.bits(), point.time.bits()])
 }
 
-fn expect_refusal(
+pub fn expect_refusal(
   problem: Problem,
   settings: Settings,
   sweep: [Point],
