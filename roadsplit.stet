@@ -477,9 +477,11 @@ spec fn is_real_car(scanner: Vector, motion: Motion) -> Bool {
   }
 }
 
-// No point is at (0, 0, 0), and once they're corrected all are finite and within `meters`.
+// No point is at (0, 0, 0) or more than a second from time 0, and once they're corrected all are
+// finite and within `meters`.
 spec fn are_measurements(raw: [Point], moved: [Point], settings: Settings, meters: F64) -> Bool {
   every point in raw { point.x != 0.0 or point.y != 0.0 or point.z != 0.0 }
+    and every point in raw { -1.0 <= point.time <= 1.0 }
     and every point in moved { is_within(meters, point, settings.scanner.z) }
 }
 
