@@ -29,6 +29,7 @@
 14. The car's own body never blocks a direction or a path, however the car moves. Every other point,
     direction and path gets the answer that it would without the car's own returns.
 15. Nothing outside the body is taken for the car.
+16. A sweep with a time more than 1 s from 0 is refused, and leaves nothing clear.
 
 Rules 2 to 5 and 9 to 11 go by the returns of one wedge, as below, and the car's own are in no wedge.
 README.md says what a wedge's returns can't show. It also says which returns are the car's *own*, what

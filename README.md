@@ -50,6 +50,9 @@ out/roadsplit.h describes every field and failure.
 - **Points** are in meters from the scanner, with x forward, y left and z up. They come back
   corrected to time 0, which is an instant of your choice, such as the sweep's end. Ground comes
   first, then obstacles, then overhead, then the car's own. Leave out beams that had no return.
+- **Times** are in seconds, and **time 0 has to be within 1 s of every point's.** So subtract it from
+  a log's own times. A time that's more than 1 s from 0 refuses the sweep with `bad_point`, even if
+  the car is parked or the return is its own.
 - **Directions** set the number of wedges. The first is centered straight ahead, and they go round to
   the left. Each is `unknown`, `clear` or `blocked`. Its `clear_distance` reaches the last ground
   that was seen before any obstacle, and is 0 if there was none. A blocked one also has an
@@ -270,6 +273,7 @@ Which sweeps `split` accepts:
   - a slope limit from 0 to 1,000
   - a step of 0 or more, and a headroom from 2 mm more than that to 1,000 km
   - no body, or one that's at least 2 mm each way, with each number within 30 m of 0
+  - every time from -1 to 1 s
   - no point at (0, 0, 0), and every corrected point within 1,000 km in range and in height.
 - It refuses any sweep that lacks one of them, with two exceptions that rounding decides. A number may
   be past its limit by at most the unit that it's rounded to. And either 2 mm may be less, so long as

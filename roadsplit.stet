@@ -63,8 +63,8 @@ pub type Problem =
   | bad_headroom
   // The motion has to be finite.
   | bad_motion
-  // The index of the first point that isn't finite, is at (0, 0, 0), or is over 1,000 km away once
-  // it's corrected.
+  // The index of the first point that isn't finite, is at (0, 0, 0), has a time more than 1 s from
+  // 0, or is over 1,000 km away once it's corrected.
   | bad_point(Size)
   // There has to be one answer for each path.
   | wrong_answer_count
@@ -77,7 +77,8 @@ pub type Problem =
   | bad_body
 
 // Corrects `points` to time 0, and regroups them in place: ground, obstacles, overhead and then the
-// car's own, each in its original order. Returns the size of each group.
+// car's own, each in its original order. Returns the size of each group. Time 0 has to be within
+// 1 s of every point's time.
 //
 // There's one wedge for each item of `directions`, which is filled in. Direction i is centered
 // i / size of a turn to the left of straight ahead. Pass it zeroed, or as an earlier call left it.
@@ -313,14 +314,16 @@ fn locate_all(
 
   claim if fails {
     any index, point in corrected {
-      raw[index].is_placeholder() or not is_within(1e6, point, scanner_height)
+      raw[index].is_placeholder()
+        or not raw[index].is_timely()
+        or not is_within(1e6, point, scanner_height)
     }
   }
 
   var spots = List<Spot>()
   spots.reserve(corrected.size)
   for index, point in corrected {
-    if raw[index].is_placeholder() { fail :bad_point(index) }
+    if raw[index].is_placeholder() or not raw[index].is_timely() { fail :bad_point(index) }
     spots.push(locate(point, scanner_height, wedge_count) else fail :bad_point(index))
   }
 

@@ -179,6 +179,11 @@ test "a bad point inside the body is refused, by its index in the whole sweep" {
   expect_refusal(:bad_point(2), reaching(3.7, z: 2.0), hood + [bad], motion)
 }
 
+test "so is one that's too far away once it's corrected" {
+  motion = Motion { velocity: Vector { x: 2e6 } }
+  expect_refusal(:bad_point(2), car, hood + [at(2.0, 0.0, -0.8, time: 1.0)], motion)
+}
+
 fn in_meters(millimeters: [Int]) -> Vector {
   Vector {
     x: F64(millimeters[0]) / 1e3,
