@@ -1,0 +1,49 @@
+// Asks about a sweep a second time, in the two ways that README.md shows.
+
+import roadsplit {
+  Counts, Direction, Motion, PathAnswer, Point, Settings, Vector, split_with_paths,
+}
+import ./body { Outcome, at, car }
+import ./paths { describe, path, post, road, through }
+
+const ahead = through([(3.0, 0.0), (43.0, 0.0)])
+
+fn ask(settings: Settings, motion: Motion, sweep: [Point], wedge_count: Size = 360) -> Outcome {
+  var points = copy sweep, directions = List.filled(wedge_count, Direction {})
+  var answers: List<PathAnswer> = [PathAnswer {}]
+  asked = [path(ahead)]
+  counts = split_with_paths(settings, motion, edit points, edit directions, asked, edit answers)
+  Outcome { counts, points, directions, answers }
+}
+
+// Returns the first call's outcome, which both ways have to give again.
+fn ask_repeatedly(motion: Motion, sweep: [Point], wedge_count: Size = 360) -> Outcome {
+  first = ask(car, motion, sweep, wedge_count)
+  expect ask(car, motion, sweep, wedge_count) == first
+
+  others = first.points[..sweep.size - first.counts.own]
+  expect ask(Settings { ..car, body: none }, Motion {}, others, wedge_count)
+    == Outcome { ..first, counts: Counts { ..first.counts, own: 0 }, points: others }
+  first
+}
+
+fn driving_at(speed: F64) -> Motion { Motion { velocity: Vector { x: speed } } }
+
+test "a post stays in its place, unless the corrected points are passed as if they were raw" {
+  measured = (post(21.5, 0.0) + [at(2.4, 0.0, -0.8)]).map(point => Point { ..point, time: 0.05 })
+  first = ask_repeatedly(driving_at(20.0), road() + measured)
+  expect first.counts == Counts { ground: 20_520, obstacle: 2, overhead: 0, own: 1 }
+  expect describe(first.answers[0]) == "blocked 19.00, obstacle 19.50"
+
+  corrected_twice = ask(car, driving_at(20.0), first.points[..20_522])
+  expect corrected_twice.answers[0].obstacle_distance == 20.5
+}
+
+test "a return that's corrected onto the scanner can be passed again" {
+  first = ask_repeatedly(driving_at(16.0), [at(2.0, 0.0, 0.0, time: -0.125)])
+  expect first.counts.obstacle == 1
+}
+
+test "a return that's corrected to straight behind stays in its wedge" {
+  _ = ask_repeatedly(driving_at(16.0), [at(1.5, -0.0, -1.8, time: -0.125)], 7)
+}
