@@ -1,5 +1,6 @@
 // Asks about a sweep a second time, in the two ways that README.md shows.
 
+import random
 import roadsplit {
   Counts, Direction, Motion, PathAnswer, Point, Settings, Vector, split_with_paths,
 }
@@ -46,4 +47,29 @@ test "a return that's corrected onto the scanner can be passed again" {
 
 test "a return that's corrected to straight behind stays in its wedge" {
   _ = ask_repeatedly(driving_at(16.0), [at(1.5, -0.0, -1.8, time: -0.125)], 7)
+}
+
+// With no decimals, numbers often cancel, and a zero has either sign.
+fn random_vector(most: F64, decimals: Int, edit rng: random.Rng) -> Vector {
+  parts = List.filled_by(3, _ => (most * (2.0 * rng.float() - 1.0)).round_to(decimals))
+  Vector { x: parts[0], y: parts[1], z: parts[2] }
+}
+
+test "asking again gives the same answers, however the car moved" (seed: u64) {
+  var rng = random.new(seed)
+  decimals = 6 * rng.below(2)
+  motion = Motion {
+    velocity: random_vector(2.0, decimals, edit rng),
+    turn_rate: random_vector(0.6, decimals, edit rng),
+  }
+
+  var sweep = List<Point>()
+  for id in 0..rng.below(300) {
+    Vector { x, y, z } = random_vector(F64(2 + rng.below(6)), decimals, edit rng)
+    if x == 0.0 and y == 0.0 and z == 0.0 { continue }
+    time = F32((2.0 * rng.float() - 1.0).round_to(decimals))
+    sweep.push(Point { x: F32(x), y: F32(y), z: F32(z), time, id: u32(id) })
+  }
+
+  _ = ask_repeatedly(motion, sweep, 1 + rng.below(60))
 }
