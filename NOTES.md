@@ -41,6 +41,8 @@ README.md says what a *short run* is, when the road is *hidden*, and when a beam
   beam hits is accepted as a gentle change of slope, unless a beam passes under it.
 - A return that only rule 10 keeps from being ground is an obstacle, for every other rule too.
 - Points come back corrected, each with its time and id. A caller that logs raw points does so first.
+- A point that would be corrected to exactly (0, 0, 0) comes back with a z of about 1e-38, so that it
+  isn't refused if it's passed again.
 - The body moves with the car, so a return is the car's own by where it was measured, before it's
   corrected. It still comes back corrected, as rule 6 needs if it's really from something else.
 - A point that isn't a measurement, such as a NaN or (0, 0, 0), refuses the whole sweep, even if it's

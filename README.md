@@ -50,6 +50,7 @@ out/roadsplit.h describes every field and failure.
 - **Points** are in meters from the scanner, with x forward, y left and z up. They come back
   corrected to time 0, which is an instant of your choice, such as the sweep's end. Ground comes
   first, then obstacles, then overhead, then the car's own. Leave out beams that had no return.
+  **Both calls take points as they were measured,** so see "Asking again" before you reuse an array.
 - **Times** are in seconds, and **time 0 has to be within 1 s of every point's.** So subtract it from
   a log's own times. A time that's more than 1 s from 0 refuses the sweep with `bad_point`, even if
   the car is parked or the return is its own.
@@ -154,6 +155,35 @@ Distances are along the path, and are right to a centimeter.
   an obstacle. They borrow about 60 bytes more a direction, and up to 300 a waypoint.
 
 A path goes by the classes and the clear distances, so it shares all of the limits below.
+
+## Asking again
+
+**A call can't tell that points were corrected, and corrects them again.** Split a sweep at 20 m/s,
+plan a path, and ask about it with the same array and motion, and a post 19.5 m along can be at 20.5 m.
+Either of these ways gives the first call's answers:
+
+```cpp
+  std::vector<roadsplit_Point> raw = points;
+  const auto first = roadsplit_split(&car, &motion, {points.data(), points.size()},
+                                     {directions.data(), directions.size()});
+  if (first.kind != roadsplit_CountsOrProblem_ok) return 1;
+
+  // Pass a copy of the raw sweep, which this corrects in its turn.
+  auto again = roadsplit_split_with_paths(
+      &car, &motion, {raw.data(), raw.size()}, {directions.data(), directions.size()},
+      {&path, 1}, {&answer, 1});
+
+  // Or pass the corrected points without the car's own, with no motion and no body.
+  roadsplit_Settings bodiless = car;
+  bodiless.body = {};
+  const roadsplit_Motion parked = {};
+  again = roadsplit_split_with_paths(
+      &bodiless, &parked, {points.data(), points.size() - first.ok.own},
+      {directions.data(), directions.size()}, {&path, 1}, {&answer, 1});
+```
+
+The body has to go too, since the correction can move the car's own returns out of its box, and
+others into it.
 
 ## What one sweep can't show
 

@@ -80,6 +80,10 @@ pub type Problem =
 // car's own, each in its original order. Returns the size of each group. Time 0 has to be within
 // 1 s of every point's time.
 //
+// It takes points as they were measured, and would correct an earlier call's a second time. To ask
+// again, pass a copy of the raw sweep, or pass the corrected points without the car's own, with no
+// motion and no body.
+//
 // There's one wedge for each item of `directions`, which is filled in. Direction i is centered
 // i / size of a turn to the left of straight ahead. Pass it zeroed, or as an earlier call left it.
 //
@@ -161,6 +165,10 @@ export fn split(
 
 // Does all that `split` does, and also says how far each path is clear, in the item of `answers`
 // that has its index. Pass those zeroed, or as an earlier call left them.
+//
+// It too takes points as they were measured, so don't pass it the array that a call has corrected
+// with the same motion. Pass a copy of the raw sweep, or pass the corrected points without the
+// car's own, with no motion and no body.
 //
 // After a failure every path is unknown too, and clear for 0.
 export fn split_with_paths(

@@ -33,7 +33,14 @@ pub fn Motion.correct(self, point: Point) -> Point {
   inner = turn.cross(seen.times(second).plus(travel.times(third)))
   bend = turn.cross(seen.times(first).plus(travel.times(second)).plus(inner))
   moved = seen.plus(travel).plus(bend)
-  Point { ..point, x: F32(moved.x), y: F32(moved.y), z: F32(moved.z) }
+  corrected = Point { ..point, x: F32(moved.x), y: F32(moved.y), z: F32(moved.z) }
+
+  // A caller may pass this again, so it mustn't look like a beam that had no return.
+  if corrected.is_placeholder() {
+    Point { ..corrected, z: F32.smallest_normal() }
+  } else {
+    corrected
+  }
 }
 
 // For an angle a, returns sin(a) / a, (1 - cos(a)) / a^2 and (a - sin(a)) / a^3.

@@ -32,7 +32,11 @@ pub fn locate(point: Point, scanner_height: F64, wedge_count: Size) -> Spot? {
   (x, y) = (F64(point.x), F64(point.y))
   range = try to_length((x * x + y * y).sqrt())
   height = try to_height(F64(point.z) + scanner_height)
-  Spot { wedge: wedge_at(y.atan2(x), wedge_count), sample: Sample { range, height } }
+
+  // Adding 0 turns -0 into 0. A zero's sign can change when a point is passed again, and its wedge
+  // mustn't.
+  bearing = (y + 0.0).atan2(x + 0.0)
+  Spot { wedge: wedge_at(bearing, wedge_count), sample: Sample { range, height } }
 }
 
 // Whether a point's range and height are both at most `meters`. That's false if either is NaN.
