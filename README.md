@@ -54,6 +54,9 @@ out/roadsplit.h describes every field and failure.
 - **Times** are in seconds, and **time 0 has to be within 1 s of every point's.** So subtract it from
   a log's own times. A time that's more than 1 s from 0 refuses the sweep with `bad_point`, even if
   the car is parked or the return is its own.
+- **The headroom** is the room that the car needs above the ground. **Add the beams' spacing** at the
+  range that matters, since they can miss a bridge's lowest part. For the tests' 64 beams, that's
+  27 cm at 24 m.
 - **Directions** set the number of wedges. The first is centered straight ahead, and they go round to
   the left. Each is `unknown`, `clear` or `blocked`. Its `clear_distance` reaches the last ground
   that was seen before any obstacle, and is 0 if there was none. A blocked one also has an
@@ -206,6 +209,11 @@ of one degree. Parked, each is about a meter more.
 | A boom 20 cm thick and 1 m up | 23 m | through it, where no beam hits it |
 | A trench 1 m wide | 6 m | across it |
 | A trench 2 m wide | 11 m | across it |
+
+**A path or a direction can be clear under a bridge that's too low.** With 2.5 m of headroom, take a
+lintel from 2.3 m up at 24.2 m. None of the tests' 64 beams hits its lowest 20 cm, so it's all
+overhead. So add the beams' spacing to the headroom, at the range that matters. For those beams it's
+27 cm at 24 m, and with a headroom of 2.77 m the lintel blocks the path.
 
 Rises are judged within a wedge, and never from one to the next. So **a direction can be clear up a
 steep bank** that it crosses at a slant. A 30% bank can have ground points 9 m up it.

@@ -35,7 +35,9 @@ pub data Settings {
   slope_limit: F64,
   // The tallest sudden rise that's still ground. It has to cover the scanner's noise too.
   step_allowance: F64,
-  // The room that the car needs above the ground. Only what's higher can be overhead.
+  // The room that the car needs above the ground. Only what's higher can be overhead. The beams can
+  // miss a bridge's lowest part, so add the beams' spacing at the range that matters. For 64 beams
+  // over 40 degrees, that's 27 cm at 24 m.
   headroom: F64,
   // The car's own body, if the scanner can see it. With none, no return is the car's own.
   body: Body? = none,

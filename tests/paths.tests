@@ -46,13 +46,18 @@ fn road_without(is_left_out: fn(Int, Int) -> Bool) -> List<Point> {
 pub fn road() -> List<Point> { road_without((_, _) => false) }
 
 // Returns the answers and the first direction. All but the answers has to be as `split` leaves it.
-fn ask(sweep: [Point], paths: [Path], motion: Motion = Motion {}) -> (List<Text>, Direction) {
+fn ask(
+  sweep: [Point],
+  paths: [Path],
+  motion: Motion = Motion {},
+  settings: Settings = car,
+) -> (List<Text>, Direction) {
   var points = copy sweep, directions = [Direction {}; 360]
   var answers = List.filled(paths.size, PathAnswer {})
-  counts = split_with_paths(car, motion, edit points, edit directions, paths, edit answers)
+  counts = split_with_paths(settings, motion, edit points, edit directions, paths, edit answers)
 
   var plain_points = copy sweep, plain_directions = [Direction {}; 360]
-  expect counts == split(car, motion, edit plain_points, edit plain_directions)
+  expect counts == split(settings, motion, edit plain_points, edit plain_directions)
   expect points == plain_points and directions == plain_directions
   (answers.map(describe), directions[0])
 }
@@ -76,6 +81,18 @@ test "a path on open road is clear to its end, or as far as the road is seen" {
 
 test "a sign over a path leaves it clear" {
   expect answer(road() + [above_road(20.5, 0.0, 3.0)], ahead) == "clear 40.00"
+}
+
+test "a low lintel whose edge no beam hits is overhead, until the headroom has the beams' spacing" {
+  sweep = road() + [above_road(24.2, 0.0, 2.55), above_road(24.2, 0.0, 2.82)]
+  (headroom, obstacles, expected) =
+    each((2.5, 0, "clear 40.00"), (2.77, 1, "blocked 21.00, obstacle 21.20"))
+  settings = Settings { ..car, headroom }
+  expect ask(sweep, [path(ahead)], settings: settings).0[0] == expected
+
+  var points = sweep, directions = [Direction {}; 360]
+  counts = split(settings, Motion {}, edit points, edit directions)
+  expect counts.obstacle == obstacles and counts.overhead == 2 - obstacles
 }
 
 test "with no returns, a path is unknown" { expect answer([], ahead) == "unknown 0.00" }
