@@ -1,10 +1,7 @@
 # Notes
 
 ## Open questions
-- Does any caller build with both `-Wextra` and `-Werror`? Source that doesn't mention the body has to
-  compile still, and does, but under `-Wextra` g++ warns of any field that an initializer leaves out.
-  The generated header is C, so no form of the field can have a default. Such a caller needs
-  `.body = {}` or `-Wno-missing-field-initializers`.
+None.
 
 ## Rules that must always hold
 1. Every point comes back exactly once, in its original order within its class.
