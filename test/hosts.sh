@@ -11,8 +11,10 @@ compile() {
 
 compile tests
 compile replay
+compile speed
 
 dist/tests
+dist/speed
 
 # By the last sweep, the scanner is 20.8 m from the van, and the bumper is 18.3 m from it.
 dist/replay > dist/replay.txt
