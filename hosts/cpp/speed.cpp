@@ -78,5 +78,15 @@ static sim::Scene lane(double width) {
 
 int main() {
   check("A narrow lane", scan(lane(2.1), 1600, 0.3), from_scanner(0.3, 0.1));
+
+  std::mt19937 random(1);
+  const auto between = [&](double least, double most) {
+    return least + (most - least) * random() / random.max();
+  };
+
+  for (double spacing : {0.05, 0.3, 1.0}) {
+    const double bearing = between(-sim::pi, sim::pi), width = between(2.045, 2.1);
+    check("A drawn lane", scan(lane(width), 1600, bearing), from_scanner(bearing, spacing));
+  }
   return has_failed;
 }
