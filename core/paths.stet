@@ -1,9 +1,9 @@
 // Says how far each of the car's paths is clear.
 
 import ./clearance { Verdict }
-import ./obstacles { Obstacles }
+import ./cloud { Cloud }
 import ./pieces { covers, is_past, nothing_earlier_is_past }
-import ./plane { place_of, ticks_per_meter }
+import ./plane { Bounds, nowhere, place_of, ticks_per_meter }
 import ./point { Point }
 import ./profile { is_outward }
 import ./route { Route }
@@ -34,7 +34,7 @@ pub fn answer_all(routes: [Route], points: [Point], found: Survey, edit answers:
   claim every at, answer in answers { stops_at_obstacles(answer, routes[at], points) }
 
   if routes.is_empty() { return }
-  standing = Obstacles.new(points)
+  standing = Cloud.new(points, area_of(routes))
   seen = View.new(List.filled_by(found.wedges.size, wedge => {
     Sight.new(found.wedges[wedge], found.classes, found.clearances[wedge].ground_end else 0)
   }))
@@ -43,18 +43,26 @@ pub fn answer_all(routes: [Route], points: [Point], found: Survey, edit answers:
     obstacle = standing.first_on(each.pieces)
     answer = judge(each.length, obstacle, seen.first_unseen(each))
     prove every piece in each.pieces {
-      every place in standing.places {
-        if covers(piece, place) {
-          obstacle is some(distance) and not is_past(distance, piece, place)
+      every mark in standing.marks {
+        if covers(piece, mark.place) {
+          obstacle is some(distance) and not is_past(distance, piece, mark.place)
         }
       }
     } by {
-      nothing_earlier_is_past(obstacle, piece, place)
+      nothing_earlier_is_past(obstacle, piece, mark.place)
     }
 
     prove is_before_all(obstacle, each, points)
     answers[at] = answer
   }
+}
+
+fn area_of(routes: [Route]) -> Bounds {
+  claim every each in routes { each.is_within(result) }
+
+  var area = nowhere
+  for each in routes { area = area.join(each.bounds()) }
+  area
 }
 
 // If the route covers any of the points, it's blocked, and neither distance is past any of those.

@@ -18,7 +18,12 @@ pub data Piece {
   heading: Offset,
   half_width: Distance,
   shape: Shape,
-} where if shape is :leg(length) { heading.length_squared() <= length * length } else { true }
+}
+  where if shape is :leg(length) {
+    (length - 1) * (length - 1) < heading.length_squared() <= length * length
+  } else {
+    true
+  }
 
 // Whether a piece covers a place, with no margin.
 pub spec fn covers(piece: Piece, place: Place) -> Bool {
@@ -80,6 +85,25 @@ pub fn Piece.distance_along(self, place: Place) -> Size? {
       @start
     }
   }
+}
+
+// A box around all that the piece covers.
+pub fn Piece.bounds(self) -> Bounds {
+  claim every place: Place {
+    if @distance_along(place) is not none { result.holds(place) }
+  } by {
+    (offset, radius) = (place.minus(@origin), @half_width + margin)
+    if @shape is :leg(length) {
+      leg_is_bounded(offset.x, offset.y, @heading.x, @heading.y, length, radius)
+      leg_is_bounded(offset.y, offset.x, @heading.y, @heading.x, length, radius)
+    } else {
+      root_is_within(offset.x, radius, 1, 1)
+      root_is_within(offset.y, radius, 1, 1)
+    }
+  }
+
+  reach = if @shape is :leg(_) { @heading } else { Offset { x: 0, y: 0 } }
+  Bounds.along(@origin, reach, @half_width + 3 * margin)
 }
 
 // This is false only if the piece covers no place in the box.
@@ -154,6 +178,25 @@ proof fn quotient_is_short(ahead: Int, length: Int, squared: Int) {
   claim (ahead / length) * (ahead / length) * squared <= ahead * ahead
 
   squares_keep_order(ahead / length * length, ahead, 1)
+}
+
+// The leg goes from (0, 0) to (a, b), and covers (x, y).
+proof fn leg_is_bounded(x: Int, y: Int, a: Int, b: Int, length: Int, radius: Int) {
+  spec squared = a * a + b * b
+  spec ahead = x * a + y * b
+  spec aside = y * a - x * b
+
+  require radius >= 0, length > 0, (length - 1) * (length - 1) < squared <= length * length
+  require -length <= ahead <= squared + length, aside * aside <= radius * radius * squared
+
+  claim min(a, 0) - radius - 2 <= x <= max(a, 0) + radius + 2
+
+  prove (aside * b) * (aside * b) <= radius * radius * (squared * squared)
+  root_is_within(aside * b, radius, squared, squared * squared)
+  root_is_within(a, 1, length, squared)
+  prove length * a.abs() <= 2 * squared
+  prove (min(a, 0) - 2) * squared <= ahead * a <= (max(a, 0) + 2) * squared
+  prove x * squared == ahead * a - aside * b
 }
 
 proof fn root_is_within(aside: Int, radius: Int, length: Int, squared: Int) {

@@ -13,7 +13,7 @@ pub const horizon = 2 * kilometer
 
 pub type Distance = Int where 0 <= it <= kilometer
 pub type Extent = Int where 1 <= it <= kilometer
-pub type Coordinate = Int where -horizon <= it <= horizon
+pub type Coordinate = i32 where -horizon <= it <= horizon
 pub type Shift = Int where -2 * horizon <= it <= 2 * horizon
 
 // This is from the scanner at time 0, with x forward and y to the left.
@@ -36,7 +36,7 @@ fn to_coordinate(meters: F32) -> Coordinate? {
   claim if F64(meters).abs() <= 2e3 { result is not none }
   claim if result is some(ticks) { is_nearest_tick(ticks, meters) }
 
-  (F64(meters) * F64(ticks_per_meter)).round().to_int(-horizon, horizon)
+  i32(try (F64(meters) * F64(ticks_per_meter)).round().to_int(-horizon, horizon))
 }
 
 spec fn is_nearest_tick(ticks: Coordinate, meters: F32) -> Bool {
@@ -55,21 +55,33 @@ pub fn Offset.left(self) -> Offset { Offset { x: -@y, y: @x } }
 // A box whose sides are along the axes.
 pub data Bounds { low: Place, high: Place }
 
-pub spec fn Bounds.holds(self, place: Place) -> Bool {
+pub fn Bounds.holds(self, place: Place) -> Bool {
   @low.x <= place.x <= @high.x and @low.y <= place.y <= @high.y
 }
 
-pub fn Bounds.around(places: [Place]) -> Bounds {
-  require places.size > 0
-  claim every place in places { result.holds(place) }
+// This holds no place, and joining it to a box changes nothing.
+pub const nowhere = Bounds {
+  low: Place { x: horizon, y: horizon },
+  high: Place { x: -horizon, y: -horizon },
+}
 
-  var low = places[0], high = places[0]
-  for place in places {
-    low = Place { x: min(low.x, place.x), y: min(low.y, place.y) }
-    high = Place { x: max(high.x, place.x), y: max(high.y, place.y) }
+pub fn Bounds.join(self, other: Bounds) -> Bounds {
+  Bounds {
+    low: Place { x: min(@low.x, other.low.x), y: min(@low.y, other.low.y) },
+    high: Place { x: max(@high.x, other.high.x), y: max(@high.y, other.high.y) },
   }
+}
 
-  Bounds { low, high }
+// The box around a line, and every place that's within `room` of it along both axes.
+pub fn Bounds.along(origin: Place, heading: Offset, room: Shift) -> Bounds {
+  Bounds {
+    low: within_horizon(origin.x + min(heading.x, 0) - room, origin.y + min(heading.y, 0) - room),
+    high: within_horizon(origin.x + max(heading.x, 0) + room, origin.y + max(heading.y, 0) + room),
+  }
+}
+
+fn within_horizon(x: Int, y: Int) -> Place {
+  Place { x: i32(x.clamp(-horizon, horizon)), y: i32(y.clamp(-horizon, horizon)) }
 }
 
 pub fn Bounds.nearest_to(self, place: Place) -> Place {

@@ -1,7 +1,7 @@
 // Rounds and checks a caller's path, and lays it out as pieces.
 
 import ./pieces { Piece }
-import ./plane { Distance, Extent, Place, kilometer, ticks_per_millimeter }
+import ./plane { Bounds, Distance, Extent, Place, kilometer, nowhere, ticks_per_millimeter }
 import ./profile { Length }
 import ./units { to_height }
 
@@ -52,10 +52,27 @@ pub fn lay_out(path: Path) -> Route? {
   Route { pieces, length: try to_distance(total), longest_gap }
 }
 
+// A box around all that the route covers.
+pub fn Route.bounds(self) -> Bounds {
+  claim @is_within(result)
+
+  var area = nowhere
+  for piece in @pieces { area = area.join(piece.bounds()) }
+  area
+}
+
+pub spec fn Route.is_within(self, area: Bounds) -> Bool {
+  every piece in @pieces {
+    every place: Place {
+      if piece.distance_along(place) is not none { area.holds(place) }
+    }
+  }
+}
+
 fn to_place(waypoint: Waypoint) -> Place? {
   (x, y) = (try to_ticks(waypoint.x), try to_ticks(waypoint.y))
   if x * x + y * y > kilometer * kilometer { return none }
-  Place { x, y }
+  Place { x: i32(x), y: i32(y) }
 }
 
 fn to_extent(meters: F64) -> Extent? {

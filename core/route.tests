@@ -52,7 +52,7 @@ test "many short legs add up to their true length" {
 // Returns a place's distance along by each piece that covers it. All three are in ticks.
 fn distances_along(corners: [(F64, F64)], x: Int, y: Int) -> List<Size> {
   route = route_of(corners) else panic("the path is valid")
-  route.pieces.filter_map(piece => piece.distance_along(Place { x, y }))
+  route.pieces.filter_map(piece => piece.distance_along(Place { x: i32(x), y: i32(y) }))
 }
 
 test "a leg covers its edges, and its ends are square" {

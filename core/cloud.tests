@@ -1,23 +1,26 @@
 import random
-import ./route { Path, Waypoint, lay_out }
+import ./route { Path, Route, Waypoint, lay_out }
 
 fn point_at(x: F64, y: F64) -> Point { Point { x: F32(x), y: F32(y), z: -1.0, time: 0.0, id: 0 } }
 
-fn pieces_of(corners: [(F64, F64)], width: F64) -> List<Piece> {
+fn route_of(corners: [(F64, F64)], width: F64) -> Route {
   waypoints = corners.map(((x, y)) => Waypoint { x, y })
-  lay_out(Path { waypoints, width, longest_gap: 5.0 })?.pieces else panic("the path is valid")
+  lay_out(Path { waypoints, width, longest_gap: 5.0 }) else panic("the path is valid")
+}
+
+fn first_of(points: [Point], route: Route) -> Size? {
+  Cloud.new(points, route.bounds()).first_on(route.pieces)
 }
 
 test "the first obstacle that's covered is found" {
   points = [point_at(5.0, 1.1), point_at(8.0, 0.0), point_at(7.0, 0.0), point_at(9e5, 0.0)]
-  obstacles = Obstacles.new(points)
-  expect obstacles.first_on(pieces_of([(3.0, 0.0), (43.0, 0.0)], 2.0)) == some(40_000)
-  expect obstacles.first_on(pieces_of([(3.0, 0.0), (6.5, 0.0)], 2.0)) is none
+  expect first_of(points, route_of([(3.0, 0.0), (43.0, 0.0)], 2.0)) == some(40_000)
+  expect first_of(points, route_of([(3.0, 0.0), (6.5, 0.0)], 2.0)) is none
 }
 
 test "an obstacle is found as far out as a path can reach" {
-  pieces = pieces_of([(-900.0, 0.0), (-1000.0, 0.0), (-900.0, 0.0)], 1000.0)
-  expect Obstacles.new([point_at(-1500.0, 0.0)]).first_on(pieces) == some(1_000_000)
+  route = route_of([(-900.0, 0.0), (-1000.0, 0.0), (-900.0, 0.0)], 1000.0)
+  expect first_of([point_at(-1500.0, 0.0)], route) == some(1_000_000)
 }
 
 test "the search finds what trying every obstacle on every piece does" (seed: u64) {
@@ -28,8 +31,8 @@ test "the search finds what trying every obstacle on every piece does" (seed: u6
   })
 
   corners = List.filled_by(4, _ => (size * (rng.float() - 0.5), size * (rng.float() - 0.5)))
-  pieces = pieces_of(corners, 0.001 + size * rng.float().powi(12))
-  obstacles = Obstacles.new(points)
+  route = route_of(corners, 0.001 + size * rng.float().powi(12))
+  (pieces, obstacles) = (route.pieces, Cloud.new(points, route.bounds()))
   places = points.filter_map(place_of)
   for from in 0..pieces.size {
     distances =

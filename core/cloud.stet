@@ -1,0 +1,116 @@
+// Finds the returns that a path covers, without trying every return against every piece.
+
+import ./pieces { Piece, earlier, is_no_later }
+import ./plane { Bounds, Place, nowhere, place_of }
+import ./point { Point }
+
+// Clusters and districts are runs of this many marks.
+const cluster_size = 32
+const district_size = 64 * cluster_size
+
+// A return, as seen from above. Sorting these is most of what paths cost, so they're kept small.
+pub data Mark { place: Place, order: u32 }
+
+// Some returns, in an order that keeps neighbors together, with a box around each run.
+pub type Cloud { pub readonly marks: List<Mark>, clusters: List<Bounds>, districts: List<Bounds> }
+  claim are_bounded(@marks, @clusters, cluster_size)
+  claim are_bounded(@marks, @districts, district_size)
+
+spec fn are_bounded(marks: [Mark], boxes: [Bounds], size: Int) -> Bool {
+  size > 0 and every at, mark in marks {
+    at / size < boxes.size and boxes[at / size].holds(mark.place)
+  }
+}
+
+// Leaves out the points that aren't in `area`.
+pub fn Cloud.new(points: [Point], area: Bounds) -> Cloud {
+  claim every point in points {
+    if place_of(point) is some(place) and area.holds(place) {
+      any mark in result.marks { mark.place == place }
+    }
+  }
+
+  var marks = points.filter_map(point => mark_of(point, area))
+  marks.sort_by_int(mark => mark.order)
+  clusters = bound_runs(marks, cluster_size)
+  districts = bound_runs(marks, district_size)
+  Cloud { marks, clusters, districts }
+}
+
+fn mark_of(point: Point, area: Bounds) -> Mark? {
+  place = try place_of(point)
+  if area.holds(place) { Mark { place, order: z_order(place, area) } } else { none }
+}
+
+// Returns the least distance along of any mark that a piece covers.
+pub fn Cloud.first_on(self, pieces: [Piece]) -> Size? {
+  claim every piece in pieces {
+    every mark in @marks { is_no_later(result, piece.distance_along(mark.place)) }
+  }
+
+  var first: Size? = none
+  for piece in pieces {
+    if first is some(distance) and distance <= piece.start { continue }
+    first = earlier(first, @first_on_piece(piece))
+  }
+
+  first
+}
+
+fn Cloud.first_on_piece(self, piece: Piece) -> Size? {
+  claim every mark in @marks { is_no_later(result, piece.distance_along(mark.place)) }
+
+  var first: Size? = none, at = 0
+  while at < @marks.size {
+    invariant at >= 0 and every done, mark in @marks {
+      if done < at { is_no_later(first, piece.distance_along(mark.place)) }
+    }
+
+    if at % district_size == 0 and not piece.may_cover(@districts[at / district_size]) {
+      at += district_size
+    } else if at % cluster_size == 0 and not piece.may_cover(@clusters[at / cluster_size]) {
+      at += cluster_size
+    } else {
+      first = earlier(first, piece.distance_along(@marks[at].place))
+      at += 1
+    }
+  }
+
+  first
+}
+
+fn bound_runs(marks: [Mark], size: Size) -> List<Bounds> {
+  require size > 0
+  claim are_bounded(marks, result, size)
+
+  List.filled_by(marks.size.ceil_div(size), run => bound(marks[run * size..].first_items(size)))
+}
+
+fn bound(marks: [Mark]) -> Bounds {
+  claim every mark in marks { result.holds(mark.place) }
+
+  var bounds = nowhere
+  for mark in marks {
+    bounds = bounds.join(Bounds { low: mark.place, high: mark.place })
+  }
+
+  bounds
+}
+
+// Interleaves the bits of a place's column and row in `area`. Only speed depends on it. The grid is
+// as fine as 16 bits allow, since a run in one cell can be spread all over it, and so reach into a
+// path beside it.
+fn z_order(place: Place, area: Bounds) -> u32 {
+  require area.holds(place)
+
+  (offset, diagonal) = (place.minus(area.low), area.high.minus(area.low))
+  shift = max(16 - u32(max(diagonal.x, diagonal.y)).leading_zeros(), 0)
+  (spread(u32(offset.x) >> shift) << 1) | spread(u32(offset.y) >> shift)
+}
+
+fn spread(number: u32) -> u32 {
+  var bits = (number | (number <<% 8)) & 0x00ff_00ff
+  bits = (bits | (bits << 4)) & 0x0f0f_0f0f
+  bits = (bits | (bits << 2)) & 0x3333_3333
+  (bits | (bits << 1)) & 0x5555_5555
+}
