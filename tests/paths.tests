@@ -23,7 +23,7 @@ pub fn path(waypoints: [Waypoint], width: F64 = 2.0, longest_gap: F64 = 5.0) -> 
   Path { waypoints, width, longest_gap }
 }
 
-fn above_road(x: F64, y: F64, height: F64) -> Point {
+pub fn above_road(x: F64, y: F64, height: F64) -> Point {
   Point { x: F32(x), y: F32(y), z: F32(height - 1.8), time: 0.0, id: 0 }
 }
 
@@ -46,7 +46,7 @@ fn road_without(is_left_out: fn(Int, Int) -> Bool) -> List<Point> {
 pub fn road() -> List<Point> { road_without((_, _) => false) }
 
 // Returns the answers and the first direction. All but the answers has to be as `split` leaves it.
-fn ask(
+pub fn ask(
   sweep: [Point],
   paths: [Path],
   motion: Motion = Motion {},

@@ -1,0 +1,63 @@
+// Asks about paths over ground that's too steep, though no wedge shows it.
+
+import roadsplit { Counts, Direction, Motion, Path, Point, split }
+import ./body { bodiless }
+import ./paths { above_road, ask, path, post, road, through }
+
+const ahead = through([(3.0, 0.0), (43.0, 0.0)])
+const turn = through([(3.0, 0.0), (45.0, 0.0), (45.0, 20.0)])
+
+fn grid(height_at: fn(F64, F64) -> F64) -> List<Point> {
+  road().map(point => above_road(point.x, point.y, height_at(point.x, point.y)))
+}
+
+fn bank(grade: F64) -> List<Point> { grid((_, y) => grade * max(y - 2.0, 0.0)) }
+
+fn answers(sweep: [Point], asked: [Path]) -> List<Text> { ask(sweep, asked, settings: bodiless).0 }
+
+fn counts_of(sweep: [Point]) -> Counts {
+  var points = copy sweep, directions = [Direction {}; 360]
+  split(bodiless, Motion {}, edit points, edit directions)
+}
+
+test "a path up or down a steep bank is blocked, and one beside it isn't" {
+  expect answers(bank(each(0.3, -0.3)), [path(turn), path(ahead)])
+    == ["blocked 46.70, obstacle 46.70", "clear 40.00"]
+}
+
+test "much of that bank is still ground" {
+  expect counts_of(bank(0.3)) == Counts { ground: 13_753, obstacle: 3749, overhead: 3018 }
+}
+
+test "a path up a gentle bank is clear" {
+  expect answers(bank(0.14), [path(turn)]) == ["clear 62.00"]
+}
+
+test "a post before the bank comes first" {
+  expect answers(bank(0.3) + post(30.5, 0.0), [path(turn)]) == ["blocked 27.00, obstacle 27.50"]
+}
+
+test "a path is blocked by ground that leans too far sideways" {
+  expect answers(grid((_, y) => 0.3 * y), [path(ahead)]) == ["blocked 0.88, obstacle 0.88"]
+  expect answers(grid((_, y) => 0.14 * y), [path(ahead)]) == ["clear 40.00"]
+}
+
+test "two returns that aren't seen are too steep if both are covered, and over the slope limit" {
+  (y, height, expected) = each(
+    (-0.5, 0.61, "blocked 0.00, obstacle 19.00"),
+    (-0.5, 0.59, "unknown 0.00"),
+    (-1.1, 0.61, "unknown 0.00"),
+  )
+
+  sweep = [above_road(20.0, 0.5, 0.0), above_road(22.0, y, each(height, -height))]
+  expect counts_of(sweep).ground == 2
+  expect answers(sweep, [path(ahead)])[0] == expected
+}
+
+test "two returns that are abreast also have to differ by more than a step" {
+  (height, expected) = each((0.151, "blocked 0.00, obstacle 17.00"), (0.15, "unknown 0.00"))
+  y = each(0.2, -0.2)
+  sweep = [above_road(20.0, y, 0.0), above_road(20.0, -y, height)]
+  expect counts_of(sweep).ground == 2
+  expect answers(sweep, [path(ahead, 0.5)])[0] == expected
+}
