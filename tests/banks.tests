@@ -1,6 +1,8 @@
 // Asks about paths over ground that's too steep, though no wedge shows it.
 
-import roadsplit { Counts, Direction, Motion, Path, Point, split }
+import math { tau }
+import random
+import roadsplit { Counts, Direction, Motion, Path, Point, Settings, split }
 import ./body { bodiless }
 import ./paths { above_road, ask, path, post, road, through }
 
@@ -60,4 +62,43 @@ test "two returns that are abreast also have to differ by more than a step" {
   sweep = [above_road(20.0, y, 0.0), above_road(20.0, -y, height)]
   expect counts_of(sweep).ground == 2
   expect answers(sweep, [path(ahead, 0.5)])[0] == expected
+}
+
+// These are exactly 15% apart, but their heights round to 0 and 301 mm.
+test "rounding doesn't make ground that's right at the slope limit too steep" {
+  sweep = [above_road(20.0, -1.001, 0.0004), above_road(20.0, 1.001, 0.3007)]
+  expect answers(sweep, [path(ahead, 2.002)]) == ["unknown 0.00"]
+}
+
+// A wedge is taken to be level from side to side, so it makes obstacles of some of a hillside.
+fn only_ground(sweep: [Point], settings: Settings) -> List<Point> {
+  var points = copy sweep, directions = [Direction {}; 360]
+  loop {
+    counts = split(settings, Motion {}, edit points, edit directions)
+    if counts.ground == points.size { return points }
+    points.truncate(counts.ground)
+  }
+}
+
+test "ground that's within the slope limit in every direction blocks no path" (seed: u64) {
+  var rng = random.new(seed)
+  settings = Settings { ..bodiless, slope_limit: 0.125 + F64(rng.below(4)) / 40.0 }
+
+  // Ridges and furrows, whose sides are right at the limit.
+  (bearing, period) = (tau * rng.float(), 1.0 + 20.0 * rng.float())
+  sweep = List.filled_by(1000, _ => {
+    (x, y) = (10.0 * rng.float() - 5.0, 10.0 * rng.float() - 5.0)
+    across = (x * bearing.cos() + y * bearing.sin()).floor_mod(period)
+    above_road(x, y, -settings.slope_limit * min(across, period - across))
+  })
+
+  routes = List.filled_by(10, _ => {
+    through(
+      List.filled_by(2 + rng.below(4), _ => (8.0 * rng.float() - 4.0, 8.0 * rng.float() - 4.0))
+    )
+  })
+
+  asked = routes.map(waypoints => path(waypoints, 0.001 + 4.0 * rng.float()))
+  (given, _) = ask(only_ground(sweep, settings), asked, settings: settings)
+  expect given.all(answer => not answer.starts_with("blocked"))
 }

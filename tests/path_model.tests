@@ -10,8 +10,8 @@ import vectors { Vec2 }
 
 type Vec = Vec2<F64>
 
-// What a call found: its obstacles, and how far each wedge is seen.
-data Scene { obstacles: List<Vec>, reaches: List<F64> }
+// What a call found: its ground, its obstacles, and how far each wedge is seen.
+data Scene { ground: List<Point>, obstacles: List<Vec>, reaches: List<F64> }
 
 // A convex part of a path. A bend has no length.
 data Patch { corners: List<Vec>, origin: Vec, forward: Vec, start: F64, length: F64 }
@@ -105,8 +105,10 @@ fn Patch.first_unseen(self, from_bearing: F64, to_bearing: F64, reach: F64) -> F
   @start + unseen
 }
 
-fn Scene.answer(self, patches: [Patch]) -> PathAnswer {
+// `steep` is the distance to the first ground that counts as an obstacle.
+fn Scene.answer(self, patches: [Patch], steep: F64? = none) -> PathAnswer {
   var blocked = List<F64>(), unseen = List<F64>()
+  if steep is some(distance) { blocked.push(distance) }
   for patch in patches {
     blocked.append(@obstacles.filter_map(place => patch.distance_along(place)))
 
@@ -173,7 +175,17 @@ const car = Settings {
 
 data Trial { scene: Scene, waypoints: List<Vec>, width: F64, answer: PathAnswer }
 
-fn random_trial(edit rng: random.Rng) -> Trial {
+// Tilts the road beyond a line, and roughens all of it.
+fn add_bank(edit points: [Point], edit rng: random.Rng) {
+  (uphill, foot) = (toward(tau * rng.float()), 6.0 * rng.float())
+  (grade, roughness) = (rng.float() - 0.5, 0.6 * rng.float().powi(2))
+  for edit point in points {
+    beyond = max(position(point).dot(uphill) - foot, 0.0)
+    point.z += F32(grade * beyond + roughness * (rng.float() - 0.5))
+  }
+}
+
+fn random_trial(edit rng: random.Rng, settings: Settings = car, has_bank: Bool = false) -> Trial {
   decimals = 3 * rng.below(2)
   wedge_count = 1 + rng.below(if rng.below(2) == 0 { 8 } else { 60 })
   size = F64(2 + rng.below(10))
@@ -187,9 +199,11 @@ fn random_trial(edit rng: random.Rng) -> Trial {
   width = max(0.001, (6.0 * rng.float()).round_to(decimals))
   path = Path { waypoints, width, longest_gap: F64(2 + rng.below(3)) }
   var points = random_sweep(edit rng, wedge_count, decimals)
+  if has_bank { add_bank(edit points, edit rng) }
   var directions = List.filled(wedge_count, Direction {}), answers = [PathAnswer {}]
-  counts = split_with_paths(car, Motion {}, edit points, edit directions, [path], edit answers)
+  counts = split_with_paths(settings, Motion {}, edit points, edit directions, [path], edit answers)
   scene = Scene {
+    ground: points[..counts.ground],
     obstacles: points[counts.ground..counts.ground + counts.obstacle].map(position),
     reaches: reaches_of(points[..counts.ground], directions, path.longest_gap),
   }
@@ -222,5 +236,63 @@ test "a car that drives the clear distance hits nothing, and stays on road that 
         expect answer.clear_distance <= F32(distance + 1e-9)
       }
     }
+  }
+}
+
+// A ground return that the larger path covers. By an edge, its distance along depends on whether
+// the path has its slack, so that's from `near` to `far`.
+data Foothold { near: F64, far: F64, is_certain: Bool, millimeters: F64 }
+
+fn Trial.footholds(self) -> List<Foothold> {
+  (exact, larger) = (patches_of(@waypoints, @width, 0.0), patches_of(@waypoints, @width, 0.001))
+  @scene.ground.filter_map(point => {
+    possible = larger.filter_map(patch => patch.distance_along(position(point)))
+    near = try possible.min()
+    certain = exact.filter_map(patch => patch.distance_along(position(point))).min()
+    millimeters = ((F64(point.z) + car.scanner.z) * 1000.0).round()
+    Foothold {
+      near,
+      far: try (certain else possible.max()),
+      is_certain: certain is not none,
+      millimeters,
+    }
+  })
+}
+
+// Returns the first distance at which ground may count as an obstacle, and the first where it must.
+fn Trial.first_too_steep(self, settings: Settings) -> (F64?, F64?) {
+  footholds = @footholds()
+  var may = List<F64>(), must = List<F64>()
+  for at, a in footholds {
+    for b in footholds[..at] {
+      rise = (a.millimeters - b.millimeters).abs() / 1000.0
+      if rise <= settings.step_allowance { continue }
+
+      shortest = max(max(a.near - b.far, b.near - a.far), 0.0) + @width
+      longest = max(a.far - b.near, b.far - a.near) + @width + 0.01
+      if rise > settings.slope_limit * shortest { may.push(max(a.near, b.near)) }
+      if rise > settings.slope_limit * longest and a.is_certain and b.is_certain {
+        must.push(max(a.far, b.far))
+      }
+    }
+  }
+
+  (may.min(), must.min())
+}
+
+test "on a bank, a path is blocked by just the ground that's too steep for it" (seed: u64) {
+  var rng = random.new(seed)
+  for _ in 0..10 {
+    settings = Settings {
+      ..car,
+      slope_limit: F64(rng.below(5)) / 20.0,
+      step_allowance: F64(rng.below(5)) / 20.0,
+    }
+
+    trial = random_trial(edit rng, settings, has_bank: true)
+    (may, must) = trial.first_too_steep(settings)
+    Trial { scene, waypoints, width, answer } = trial
+    expect promises_as_much(scene.answer(patches_of(waypoints, width, 0.0), must), answer)
+    expect promises_as_much(answer, scene.answer(patches_of(waypoints, width, 0.001), may))
   }
 }
