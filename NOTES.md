@@ -27,10 +27,12 @@ None.
     direction and path gets the answer that it would without the car's own returns.
 15. Nothing outside the body is taken for the car.
 16. A sweep with a time more than 1 s from 0 is refused, and leaves nothing clear.
+17. A path is never clear past the farther of two ground returns that are too steep.
+18. Ground that's within the slope limit in every direction is never too steep for a path.
 
 Rules 2 to 5 and 9 to 11 go by the returns of one wedge, as below, and the car's own are in no wedge.
 README.md says what a wedge's returns can't show. It also says which returns are the car's *own*, what
-a path *covers*, and which places are *seen*.
+a path *covers*, which places are *seen*, and which returns are *too steep*.
 
 ## Other rules
 README.md says what a *short run* is, when the road is *hidden*, and when a beam *passes under*.
@@ -72,6 +74,8 @@ README.md says what a *short run* is, when the road is *hidden*, and when a beam
 - Lengths, including the scanner's height, are rounded to millimeters, and the slope limit to
   millionths. Lengths that are then over 1,000 km and a slope limit over 1,000 are refused, so that
   the arithmetic on them is exact.
+- The run between two returns on a path is taken to be 9 mm longer than it is. With a slope limit of
+  12.5% or more, that makes up for rounding their heights. With less, rule 18 goes by the rounded heights.
 - A path that turns straight back covers half a circle beyond that waypoint.
 - A path's length and its waypoints' distances from the scanner are worked out from the rounded
   waypoints, and aren't rounded again. So a waypoint at (1000, 0.001) is over 1 km away.

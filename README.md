@@ -127,6 +127,11 @@ A place is *seen* if it's no farther from the scanner than its wedge's clear dis
 successive ground returns of a wedge differ in range by more than the path's *longest gap*, nothing
 beyond the nearer is seen. Range 0 counts as the first ground return.
 
+Take any two ground returns that a path covers, seen or not. Their *run* is the difference between
+their distances along, plus the path's width. They're *too steep* if their rounded heights differ by
+more than the step allowance, and by more than the slope limit times their run. The one that's farther
+along then counts as an obstacle, for that path alone. No class, count or direction changes.
+
 | Verdict | When | `clear_distance` |
 |-|-|-|
 | `blocked` | It covers an obstacle, seen or not. `obstacle_distance` is the first one's. | To that, or to the first place that isn't seen, if that's sooner |
@@ -134,7 +139,7 @@ beyond the nearer is seen. Range 0 counts as the first ground return.
 | `unknown` | Otherwise | To the first place that isn't seen, however thin a sliver |
 
 Edges are covered. An answer may be that of a path up to 2 mm larger all round, but never smaller.
-Distances are along the path, and are right to a centimeter.
+Distances are along the path. They and the runs are right to a centimeter.
 
 - **Start a path at the bumper,** or at the back one to reverse. Its distances are then how far the
   car can go. One that starts at the scanner also covers the wedges to each side, so a blind spot or
@@ -148,6 +153,9 @@ Distances are along the path, and are right to a centimeter.
   that the path covers part of. More directions help. A person 20 m ahead and 20 cm from a path's edge
   leaves it unknown with 360 directions, and clear with 720. But keep to fewer directions than the
   scanner has columns, since a wedge with no returns isn't seen.
+- **A path can still be clear some meters onto a steep bank,** or along one that it meets at a shallow
+  angle. With a slope limit of 15%, one that's 2 m wide goes at least 2 m straight up a 30% bank, and
+  farther where returns are sparse.
 - **Pass one answer for each path,** zeroed or as a call left it, like the directions.
 - **A bad path** refuses the sweep, if that has no problem of its own, and `bad_path` is the first
   one's index. A path is bad if a number isn't finite or, once rounded, it has under two waypoints,
@@ -215,8 +223,9 @@ lintel from 2.3 m up at 24.2 m. None of the tests' 64 beams hits its lowest 20 c
 overhead. So add the beams' spacing to the headroom, at the range that matters. For those beams it's
 27 cm at 24 m, and with a headroom of 2.77 m the lintel blocks the path.
 
-Rises are judged within a wedge, and never from one to the next. So **a direction can be clear up a
-steep bank** that it crosses at a slant. A 30% bank can have ground points 9 m up it.
+Classes go by the rises within a wedge, and never from one to the next. So **a direction can be clear
+up a steep bank** that it crosses at a slant. A 30% bank can have ground points 9 m up it. Only a path
+compares the ground of different wedges.
 
 The search for a steep face takes just one return past a short run, which is defined below. So noise
 can put a far vehicle's obstacle distance some meters beyond its back. For a pickup at 43 m, 2 cm in

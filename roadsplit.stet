@@ -10,7 +10,7 @@ import ./core/body as bodies { Hull, to_hull }
 import ./core/clearance { Clearance }
 import ./core/grouping { is_regrouping, regroup }
 import ./core/motion as motions
-import ./core/paths as answering { answer_all, stops_at_obstacles }
+import ./core/paths as answering { Scene, answer_all, stops_at_obstacles }
 import ./core/point as laser
 import ./core/profile { Class, Limits, max_slope, slope_scale }
 import ./core/route { Route, lay_out }
@@ -219,10 +219,18 @@ export fn split_with_paths(
   (sweep, found) = examine(settings, motion, points, directions.size)
   if answers.size != paths.size { fail :wrong_answer_count }
   routes = lay_out_all(paths)
+  limits = settings.limits()
 
   report_all(found.clearances, edit directions)
   counts = regroup(sweep.others, found.classes, sweep.own, edit points)
-  answer_all(routes, points[counts.ground..counts.ground + counts.obstacle], found, edit answers)
+  scene = Scene {
+    ground: points[..counts.ground],
+    obstacles: points[counts.ground..counts.ground + counts.obstacle],
+    scanner_height: settings.scanner.z,
+    limits,
+  }
+
+  answer_all(routes, scene, found, edit answers)
   counts
 }
 

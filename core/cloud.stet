@@ -1,15 +1,21 @@
 // Finds the returns that a path covers, without trying every return against every piece.
 
-import ./pieces { Piece, earlier, is_no_later }
-import ./plane { Bounds, Place, nowhere, place_of }
+import ./pieces { Piece, earlier, is_no_later, least_along }
+import ./plane { Along, Bounds, Place, nowhere, place_of }
 import ./point { Point }
+import ./profile { max_length }
+import ./steepness { Footing }
+import ./units { to_height }
 
 // Clusters and districts are runs of this many marks.
 const cluster_size = 32
 const district_size = 64 * cluster_size
 
-// A return, as seen from above. Sorting these is most of what paths cost, so they're kept small.
-pub data Mark { place: Place, order: u32 }
+type Elevation = i32 where -max_length <= it <= max_length
+
+// A return's place and rounded height. Sorting these is most of what paths cost, so they're kept
+// small.
+pub data Mark { place: Place, height: Elevation, order: u32 }
 
 // Some returns, in an order that keeps neighbors together, with a box around each run.
 pub type Cloud { pub readonly marks: List<Mark>, clusters: List<Bounds>, districts: List<Bounds> }
@@ -23,32 +29,34 @@ spec fn are_bounded(marks: [Mark], boxes: [Bounds], size: Int) -> Bool {
 }
 
 // Leaves out the points that aren't in `area`.
-pub fn Cloud.new(points: [Point], area: Bounds) -> Cloud {
+pub fn Cloud.new(points: [Point], scanner_height: F64, area: Bounds) -> Cloud {
   claim every point in points {
     if place_of(point) is some(place) and area.holds(place) {
       any mark in result.marks { mark.place == place }
     }
   }
 
-  var marks = points.filter_map(point => mark_of(point, area))
+  var marks = points.filter_map(point => mark_of(point, scanner_height, area))
   marks.sort_by_int(mark => mark.order)
   clusters = bound_runs(marks, cluster_size)
   districts = bound_runs(marks, district_size)
   Cloud { marks, clusters, districts }
 }
 
-fn mark_of(point: Point, area: Bounds) -> Mark? {
+fn mark_of(point: Point, scanner_height: F64, area: Bounds) -> Mark? {
   place = try place_of(point)
-  if area.holds(place) { Mark { place, order: z_order(place, area) } } else { none }
+  if not area.holds(place) { return none }
+  height = to_height(F64(point.z) + scanner_height) else panic("an accepted point has a height")
+  Mark { place, height: i32(height), order: z_order(place, area) }
 }
 
 // Returns the least distance along of any mark that a piece covers.
-pub fn Cloud.first_on(self, pieces: [Piece]) -> Size? {
+pub fn Cloud.first_on(self, pieces: [Piece]) -> Along? {
   claim every piece in pieces {
     every mark in @marks { is_no_later(result, piece.distance_along(mark.place)) }
   }
 
-  var first: Size? = none
+  var first: Along? = none
   for piece in pieces {
     if first is some(distance) and distance <= piece.start { continue }
     first = earlier(first, @first_on_piece(piece))
@@ -57,10 +65,10 @@ pub fn Cloud.first_on(self, pieces: [Piece]) -> Size? {
   first
 }
 
-fn Cloud.first_on_piece(self, piece: Piece) -> Size? {
+fn Cloud.first_on_piece(self, piece: Piece) -> Along? {
   claim every mark in @marks { is_no_later(result, piece.distance_along(mark.place)) }
 
-  var first: Size? = none, at = 0
+  var first: Along? = none, at = 0
   while at < @marks.size {
     invariant at >= 0 and every done, mark in @marks {
       if done < at { is_no_later(first, piece.distance_along(mark.place)) }
@@ -77,6 +85,25 @@ fn Cloud.first_on_piece(self, piece: Piece) -> Size? {
   }
 
   first
+}
+
+// Returns a footing for each mark that a piece covers.
+pub fn Cloud.footings_on(self, pieces: [Piece]) -> List<Footing> {
+  var footings = List<Footing>(), in_district = List<Piece>()
+  for at in 0..@marks.size by cluster_size {
+    if at % district_size == 0 {
+      in_district = pieces.filter(piece => piece.may_cover(@districts[at / district_size]))
+    }
+
+    nearby = in_district.filter(piece => piece.may_cover(@clusters[at / cluster_size]))
+    if nearby.is_empty() { continue }
+    for mark in @marks[at..].first_items(cluster_size) {
+      along = least_along(nearby, mark.place) else continue
+      footings.push(Footing { along, height: mark.height })
+    }
+  }
+
+  footings
 }
 
 fn bound_runs(marks: [Mark], size: Size) -> List<Bounds> {

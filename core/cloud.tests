@@ -8,8 +8,8 @@ fn route_of(corners: [(F64, F64)], width: F64) -> Route {
   lay_out(Path { waypoints, width, longest_gap: 5.0 }) else panic("the path is valid")
 }
 
-fn first_of(points: [Point], route: Route) -> Size? {
-  Cloud.new(points, route.bounds()).first_on(route.pieces)
+fn first_of(points: [Point], route: Route) -> Along? {
+  Cloud.new(points, 1.8, route.bounds()).first_on(route.pieces)
 }
 
 test "the first obstacle that's covered is found" {
@@ -32,7 +32,7 @@ test "the search finds what trying every obstacle on every piece does" (seed: u6
 
   corners = List.filled_by(4, _ => (size * (rng.float() - 0.5), size * (rng.float() - 0.5)))
   route = route_of(corners, 0.001 + size * rng.float().powi(12))
-  (pieces, obstacles) = (route.pieces, Cloud.new(points, route.bounds()))
+  (pieces, obstacles) = (route.pieces, Cloud.new(points, 1.8, route.bounds()))
   places = points.filter_map(place_of)
   for from in 0..pieces.size {
     distances =

@@ -2,16 +2,22 @@
 
 import ./clearance { Verdict }
 import ./cloud { Cloud }
-import ./pieces { covers, is_past, nothing_earlier_is_past }
-import ./plane { Bounds, nowhere, place_of, ticks_per_meter }
+import ./pieces { covers, earlier, is_past, nothing_earlier_is_past }
+import ./plane { Along, Bounds, nowhere, place_of, ticks_per_meter }
 import ./point { Point }
-import ./profile { is_outward }
+import ./profile { Limits, is_outward }
 import ./route { Route }
 import ./sight { Sight }
+import ./steepness { Tolerance, first_too_steep }
 import ./view { View }
 import ./wedges { Survey }
 
 // What was seen on one path. Distances are in meters along it, from its first waypoint.
+//
+// Two ground returns that it covers are too steep if their heights differ by more than the step
+// allowance, and by more than the slope limit times their run. That's the difference between their
+// distances, plus the path's width. The farther one then counts as an obstacle, for this path
+// alone.
 pub data PathAnswer {
   // It's blocked if it covers an obstacle, or else clear if all that it covers is seen, or else
   // unknown.
@@ -22,8 +28,11 @@ pub data PathAnswer {
   obstacle_distance: F32? = none,
 }
 
-// `points` are a sweep's corrected obstacles, and `found` is the survey of the whole sweep.
-pub fn answer_all(routes: [Route], points: [Point], found: Survey, edit answers: [PathAnswer]) {
+// A sweep's corrected ground and obstacles, and what they're judged by.
+pub data Scene { ground: [Point], obstacles: [Point], scanner_height: F64, limits: Limits }
+
+// `found` is the survey of the whole sweep.
+pub fn answer_all(routes: [Route], scene: Scene, found: Survey, edit answers: [PathAnswer]) {
   require answers.size == routes.size
   require found.wedges.size > 0, found.wedges.size == found.clearances.size
   proved require every members in found.wedges {
@@ -31,16 +40,20 @@ pub fn answer_all(routes: [Route], points: [Point], found: Survey, edit answers:
       and is_outward(members.map(member => member.sample))
   }
 
-  claim every at, answer in answers { stops_at_obstacles(answer, routes[at], points) }
+  claim every at, answer in answers { stops_at_obstacles(answer, routes[at], scene.obstacles) }
 
   if routes.is_empty() { return }
-  standing = Cloud.new(points, area_of(routes))
+  area = area_of(routes)
+  standing = Cloud.new(scene.obstacles, scene.scanner_height, area)
+  ground = Cloud.new(scene.ground, scene.scanner_height, area)
   seen = View.new(List.filled_by(found.wedges.size, wedge => {
     Sight.new(found.wedges[wedge], found.classes, found.clearances[wedge].ground_end else 0)
   }))
 
   for at, each in routes {
-    obstacle = standing.first_on(each.pieces)
+    tolerance = Tolerance { limits: scene.limits, width: each.width }
+    steep = first_too_steep(ground.footings_on(each.pieces), tolerance)
+    obstacle = earlier(standing.first_on(each.pieces), steep)
     answer = judge(each.length, obstacle, seen.first_unseen(each))
     prove every piece in each.pieces {
       every mark in standing.marks {
@@ -52,7 +65,7 @@ pub fn answer_all(routes: [Route], points: [Point], found: Survey, edit answers:
       nothing_earlier_is_past(obstacle, piece, mark.place)
     }
 
-    prove is_before_all(obstacle, each, points)
+    prove is_before_all(obstacle, each, scene.obstacles)
     answers[at] = answer
   }
 }
@@ -67,12 +80,12 @@ fn area_of(routes: [Route]) -> Bounds {
 
 // If the route covers any of the points, it's blocked, and neither distance is past any of those.
 pub spec fn stops_at_obstacles(answer: PathAnswer, laid: Route, points: [Point]) -> Bool {
-  any obstacle: Size? {
+  any obstacle: Along? {
     shows_obstacle(answer, obstacle) and is_before_all(obstacle, laid, points)
   }
 }
 
-spec fn is_before_all(obstacle: Size?, laid: Route, points: [Point]) -> Bool {
+spec fn is_before_all(obstacle: Along?, laid: Route, points: [Point]) -> Bool {
   every piece in laid.pieces {
     every point in points {
       if place_of(point) is some(place) and covers(piece, place) {
@@ -82,7 +95,7 @@ spec fn is_before_all(obstacle: Size?, laid: Route, points: [Point]) -> Bool {
   }
 }
 
-spec fn shows_obstacle(answer: PathAnswer, obstacle: Size?) -> Bool {
+spec fn shows_obstacle(answer: PathAnswer, obstacle: Along?) -> Bool {
   ticks = obstacle else return answer.verdict is not :blocked and answer.obstacle_distance is none
   answer.verdict is :blocked
     and answer.obstacle_distance is some(meters)
@@ -90,7 +103,7 @@ spec fn shows_obstacle(answer: PathAnswer, obstacle: Size?) -> Bool {
     and answer.clear_distance <= meters
 }
 
-fn judge(length: Size, obstacle: Size?, unseen: Size?) -> PathAnswer {
+fn judge(length: Size, obstacle: Along?, unseen: Size?) -> PathAnswer {
   claim shows_obstacle(result, obstacle)
 
   PathAnswer {

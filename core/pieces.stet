@@ -1,6 +1,6 @@
 // The two shapes that a path is made of, and the places that they cover.
 
-import ./plane { Bounds, Distance, Extent, Offset, Place }
+import ./plane { Along, Bounds, Distance, Extent, Offset, Place }
 
 // A piece is taken to be this many ticks larger all round, so that rounding never takes a place off
 // its edge.
@@ -49,7 +49,7 @@ pub spec fn is_past(distance: Int, piece: Piece, place: Place) -> Bool {
 }
 
 // Returns a place's distance along the path, or none if this piece doesn't cover it.
-pub fn Piece.distance_along(self, place: Place) -> Size? {
+pub fn Piece.distance_along(self, place: Place) -> Along? {
   claim if covers(self, place) {
     result is some(distance) and not is_past(distance, self, place)
   }
@@ -85,6 +85,17 @@ pub fn Piece.distance_along(self, place: Place) -> Size? {
       @start
     }
   }
+}
+
+// Returns a place's least distance along, or none if no piece covers it.
+pub fn least_along(pieces: [Piece], place: Place) -> Along? {
+  var least: Along? = none
+  for piece in pieces {
+    if least is some(distance) and distance <= piece.start { continue }
+    least = earlier(least, piece.distance_along(place))
+  }
+
+  least
 }
 
 // A box around all that the piece covers.
@@ -145,18 +156,18 @@ pub fn Piece.may_cover(self, bounds: Bounds) -> Bool {
 }
 
 // Whether `first` is no farther along than `other`, where none means never.
-pub spec fn is_no_later(first: Size?, other: Size?) -> Bool {
+pub spec fn is_no_later(first: Along?, other: Along?) -> Bool {
   if other is some(limit) { first is some(distance) and distance <= limit }
 }
 
 // The lesser of two distances along a path, where none means never.
-pub fn earlier(a: Size?, b: Size?) -> Size? {
+pub fn earlier(a: Along?, b: Along?) -> Along? {
   first = a else return b
   second = b else return a
   min(first, second)
 }
 
-pub proof fn nothing_earlier_is_past(first: Size?, piece: Piece, place: Place) {
+pub proof fn nothing_earlier_is_past(first: Along?, piece: Piece, place: Place) {
   require covers(piece, place), is_no_later(first, piece.distance_along(place))
   claim first is some(distance) and not is_past(distance, piece, place)
 

@@ -13,6 +13,7 @@ pub const horizon = 2 * kilometer
 
 pub type Distance = Int where 0 <= it <= kilometer
 pub type Extent = Int where 1 <= it <= kilometer
+pub type Along = Int where 0 <= it <= 2 * kilometer  // A piece's start, plus some of its length.
 pub type Coordinate = i32 where -horizon <= it <= horizon
 pub type Shift = Int where -2 * horizon <= it <= 2 * horizon
 

@@ -21,12 +21,14 @@ pub data Path {
 pub data Route {
   pieces: List<Piece>,  // Its legs in order, with a bend between each two.
   length: Distance,
+  width: Extent,
   longest_gap: Length,  // This is in millimeters, like a return's range.
 }
 
 // Returns none for a bad path.
 pub fn lay_out(path: Path) -> Route? {
-  half_width = (try to_extent(path.width)) / 2
+  width = try to_extent(path.width)
+  half_width = width / 2
   longest_gap = (try to_extent(path.longest_gap)) / ticks_per_millimeter
 
   // The lengths are added up as floats, since rounding each of many short legs would add up too.
@@ -49,7 +51,7 @@ pub fn lay_out(path: Path) -> Route? {
   }
 
   if pieces.is_empty() { return none }
-  Route { pieces, length: try to_distance(total), longest_gap }
+  Route { pieces, length: try to_distance(total), width, longest_gap }
 }
 
 // A box around all that the route covers.
