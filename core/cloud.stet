@@ -1,15 +1,15 @@
 // Finds the returns that a path covers, without trying every return against every piece.
 
-import ./pieces { Piece, earlier, is_no_later, least_along }
+import ./pieces { Piece, earlier, is_no_later }
 import ./plane { Along, Bounds, Place, nowhere, place_of }
 import ./point { Point }
 import ./profile { max_length }
-import ./steepness { Footing }
+import ./relief { Band, no_heights }
 import ./units { to_height }
 
 // Clusters and districts are runs of this many marks.
-const cluster_size = 32
-const district_size = 64 * cluster_size
+pub const cluster_size = 32
+pub const district_size = 64 * cluster_size
 
 type Elevation = i32 where -max_length <= it <= max_length
 
@@ -17,15 +17,24 @@ type Elevation = i32 where -max_length <= it <= max_length
 // small.
 pub data Mark { place: Place, height: Elevation, order: u32 }
 
+// A box around some marks.
+pub data Volume { bounds: Bounds, heights: Band }
+
+pub spec fn Volume.holds(self, mark: Mark) -> Bool {
+  @bounds.holds(mark.place) and @heights.lowest <= mark.height <= @heights.highest
+}
+
 // Some returns, in an order that keeps neighbors together, with a box around each run.
-pub type Cloud { pub readonly marks: List<Mark>, clusters: List<Bounds>, districts: List<Bounds> }
+pub type Cloud {
+  pub readonly marks: List<Mark>,
+  pub readonly clusters: List<Volume>,
+  pub readonly districts: List<Volume>,
+}
   claim are_bounded(@marks, @clusters, cluster_size)
   claim are_bounded(@marks, @districts, district_size)
 
-spec fn are_bounded(marks: [Mark], boxes: [Bounds], size: Int) -> Bool {
-  size > 0 and every at, mark in marks {
-    at / size < boxes.size and boxes[at / size].holds(mark.place)
-  }
+spec fn are_bounded(marks: [Mark], boxes: [Volume], size: Int) -> Bool {
+  size > 0 and every at, mark in marks { at / size < boxes.size and boxes[at / size].holds(mark) }
 }
 
 // Leaves out the points that aren't in `area`.
@@ -74,9 +83,9 @@ fn Cloud.first_on_piece(self, piece: Piece) -> Along? {
       if done < at { is_no_later(first, piece.distance_along(mark.place)) }
     }
 
-    if at % district_size == 0 and not piece.may_cover(@districts[at / district_size]) {
+    if at % district_size == 0 and not piece.may_cover(@districts[at / district_size].bounds) {
       at += district_size
-    } else if at % cluster_size == 0 and not piece.may_cover(@clusters[at / cluster_size]) {
+    } else if at % cluster_size == 0 and not piece.may_cover(@clusters[at / cluster_size].bounds) {
       at += cluster_size
     } else {
       first = earlier(first, piece.distance_along(@marks[at].place))
@@ -87,41 +96,29 @@ fn Cloud.first_on_piece(self, piece: Piece) -> Along? {
   first
 }
 
-// Returns a footing for each mark that a piece covers.
-pub fn Cloud.footings_on(self, pieces: [Piece]) -> List<Footing> {
-  var footings = List<Footing>(), in_district = List<Piece>()
-  for at in 0..@marks.size by cluster_size {
-    if at % district_size == 0 {
-      in_district = pieces.filter(piece => piece.may_cover(@districts[at / district_size]))
-    }
-
-    nearby = in_district.filter(piece => piece.may_cover(@clusters[at / cluster_size]))
-    if nearby.is_empty() { continue }
-    for mark in @marks[at..].first_items(cluster_size) {
-      along = least_along(nearby, mark.place) else continue
-      footings.push(Footing { along, height: mark.height })
-    }
-  }
-
-  footings
+pub fn Cloud.heights(self) -> Band {
+  var heights = no_heights
+  for district in @districts { heights = heights.join(district.heights) }
+  heights
 }
 
-fn bound_runs(marks: [Mark], size: Size) -> List<Bounds> {
+fn bound_runs(marks: [Mark], size: Size) -> List<Volume> {
   require size > 0
   claim are_bounded(marks, result, size)
 
   List.filled_by(marks.size.ceil_div(size), run => bound(marks[run * size..].first_items(size)))
 }
 
-fn bound(marks: [Mark]) -> Bounds {
-  claim every mark in marks { result.holds(mark.place) }
+fn bound(marks: [Mark]) -> Volume {
+  claim every mark in marks { result.holds(mark) }
 
-  var bounds = nowhere
+  var bounds = nowhere, heights = no_heights
   for mark in marks {
     bounds = bounds.join(Bounds { low: mark.place, high: mark.place })
+    heights = heights.join(Band.at(mark.height))
   }
 
-  bounds
+  Volume { bounds, heights }
 }
 
 // Interleaves the bits of a place's column and row in `area`. Only speed depends on it. The grid is

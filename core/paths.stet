@@ -1,5 +1,6 @@
 // Says how far each of the car's paths is clear.
 
+import ./banks { first_steep_ground }
 import ./clearance { Verdict }
 import ./cloud { Cloud }
 import ./pieces { covers, earlier, is_past, nothing_earlier_is_past }
@@ -8,7 +9,6 @@ import ./point { Point }
 import ./profile { Limits, is_outward }
 import ./route { Route }
 import ./sight { Sight }
-import ./steepness { Tolerance, first_too_steep }
 import ./view { View }
 import ./wedges { Survey }
 
@@ -51,8 +51,7 @@ pub fn answer_all(routes: [Route], scene: Scene, found: Survey, edit answers: [P
   }))
 
   for at, each in routes {
-    tolerance = Tolerance { limits: scene.limits, width: each.width }
-    steep = first_too_steep(ground.footings_on(each.pieces), tolerance)
+    steep = first_steep_ground(ground, each, scene.limits)
     obstacle = earlier(standing.first_on(each.pieces), steep)
     answer = judge(each.length, obstacle, seen.first_unseen(each))
     prove every piece in each.pieces {

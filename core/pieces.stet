@@ -69,12 +69,11 @@ pub fn Piece.distance_along(self, place: Place) -> Along? {
 
       aside = i128(offset.dot(@heading.left()))
       if aside * aside > i128(radius * radius) * i128(@heading.length_squared()) { return none }
-      abreast = min(max(ahead, 0), @heading.length_squared())
-      prove if covers(self, place) { not is_past(@start + abreast / length, self, place) } by {
-        quotient_is_not_past(self, place, abreast, length)
+      prove if covers(self, place) { not is_past(@start + ahead / length, self, place) } by {
+        quotient_is_not_past(self, place, ahead, length)
       }
 
-      @start + abreast / length
+      @abreast_of(ahead, length)
     }
     :bend(next) => {
       // The slice's straight edges get their margins from the two legs.
@@ -115,6 +114,17 @@ pub fn Piece.bounds(self) -> Bounds {
 
   reach = if @shape is :leg(_) { @heading } else { Offset { x: 0, y: 0 } }
   Bounds.along(@origin, reach, @half_width + 3 * margin)
+}
+
+// The least and the most that the distance along can be, for a place in the box.
+pub fn Piece.stretch_by(self, bounds: Bounds) -> (Along, Along) {
+  :leg(length) = @shape else return (@start, @start)
+  (back, front) = bounds.shadow(@origin, @heading)
+  (@abreast_of(back, length), @abreast_of(front, length))
+}
+
+fn Piece.abreast_of(self, ahead: Int, length: Extent) -> Along {
+  @start + min(max(ahead, 0), @heading.length_squared()) / length
 }
 
 // This is false only if the piece covers no place in the box.

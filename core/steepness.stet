@@ -1,7 +1,7 @@
 // Finds the first ground on a path that's too steep for it.
 
 import ./pieces { earlier }
-import ./plane { Along, Distance, ticks_per_millimeter }
+import ./plane { Along, Distance, Shift, ticks_per_millimeter }
 import ./profile { Height, Limits, Slope, slope_scale }
 
 // Each run is taken to be this much longer, which leaves it right to a centimeter. Otherwise the
@@ -16,6 +16,9 @@ pub data Footing { along: Along, height: Height }
 
 // What's too steep for one path.
 pub data Tolerance { limits: Limits, width: Distance }
+
+// What the slope limit allows over this many ticks, rounded down to the millimeter.
+pub fn Tolerance.rise_over(self, run: Shift) -> Int { (@limits.slope * run).floor_div(rise_scale) }
 
 // Returns the least distance along of the farther of two footings that are too steep.
 pub fn first_too_steep(take footings: List<Footing>, tolerance: Tolerance) -> Along? {

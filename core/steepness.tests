@@ -1,7 +1,7 @@
 import random
 import ./fixtures { random_limits }
 
-pub fn first_by_pairs(footings: [Footing], tolerance: Tolerance) -> Along? {
+fn first_by_pairs(footings: [Footing], tolerance: Tolerance) -> Along? {
   steep = footings.filter(far => footings.any(near => {
     rise = (far.height - near.height).abs()
     run = far.along - near.along + tolerance.width + leeway

@@ -44,13 +44,14 @@ static double milliseconds(Points points, const Paths &paths) {
   return 1000.0 * (std::clock() - start) / CLOCKS_PER_SEC;
 }
 
+// A machine's speed drifts, so this times the two calls in turn, and goes by the median round.
 static void compare(const char *order, const Points &points, const Paths &paths) {
-  double without = INFINITY, with = INFINITY;
-  for (int round = 0; round < 9; ++round) {
-    without = std::min(without, milliseconds(points, {}));
-    with = std::min(with, milliseconds(points, paths));
-  }
+  struct Round { double without, with; };
+  std::array<Round, 9> rounds;
+  for (Round &round : rounds) round = {milliseconds(points, {}), milliseconds(points, paths)};
+  std::ranges::sort(rounds, {}, [](Round round) { return round.with / round.without; });
 
+  const auto [without, with] = rounds[rounds.size() / 2];
   const bool is_slow = with > 2 * without;
   std::printf("  %-16s %5.1f ms, and %5.1f with paths%s\n", order, without, with,
               is_slow ? ", which is too slow" : "");
@@ -87,6 +88,14 @@ int main() {
   for (double spacing : {0.05, 0.3, 1.0}) {
     const double bearing = between(-sim::pi, sim::pi), width = between(2.045, 2.1);
     check("A drawn lane", scan(lane(width), 1600, bearing), from_scanner(bearing, spacing));
+  }
+
+  for (double grade : {0.0, 0.1, 0.14}) {
+    const sim::Scene hill = {.road = {{-1000, -1000 * grade}, {1000, 1000 * grade}}, .boxes = {}};
+    const double uphill = between(-sim::pi, sim::pi);
+    const Points points = scan(hill, 2600, uphill);
+    check("A wide path up open road", points, from_scanner(uphill, 1), 6);
+    check("A path across it", points, from_scanner(uphill + sim::pi / 2, 1));
   }
   return has_failed;
 }

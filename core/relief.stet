@@ -1,0 +1,97 @@
+// A coarse side view of the ground on a path, which shows that most of it can't be too steep.
+
+import ./plane { Along, Extent }
+import ./profile { Height, max_length }
+import ./steepness { Footing, Tolerance }
+
+// The heights from one to another.
+pub data Band { lowest: Height, highest: Height }
+
+// This holds no height, and joining it to a band changes nothing.
+pub const no_heights = Band { lowest: max_length, highest: -max_length }
+
+pub fn Band.at(height: Height) -> Band { Band { lowest: height, highest: height } }
+
+pub fn Band.join(self, other: Band) -> Band {
+  Band { lowest: min(@lowest, other.lowest), highest: max(@highest, other.highest) }
+}
+
+pub fn Band.depth(self) -> Int { @highest - @lowest }
+
+// A box around some footings, as seen from the side.
+pub data Outline { near: Along, far: Along, heights: Band }
+
+pub fn Outline.around(footing: Footing) -> Outline {
+  Outline { near: footing.along, far: footing.along, heights: Band.at(footing.height) }
+}
+
+// A path in sections of one length.
+pub type Relief {
+  section_length: Extent,
+  // Each has the heights in it, and those in every other, less what the slope limit allows between.
+  sections: List<Band>,
+  // A footing that's within this of all its section's heights isn't too steep with any other.
+  room: Int,
+} where sections.size > 0
+
+// The outlines have to hold every footing on the path.
+pub fn Relief.new(outlines: [Outline], length: Along, tolerance: Tolerance) -> Relief {
+  // Only speed depends on this. A longer section leaves less room.
+  section_length: Extent = 1 + max(tolerance.width / 16, length / 1024)
+  var sections = List.filled(length / section_length + 1, no_heights)
+  for outline in outlines { draw(outline, section_length, edit sections) }
+  spread(tolerance.rise_over(section_length), edit sections)
+  Relief { section_length, sections, room: tolerance.rise_over(tolerance.width - section_length) }
+}
+
+// This is true only if the footing isn't too steep with any in the outlines.
+pub fn Relief.clears(self, footing: Footing) -> Bool {
+  @has_room(section_of(footing.along, @section_length, @sections.size), Band.at(footing.height))
+}
+
+pub fn Relief.clears_all(self, outline: Outline) -> Bool {
+  first = section_of(outline.near, @section_length, @sections.size)
+  last = section_of(outline.far, @section_length, @sections.size)
+  for at in first..last + 1 {
+    if not @has_room(at, outline.heights) { return false }
+  }
+
+  true
+}
+
+fn Relief.has_room(self, at: Size, heights: Band) -> Bool {
+  require at < @sections.size
+
+  heights.highest - @sections[at].lowest <= @room
+    and @sections[at].highest - heights.lowest <= @room
+}
+
+// The last section also has whatever is beyond it.
+fn section_of(along: Along, section_length: Extent, count: Size) -> Size {
+  require count > 0
+
+  min(along / section_length, count - 1)
+}
+
+fn draw(outline: Outline, section_length: Extent, edit sections: [Band]) {
+  require sections.size > 0
+
+  first = section_of(outline.near, section_length, sections.size)
+  last = section_of(outline.far, section_length, sections.size)
+  for at in first..last + 1 { sections[at] = sections[at].join(outline.heights) }
+}
+
+// Widens each section until it's within `climb` of both its neighbors.
+fn spread(climb: Size, edit sections: [Band]) {
+  for at in 1..sections.size { sections[at] = sections[at].beside(sections[at - 1], climb) }
+  for at in reverse 1..sections.size {
+    sections[at - 1] = sections[at - 1].beside(sections[at], climb)
+  }
+}
+
+fn Band.beside(self, neighbor: Band, climb: Size) -> Band {
+  Band {
+    lowest: min(@lowest, neighbor.lowest + climb),
+    highest: max(@highest, neighbor.highest - climb),
+  }
+}
