@@ -34,7 +34,9 @@ pub type Cloud {
   claim are_bounded(@marks, @districts, district_size)
 
 spec fn are_bounded(marks: [Mark], boxes: [Volume], size: Int) -> Bool {
-  size > 0 and every at, mark in marks { at / size < boxes.size and boxes[at / size].holds(mark) }
+  size > 0
+    and boxes.size == marks.size.ceil_div(size)
+    and every at, mark in marks { at / size < boxes.size and boxes[at / size].holds(mark) }
 }
 
 // Leaves out the points that aren't in `area`.

@@ -124,6 +124,8 @@ pub fn Piece.stretch_by(self, bounds: Bounds) -> (Along, Along) {
 }
 
 fn Piece.abreast_of(self, ahead: Int, length: Extent) -> Along {
+  proved require @heading.length_squared() <= length * length
+
   @start + min(max(ahead, 0), @heading.length_squared()) / length
 }
 
