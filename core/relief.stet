@@ -16,10 +16,16 @@ pub fn Band.join(self, other: Band) -> Band {
   Band { lowest: min(@lowest, other.lowest), highest: max(@highest, other.highest) }
 }
 
+pub spec fn Band.holds(self, height: Int) -> Bool { @lowest <= height <= @highest }
+
 pub fn Band.depth(self) -> Int { @highest - @lowest }
 
 // A box around some footings, as seen from the side.
 pub data Outline { near: Along, far: Along, heights: Band }
+
+pub spec fn Outline.holds(self, footing: Footing) -> Bool {
+  @near <= footing.along <= @far and @heights.holds(footing.height)
+}
 
 pub fn Outline.around(footing: Footing) -> Outline {
   Outline { near: footing.along, far: footing.along, heights: Band.at(footing.height) }
@@ -36,12 +42,40 @@ pub type Relief {
 
 // The outlines have to hold every footing on the path.
 pub fn Relief.new(outlines: [Outline], length: Along, tolerance: Tolerance) -> Relief {
+  claim every outline in outlines {
+    every drawn: Footing, other: Footing {
+      if outline.holds(drawn) and result.clears(other) { not tolerance.is_too_steep(drawn, other) }
+    }
+  }
+
   // Only speed depends on this. A longer section leaves less room.
   section_length: Extent = 1 + max(tolerance.width / 16, length / 1024)
   var sections = List.filled(length / section_length + 1, no_heights)
-  for outline in outlines { draw(outline, section_length, edit sections) }
+  for at, outline in outlines {
+    invariant sections.size > 0
+      and every done in 0..at { is_drawn(outlines[done], section_length, sections) }
+
+    draw(outline, section_length, edit sections)
+  }
+
+  spec before = sections
   spread(tolerance.rise_over(section_length), edit sections)
-  Relief { section_length, sections, room: tolerance.rise_over(tolerance.width - section_length) }
+  side = Relief {
+    section_length,
+    sections,
+    room: tolerance.rise_over(tolerance.width - section_length),
+  }
+
+  prove every drawn: Footing, other: Footing {
+    if before[section_of(drawn.along, section_length, before.size)].holds(drawn.height)
+        and side.clears(other) {
+      not tolerance.is_too_steep(drawn, other)
+    }
+  } by {
+    room_is_safe(drawn, other, section_length, before.size, tolerance)
+  }
+
+  side
 }
 
 // This is true only if the footing isn't too steep with any in the outlines.
@@ -50,6 +84,10 @@ pub fn Relief.clears(self, footing: Footing) -> Bool {
 }
 
 pub fn Relief.clears_all(self, outline: Outline) -> Bool {
+  claim every footing: Footing {
+    if result and outline.holds(footing) { @clears(footing) }
+  }
+
   first = section_of(outline.near, @section_length, @sections.size)
   last = section_of(outline.far, @section_length, @sections.size)
   for at in first..last + 1 {
@@ -75,16 +113,49 @@ fn section_of(along: Along, section_length: Extent, count: Size) -> Size {
 
 fn draw(outline: Outline, section_length: Extent, edit sections: [Band]) {
   require sections.size > 0
+  claim is_drawn(outline, section_length, sections)
+  claim every at, section in sections { section.reaches((old sections)[at], 0) }
 
   first = section_of(outline.near, section_length, sections.size)
   last = section_of(outline.far, section_length, sections.size)
   for at in first..last + 1 { sections[at] = sections[at].join(outline.heights) }
 }
 
+spec fn is_drawn(outline: Outline, section_length: Extent, sections: [Band]) -> Bool {
+  every footing: Footing {
+    if outline.holds(footing) {
+      sections.get(min(footing.along / section_length, sections.size - 1)) is some(section)
+        and section.holds(footing.height)
+    }
+  }
+}
+
 // Widens each section until it's within `climb` of both its neighbors.
 fn spread(climb: Size, edit sections: [Band]) {
-  for at in 1..sections.size { sections[at] = sections[at].beside(sections[at - 1], climb) }
+  claim every here, section in sections {
+    every there, other in old sections { section.reaches(other, climb * (here - there).abs()) }
+  }
+
+  for at in 1..sections.size {
+    invariant every here, section in sections { section.reaches((old sections)[here], 0) }
+    invariant every here, section in sections {
+      every there in 0..here {
+        if here < at {
+          section.reaches((old sections)[there], climb * (here - there))
+        }
+      }
+    }
+
+    sections[at] = sections[at].beside(sections[at - 1], climb)
+  }
+
   for at in reverse 1..sections.size {
+    invariant every here, section in sections {
+      every there, other in old sections {
+        if there <= here or here >= at - 1 { section.reaches(other, climb * (here - there).abs()) }
+      }
+    }
+
     sections[at - 1] = sections[at - 1].beside(sections[at], climb)
   }
 }
@@ -94,4 +165,24 @@ fn Band.beside(self, neighbor: Band, climb: Size) -> Band {
     lowest: min(@lowest, neighbor.lowest + climb),
     highest: max(@highest, neighbor.highest - climb),
   }
+}
+
+// Whether it comes within `room` of both ends of another.
+spec fn Band.reaches(self, other: Band, room: Int) -> Bool {
+  @lowest <= other.lowest + room and @highest >= other.highest - room
+}
+
+// Two footings can be a section closer than their sections are, which the room allows for.
+proof fn room_is_safe(a: Footing, b: Footing, length: Extent, count: Size, tolerance: Tolerance) {
+  require count > 0
+
+  spec apart = (section_of(a.along, length, count) - section_of(b.along, length, count)).abs()
+  spec most = tolerance.rise_over(tolerance.width - length) + tolerance.rise_over(length) * apart
+
+  claim if (a.height - b.height).abs() <= most { not tolerance.is_too_steep(a, b) }
+
+  prove (apart - 1) * length <= (a.along - b.along).abs()
+  prove tolerance.rise_over(length) * apart * 10_000_000 <= tolerance.limits.slope * length * apart
+  prove tolerance.limits.slope * ((apart - 1) * length)
+    <= tolerance.limits.slope * (a.along - b.along).abs()
 }
