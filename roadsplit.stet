@@ -10,7 +10,7 @@ import ./core/body as bodies { Hull, to_hull }
 import ./core/clearance { Clearance }
 import ./core/grouping { is_regrouping, regroup }
 import ./core/motion as motions
-import ./core/paths as answering { Scene, answer_all, stops_at_obstacles }
+import ./core/paths as answering { Scene, answer_all, stops_at_obstacles, stops_at_steep_ground }
 import ./core/point as laser
 import ./core/profile { Class, Limits, max_slope, slope_scale }
 import ./core/route { Route, lay_out }
@@ -194,6 +194,20 @@ export fn split_with_paths(
     obstacles = points[result.ground..result.ground + result.obstacle]
     every at, answer in answers {
       lay_out(paths[at]) is some(laid) and stops_at_obstacles(answer, laid, obstacles)
+    }
+  }
+
+  // **Nor past the farther of two ground returns that are too steep.**
+  claim if succeeds {
+    split_up = Scene {
+      ground: points[..result.ground],
+      obstacles: points[result.ground..result.ground + result.obstacle],
+      scanner_height: settings.scanner.z,
+      limits: settings.limits(),
+    }
+
+    every at, answer in answers {
+      lay_out(paths[at]) is some(laid) and stops_at_steep_ground(answer, laid, split_up)
     }
   }
 

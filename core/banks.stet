@@ -1,38 +1,71 @@
 // Finds the first ground that's too steep for a route, without looking at most of its returns.
 
 import ./cloud { Cloud, Mark, Volume, cluster_size, district_size }
-import ./pieces { Piece, least_along }
-import ./plane { Along, Bounds }
+import ./pieces { Piece, is_no_later, least_along }
+import ./plane { Along, Bounds, Place }
 import ./profile { Limits }
 import ./relief { Outline, Relief }
 import ./route { Route }
 import ./steepness { Footing, Tolerance, first_too_steep }
 
 pub fn first_steep_ground(ground: Cloud, laid: Route, limits: Limits) -> Along? {
+  claim every near: Footing, far: Footing {
+    if is_footing(near, ground.marks, laid.pieces)
+        and is_footing(far, ground.marks, laid.pieces)
+        and near.along <= far.along
+        and (Tolerance { limits, width: laid.width }).is_too_steep(near, far) {
+      is_no_later(result, far.along)
+    }
+  }
+
   tolerance = Tolerance { limits, width: laid.width }
   across = tolerance.rise_over(laid.width)
   if ground.heights().depth() <= max(across, limits.step) { return none }
 
   // The relief takes a flat patch as a whole, and two of them still leave it some room.
-  var footings = List<Footing>()
-  flat = gather(ground, laid.pieces, across / 3, edit footings)
+  (flat, footings) = gather(ground, laid.pieces, across / 3)
   side = Relief.new(outlines_of(flat, footings), laid.length, tolerance)
-  for patch in flat {
-    if not patch.is_cleared_by(side) { patch.add_to(edit footings) }
-  }
+  first_too_steep(not_cleared(side, flat, footings), tolerance)
+}
 
-  footings.retain(footing => not side.clears(footing))
-  first_too_steep(footings, tolerance)
+// Whether one of the marks has this footing on the pieces.
+pub spec fn is_footing(footing: Footing, marks: [Mark], pieces: [Piece]) -> Bool {
+  any mark in marks {
+    least_along(pieces, mark.place) == some(footing.along) and mark.height == footing.height
+  }
 }
 
 // A cluster, and the pieces that may cover any of it.
-data Patch { marks: [Mark], volume: Volume, pieces: List<Piece> }
+type Patch { marks: [Mark], volume: Volume, pieces: List<Piece> }
+  claim every mark in @marks { @volume.holds(mark) }
 
-// Returns the patches whose heights are within `depth` of each other, and adds the footings of the
-// rest.
-fn gather(ground: Cloud, pieces: [Piece], depth: Int, edit footings: List<Footing>) -> List<Patch> {
-  var flat = List<Patch>(), in_district = List<Piece>()
+spec fn Patch.has(self, footing: Footing) -> Bool { is_footing(footing, @marks, @pieces) }
+
+spec fn is_among(footing: Footing, patches: [Patch], footings: [Footing]) -> Bool {
+  footings.has(footing) or any patch in patches { patch.has(footing) }
+}
+
+// Returns the patches whose heights are within `depth` of each other, and the footings of the rest.
+fn gather(ground: Cloud, pieces: [Piece], depth: Int) -> (List<Patch>, List<Footing>) {
+  claim every footing: Footing {
+    if is_footing(footing, ground.marks, pieces) { is_among(footing, result.0, result.1) }
+  }
+
+  var flat = List<Patch>(), footings = List<Footing>(), in_district = List<Piece>()
   for cluster, volume in ground.clusters {
+    invariant every footing: Footing {
+      if is_footing(footing, ground.marks.first_items(cluster * cluster_size), pieces) {
+        is_among(footing, flat, footings)
+      }
+    }
+
+    invariant cluster == 0
+      or agree_in(
+        ground.districts[(cluster - 1) * cluster_size / district_size].bounds,
+        in_district,
+        pieces,
+      )
+
     at = cluster * cluster_size
     if at % district_size == 0 {
       in_district = pieces_by(ground.districts[at / district_size].bounds, pieces)
@@ -50,14 +83,28 @@ fn gather(ground: Cloud, pieces: [Piece], depth: Int, edit footings: List<Footin
     }
   }
 
-  flat
+  (flat, footings)
 }
 
 fn pieces_by(bounds: Bounds, pieces: [Piece]) -> List<Piece> {
+  claim agree_in(bounds, result, pieces)
+
   pieces.filter(piece => piece.may_cover(bounds))
 }
 
+spec fn agree_in(bounds: Bounds, kept: [Piece], pieces: [Piece]) -> Bool {
+  every place: Place {
+    if bounds.holds(place) { least_along(kept, place) == least_along(pieces, place) }
+  }
+}
+
 fn outlines_of(patches: [Patch], footings: [Footing]) -> List<Outline> {
+  claim every footing: Footing {
+    if is_among(footing, patches, footings) {
+      any outline in result { outline.holds(footing) }
+    }
+  }
+
   var outlines = footings.map(Outline.around)
   for patch in patches {
     for piece in patch.pieces { outlines.push(patch.outline_on(piece)) }
@@ -66,7 +113,30 @@ fn outlines_of(patches: [Patch], footings: [Footing]) -> List<Outline> {
   outlines
 }
 
+fn not_cleared(side: Relief, patches: [Patch], take footings: List<Footing>) -> List<Footing> {
+  claim every footing: Footing {
+    if is_among(footing, patches, old footings) { side.clears(footing) or result.has(footing) }
+  }
+
+  for at, patch in patches {
+    invariant every footing: Footing {
+      if is_among(footing, patches[..at], old footings) {
+        side.clears(footing) or footings.has(footing)
+      }
+    }
+
+    if not patch.is_cleared_by(side) { patch.add_to(edit footings) }
+  }
+
+  footings.retain(footing => not side.clears(footing))
+  footings
+}
+
 fn Patch.is_cleared_by(self, side: Relief) -> Bool {
+  claim every footing: Footing {
+    if result and @has(footing) { side.clears(footing) }
+  }
+
   @pieces.all(piece => side.clears_all(@outline_on(piece)))
 }
 
@@ -76,6 +146,10 @@ fn Patch.outline_on(self, piece: Piece) -> Outline {
 }
 
 fn Patch.add_to(self, edit footings: List<Footing>) {
+  claim every footing: Footing {
+    if (old footings).has(footing) or @has(footing) { footings.has(footing) }
+  }
+
   for mark in @marks {
     along = least_along(@pieces, mark.place) else continue
     footings.push(Footing { along, height: mark.height })

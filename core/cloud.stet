@@ -21,7 +21,7 @@ pub data Mark { place: Place, height: Elevation, order: u32 }
 pub data Volume { bounds: Bounds, heights: Band }
 
 pub spec fn Volume.holds(self, mark: Mark) -> Bool {
-  @bounds.holds(mark.place) and @heights.lowest <= mark.height <= @heights.highest
+  @bounds.holds(mark.place) and @heights.holds(mark.height)
 }
 
 // Some returns, in an order that keeps neighbors together, with a box around each run.
@@ -43,7 +43,9 @@ spec fn are_bounded(marks: [Mark], boxes: [Volume], size: Int) -> Bool {
 pub fn Cloud.new(points: [Point], scanner_height: F64, area: Bounds) -> Cloud {
   claim every point in points {
     if place_of(point) is some(place) and area.holds(place) {
-      any mark in result.marks { mark.place == place }
+      any mark in result.marks {
+        mark.place == place and to_height(F64(point.z) + scanner_height) == some(Int(mark.height))
+      }
     }
   }
 
@@ -99,8 +101,17 @@ fn Cloud.first_on_piece(self, piece: Piece) -> Along? {
 }
 
 pub fn Cloud.heights(self) -> Band {
+  claim every mark in @marks { result.holds(mark.height) }
+
   var heights = no_heights
-  for district in @districts { heights = heights.join(district.heights) }
+  for done, district in @districts {
+    invariant every at, mark in @marks {
+      if at / district_size < done { heights.holds(mark.height) }
+    }
+
+    heights = heights.join(district.heights)
+  }
+
   heights
 }
 

@@ -3,12 +3,14 @@
 import ./banks { first_steep_ground }
 import ./clearance { Verdict }
 import ./cloud { Cloud }
-import ./pieces { covers, earlier, is_past, nothing_earlier_is_past }
+import ./pieces { covers, earlier, is_no_later, is_past, least_along, nothing_earlier_is_past }
 import ./plane { Along, Bounds, nowhere, place_of, ticks_per_meter }
 import ./point { Point }
 import ./profile { Limits, is_outward }
 import ./route { Route }
 import ./sight { Sight }
+import ./steepness { Footing, Tolerance }
+import ./units { to_height }
 import ./view { View }
 import ./wedges { Survey }
 
@@ -41,6 +43,7 @@ pub fn answer_all(routes: [Route], scene: Scene, found: Survey, edit answers: [P
   }
 
   claim every at, answer in answers { stops_at_obstacles(answer, routes[at], scene.obstacles) }
+  claim every at, answer in answers { stops_at_steep_ground(answer, routes[at], scene) }
 
   if routes.is_empty() { return }
   area = area_of(routes)
@@ -65,6 +68,7 @@ pub fn answer_all(routes: [Route], scene: Scene, found: Survey, edit answers: [P
     }
 
     prove is_before_all(obstacle, each, scene.obstacles)
+    prove is_before_steep_ground(obstacle, each, scene)
     answers[at] = answer
   }
 }
@@ -91,6 +95,34 @@ spec fn is_before_all(obstacle: Along?, laid: Route, points: [Point]) -> Bool {
         obstacle is some(distance) and not is_past(distance, piece, place)
       }
     }
+  }
+}
+
+// If the route covers two ground returns that are too steep, it's blocked, and neither distance is
+// past the farther.
+pub spec fn stops_at_steep_ground(answer: PathAnswer, laid: Route, scene: Scene) -> Bool {
+  any obstacle: Along? {
+    shows_obstacle(answer, obstacle) and is_before_steep_ground(obstacle, laid, scene)
+  }
+}
+
+spec fn is_before_steep_ground(obstacle: Along?, laid: Route, scene: Scene) -> Bool {
+  tolerance = Tolerance { limits: scene.limits, width: laid.width }
+  every near: Footing, far: Footing {
+    if is_ground_on(laid, near, scene)
+        and is_ground_on(laid, far, scene)
+        and near.along <= far.along
+        and tolerance.is_too_steep(near, far) {
+      is_no_later(obstacle, far.along)
+    }
+  }
+}
+
+spec fn is_ground_on(laid: Route, footing: Footing, scene: Scene) -> Bool {
+  any point in scene.ground {
+    place_of(point) is some(place)
+      and least_along(laid.pieces, place) == some(footing.along)
+      and to_height(F64(point.z) + scene.scanner_height) == some(footing.height)
   }
 }
 

@@ -88,6 +88,9 @@ pub fn Piece.distance_along(self, place: Place) -> Along? {
 
 // Returns a place's least distance along, or none if no piece covers it.
 pub fn least_along(pieces: [Piece], place: Place) -> Along? {
+  claim every piece in pieces { is_no_later(result, piece.distance_along(place)) }
+  claim result is none or any piece in pieces { piece.distance_along(place) == result }
+
   var least: Along? = none
   for piece in pieces {
     if least is some(distance) and distance <= piece.start { continue }
@@ -118,6 +121,12 @@ pub fn Piece.bounds(self) -> Bounds {
 
 // The least and the most that the distance along can be, for a place in the box.
 pub fn Piece.stretch_by(self, bounds: Bounds) -> (Along, Along) {
+  claim every place: Place {
+    if bounds.holds(place) and @distance_along(place) is some(along) {
+      result.0 <= along <= result.1
+    }
+  }
+
   :leg(length) = @shape else return (@start, @start)
   (back, front) = bounds.shadow(@origin, @heading)
   (@abreast_of(back, length), @abreast_of(front, length))
