@@ -223,12 +223,9 @@ proof fn leg_is_bounded(x: Int, y: Int, a: Int, b: Int, length: Int, radius: Int
 
   claim min(a, 0) - radius - 2 <= x <= max(a, 0) + radius + 2
 
-  prove (aside * b) * (aside * b) <= radius * radius * (squared * squared)
   root_is_within(aside * b, radius, squared, squared * squared)
-  root_is_within(a, 1, length, squared)
   prove length * a.abs() <= 2 * squared
   prove (min(a, 0) - 2) * squared <= ahead * a <= (max(a, 0) + 2) * squared
-  prove x * squared == ahead * a - aside * b
 }
 
 proof fn root_is_within(aside: Int, radius: Int, length: Int, squared: Int) {

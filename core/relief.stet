@@ -51,12 +51,7 @@ pub fn Relief.new(outlines: [Outline], length: Along, tolerance: Tolerance) -> R
   // Only speed depends on this. A longer section leaves less room.
   section_length: Extent = 1 + max(tolerance.width / 16, length / 1024)
   var sections = List.filled(length / section_length + 1, no_heights)
-  for at, outline in outlines {
-    invariant sections.size > 0
-      and every done in 0..at { is_drawn(outlines[done], section_length, sections) }
-
-    draw(outline, section_length, edit sections)
-  }
+  for outline in outlines { draw(outline, section_length, edit sections) }
 
   spec before = sections
   spread(tolerance.rise_over(section_length), edit sections)
@@ -136,18 +131,7 @@ fn spread(climb: Size, edit sections: [Band]) {
     every there, other in old sections { section.reaches(other, climb * (here - there).abs()) }
   }
 
-  for at in 1..sections.size {
-    invariant every here, section in sections { section.reaches((old sections)[here], 0) }
-    invariant every here, section in sections {
-      every there in 0..here {
-        if here < at {
-          section.reaches((old sections)[there], climb * (here - there))
-        }
-      }
-    }
-
-    sections[at] = sections[at].beside(sections[at - 1], climb)
-  }
+  for at in 1..sections.size { sections[at] = sections[at].beside(sections[at - 1], climb) }
 
   for at in reverse 1..sections.size {
     invariant every here, section in sections {
@@ -181,8 +165,5 @@ proof fn room_is_safe(a: Footing, b: Footing, length: Extent, count: Size, toler
 
   claim if (a.height - b.height).abs() <= most { not tolerance.is_too_steep(a, b) }
 
-  prove (apart - 1) * length <= (a.along - b.along).abs()
   prove tolerance.rise_over(length) * apart * 10_000_000 <= tolerance.limits.slope * length * apart
-  prove tolerance.limits.slope * ((apart - 1) * length)
-    <= tolerance.limits.slope * (a.along - b.along).abs()
 }

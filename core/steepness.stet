@@ -56,8 +56,6 @@ fn first_rise(footings: [Footing], tolerance: Tolerance) -> Along? {
   slope = tolerance.limits.slope
   var feet = List<Footing>()
   for at, top in footings {
-    invariant are_stairs(feet, slope)
-    invariant every foot in feet { at > 0 and foot.along <= footings[at - 1].along }
     invariant every done in 0..at { stand_for(feet, footings[done], slope) }
     invariant every far in 0..at {
       every near in 0..far { not tolerance.is_steep_rise(footings[near], footings[far]) }
