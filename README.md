@@ -63,8 +63,8 @@ out/roadsplit.h describes every field and failure.
   `obstacle_distance`. **Pass the array zeroed, or as a call left it.** An uninitialized one can
   abort your program.
 - **Calls** keep no state, so threads can make them at once. A sweep of 200,000 points takes about
-  12 ms on one core. A call borrows about 80 bytes a point from malloc, or up to 150 if they're all
-  in one wedge, and 50 to 100 a direction. It aborts if it can't.
+  22 ms on one 2.1 GHz core. A call borrows about 90 bytes a point from malloc, or up to 150 if they're
+  all in one wedge, and 50 to 100 a direction. It aborts if it can't.
 
 ## The car's own body
 
@@ -154,16 +154,18 @@ Distances are along the path. They and the runs are right to a centimeter.
   leaves it unknown with 360 directions, and clear with 720. But keep to fewer directions than the
   scanner has columns, since a wedge with no returns isn't seen.
 - **A path can still be clear some meters onto a steep bank,** or along one that it meets at a shallow
-  angle. With a slope limit of 15%, one that's 2 m wide goes at least 2 m straight up a 30% bank, and
-  farther where returns are sparse.
+  angle. With a slope limit of 15%, one that's 2 m wide can be clear for 2 m straight up a 30% bank,
+  and farther where returns are sparse.
 - **Pass one answer for each path,** zeroed or as a call left it, like the directions.
 - **A bad path** refuses the sweep, if that has no problem of its own, and `bad_path` is the first
   one's index. A path is bad if a number isn't finite or, once rounded, it has under two waypoints,
   its width or gap isn't above 0, or its width, gap, length or a waypoint's distance from the scanner
   is over 1 km. Any refusal leaves every path unknown, clear for 0, with no obstacle distance.
-- **The cost** of 20 paths of 50 waypoints, with 200,000 points and 360 directions, is under a tenth
-  more time on open road, about a third more in a street, and up to double where nearly every point is
-  an obstacle. They borrow about 60 bytes more a direction, and up to 300 a waypoint.
+- **The cost** of 20 paths of 50 waypoints, with 200,000 points and 360 directions, is up to about
+  40% more time on level road, about half more in a narrow lane, and 20 to 80% more on hills, in any
+  order of the points. On a hill it's about double if each path is 20 m wide or covers every return,
+  and 2.3 times if each drives in circles beside the car. Paths borrow about 60 bytes more a direction,
+  up to 300 a waypoint, and up to about 100 for each point near them.
 
 A path goes by the classes and the clear distances, so it shares all of the limits below.
 
@@ -268,7 +270,7 @@ These rules are proved of both calls, for every sweep. They share four limits:
 
 - They're about the points once they're corrected, in the wedges that they're put in. Those two steps
   are only tested. The car's own returns are in no wedge.
-- Each wedge is judged alone. Nothing is proved of a rise from one wedge to the next.
+- Each wedge is judged alone. Only for paths is anything proved of a rise from one wedge to the next.
 - Ground and obstacles are the points that get those classes. The section above shows how they can
   differ from the real ones, so `clear` is no proof that the road is empty.
 - Ranges, heights and settings are rounded to the nearest millimeter, and the slope limit to the
@@ -343,6 +345,9 @@ And of paths:
   of its distances is past that obstacle. That's to one part in ten million, with the obstacle rounded
   to a tenth of a millimeter. Working out each leg's and bend's place, width and distance along from
   the caller's path is only tested.
+- If a path covers two ground returns that are too steep, with their run taken 9 mm longer, it's
+  blocked, and neither of its distances is past the farther one. That goes by the distances along that
+  the legs and bends give those returns. That those are right to a centimeter is only tested.
 - A wedge is never seen past its clear distance, or past the start of a gap that's too long. That's
   proved only of the step that works it out, in core/sight.stet. **That a path stops where the road
   isn't seen is only tested.**
@@ -355,7 +360,9 @@ terms are in core/rules.stet, core/exact.stet and core/expected.stet. For paths,
 ## What's only tested
 
 - The motion correction, and so that something that stands still is reported in one place.
-- The choice of a point's wedge. That a finite point has a bearing is checked at run time.
+- The choice of a point's wedge. That a finite point has a bearing is checked at run time, and so is
+  that an accepted point has a height.
+- That either way of asking again gives the first call's answers.
 - That the order of the points makes no difference to their classes.
 - That an overhead return with room under it for all of its wedge changes no other class or distance,
   unless its beam passes under a return.
@@ -363,6 +370,8 @@ terms are in core/rules.stet, core/exact.stet and core/expected.stet. For paths,
 - How rounding decides a return within a millimeter outside the body, or a body within 2 mm of a limit.
 - That a path is never clear past road that wasn't seen, and that it's never blocked or cut short
   without cause. tests/path_model.tests compares its answers with a slow model that clips polygons.
+- That ground within the slope limit in every direction is never too steep for a path.
+- That 20 paths at most double a call's time, in the lanes and on the hills of hosts/cpp/speed.cpp.
 - That core/exact.stet says what NOTES.md does. core/model.tests is written from the notes, and
   searches for the one answer that they allow. Classes and clear distances also have plain versions.
 - That the rules suit real streets. tests/streets.tests builds streets whose answers it knows, and
