@@ -134,6 +134,12 @@ test "there has to be a direction" {
 
 test "no numbers at all make it panic or lose a point" (motion: Motion, sweep: List<Point>) {
   var points = copy sweep, directions = [stale; 3]
+
+  // Most drawn times would refuse the sweep, so it's also tried with ones that don't.
+  if each(false, true) {
+    for edit point in points { point.time = point.time.clamp(-1.0, 1.0) }
+  }
+
   _ = split(car, motion, edit points, edit directions) catch _ {}
   expect points.map(point => point.id).sorted() == sweep.map(point => point.id).sorted()
 }
