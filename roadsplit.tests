@@ -1,29 +1,23 @@
 import random
-
-const car = Settings {
-  scanner: Vector { x: 1.0, z: 2.0 },
-  slope_limit: 0.15,
-  step_allowance: 0.15,
-  headroom: 2.5,
-}
+import ./tests/fixtures { above_road, car, driving_at, numbered }
 
 // A road ahead with a box on it, a road to the left, and only a sign behind.
 fn street() -> List<Point> {
-  [
-    Point { x: -9.0, y: 0.0, z: 3.0, time: 0.0, id: 0 },
-    Point { x: 12.0, y: 0.0, z: -1.0, time: -0.125, id: 1 },
-    Point { x: 0.0, y: 20.0, z: -2.0, time: 0.0, id: 2 },
-    Point { x: 8.0, y: 0.0, z: -2.0, time: -0.125, id: 3 },
-  ]
+  numbered([
+    above_road(-9.0, 0.0, 5.0),
+    above_road(12.0, 0.0, 1.0, time: -0.125),
+    above_road(0.0, 20.0, 0.0),
+    above_road(8.0, 0.0, 0.0, time: -0.125),
+  ])
 }
 
 test "a sweep is corrected, regrouped and measured" {
   var points = street(), directions = [Direction {}; 4]
-  counts = split(car, Motion { velocity: Vector { x: 16.0 } }, edit points, edit directions)
+  counts = split(car, driving_at(16.0), edit points, edit directions)
 
   expect counts == Counts { ground: 2, obstacle: 1, overhead: 1 }
   expect points.map(point => point.id) == [2, 3, 1, 0]
-  expect points[2] == Point { x: 10.0, y: 0.0, z: -1.0, time: -0.125, id: 1 }
+  expect points[2] == Point { x: 10.0, y: 0.0, z: -0.8, time: -0.125, id: 1 }
   expect directions == [
     Direction { verdict: :blocked, clear_distance: 6.0, obstacle_distance: 10.0 },
     Direction { verdict: :clear, clear_distance: 20.0 },
@@ -262,8 +256,7 @@ test "a beam goes from the scanner at time 0 to the corrected return" {
     each((0.45, Class.ground, clear_for(60.0)), (0.451, Class.obstacle, blocked(40.0, 50.0)))
   measured = points_ahead([(42.0, 0.0), (52.0, height), (62.0, 0.0)], 1.8)
   sweep = measured.map(point => Point { ..point, time: -0.125 })
-  expect split_points(sweep, 1.8, Motion { velocity: Vector { x: 16.0 } })
-    == ([:ground, class, :ground], ahead)
+  expect split_points(sweep, 1.8, driving_at(16.0)) == ([:ground, class, :ground], ahead)
 }
 
 test "a bridge after a crest isn't ground if the road is seen under it" {
@@ -306,8 +299,8 @@ test "no direction is clear through something that the road was seen under" (see
 
 test "a steep rise from one wedge to the next isn't seen" {
   // These are 20 cm apart, and the second is a meter higher.
-  road = Point { x: 20.0, y: 0.1, z: -2.0, time: 0.0, id: 0 }
-  var points = [road, Point { ..road, y: 0.3, z: -1.0 }], directions = [Direction {}; 360]
+  var points = [above_road(20.0, 0.1, 0.0), above_road(20.0, 0.3, 1.0)]
+  var directions = [Direction {}; 360]
   expect split(car, Motion {}, edit points, edit directions).ground == 2
 }
 

@@ -4,10 +4,11 @@ import random
 import roadsplit {
   Counts, Direction, Motion, PathAnswer, Point, Settings, Vector, split_with_paths,
 }
-import ./body { Outcome, at, car }
-import ./paths { describe, path, post, road, through }
-
-const ahead = through([(3.0, 0.0), (43.0, 0.0)])
+import ./body { Outcome }
+import ./fixtures {
+  ahead, around, around_zero, at, car, car_with_body, driving_at, path, post, road,
+}
+import ./paths { describe }
 
 fn ask(settings: Settings, motion: Motion, sweep: [Point], wedge_count: Size = 360) -> Outcome {
   var points = copy sweep, directions = List.filled(wedge_count, Direction {})
@@ -19,16 +20,14 @@ fn ask(settings: Settings, motion: Motion, sweep: [Point], wedge_count: Size = 3
 
 // Returns the first call's outcome, which both ways have to give again.
 fn ask_repeatedly(motion: Motion, sweep: [Point], wedge_count: Size = 360) -> Outcome {
-  first = ask(car, motion, sweep, wedge_count)
-  expect ask(car, motion, sweep, wedge_count) == first
+  first = ask(car_with_body, motion, sweep, wedge_count)
+  expect ask(car_with_body, motion, sweep, wedge_count) == first
 
   others = first.points[..sweep.size - first.counts.own]
-  expect ask(Settings { ..car, body: none }, Motion {}, others, wedge_count)
+  expect ask(car, Motion {}, others, wedge_count)
     == Outcome { ..first, counts: Counts { ..first.counts, own: 0 }, points: others }
   first
 }
-
-fn driving_at(speed: F64) -> Motion { Motion { velocity: Vector { x: speed } } }
 
 test "a post stays in its place, unless the corrected points are passed as if they were raw" {
   measured = (post(21.5, 0.0) + [at(2.4, 0.0, -0.8)]).map(point => Point { ..point, time: 0.05 })
@@ -36,7 +35,7 @@ test "a post stays in its place, unless the corrected points are passed as if th
   expect first.counts == Counts { ground: 20_520, obstacle: 2, overhead: 0, own: 1 }
   expect describe(first.answers[0]) == "blocked 19.00, obstacle 19.50"
 
-  corrected_twice = ask(car, driving_at(20.0), first.points[..20_522])
+  corrected_twice = ask(car_with_body, driving_at(20.0), first.points[..20_522])
   expect corrected_twice.answers[0].obstacle_distance == 20.5
 }
 
@@ -50,24 +49,24 @@ test "a return that's corrected to straight behind stays in its wedge" {
 }
 
 // With no decimals, numbers often cancel, and a zero has either sign.
-fn random_vector(most: F64, decimals: Int, edit rng: random.Rng) -> Vector {
-  parts = List.filled_by(3, _ => (most * (2.0 * rng.float() - 1.0)).round_to(decimals))
-  Vector { x: parts[0], y: parts[1], z: parts[2] }
+fn rounded_vector(most: F64, decimals: Int, edit rng: random.Rng) -> Vector {
+  Vector { x, y, z } = around(Vector {}, most, edit rng)
+  Vector { x: x.round_to(decimals), y: y.round_to(decimals), z: z.round_to(decimals) }
 }
 
 test "asking again gives the same answers, however the car moved" (seed: u64) {
   var rng = random.new(seed)
   decimals = 6 * rng.below(2)
   motion = Motion {
-    velocity: random_vector(2.0, decimals, edit rng),
-    turn_rate: random_vector(0.6, decimals, edit rng),
+    velocity: rounded_vector(2.0, decimals, edit rng),
+    turn_rate: rounded_vector(0.6, decimals, edit rng),
   }
 
   var sweep = List<Point>()
   for id in 0..rng.below(300) {
-    Vector { x, y, z } = random_vector(F64(2 + rng.below(6)), decimals, edit rng)
+    Vector { x, y, z } = rounded_vector(F64(2 + rng.below(6)), decimals, edit rng)
     if x == 0.0 and y == 0.0 and z == 0.0 { continue }
-    time = F32((2.0 * rng.float() - 1.0).round_to(decimals))
+    time = F32(around_zero(1.0, edit rng).round_to(decimals))
     sweep.push(Point { x: F32(x), y: F32(y), z: F32(z), time, id: u32(id) })
   }
 

@@ -3,10 +3,9 @@
 import math { tau }
 import random
 import roadsplit { Counts, Direction, Motion, Path, Point, Settings, split }
-import ./body { bodiless }
-import ./paths { above_road, ask, path, post, road, through }
+import ./fixtures { above_road, ahead, car, path, post, road, through }
+import ./paths { ask }
 
-const ahead = through([(3.0, 0.0), (43.0, 0.0)])
 const turn = through([(3.0, 0.0), (45.0, 0.0), (45.0, 20.0)])
 
 fn grid(height_at: fn(F64, F64) -> F64) -> List<Point> {
@@ -15,11 +14,11 @@ fn grid(height_at: fn(F64, F64) -> F64) -> List<Point> {
 
 fn bank(grade: F64) -> List<Point> { grid((_, y) => grade * max(y - 2.0, 0.0)) }
 
-fn answers(sweep: [Point], asked: [Path]) -> List<Text> { ask(sweep, asked, settings: bodiless).0 }
+fn answers(sweep: [Point], asked: [Path]) -> List<Text> { ask(sweep, asked).0 }
 
 fn counts_of(sweep: [Point]) -> Counts {
   var points = copy sweep, directions = [Direction {}; 360]
-  split(bodiless, Motion {}, edit points, edit directions)
+  split(car, Motion {}, edit points, edit directions)
 }
 
 test "a path up or down a steep bank is blocked, and one beside it isn't" {
@@ -82,7 +81,7 @@ fn only_ground(sweep: [Point], settings: Settings) -> List<Point> {
 
 test "ground that's within the slope limit in every direction blocks no path" (seed: u64) {
   var rng = random.new(seed)
-  settings = Settings { ..bodiless, slope_limit: 0.125 + F64(rng.below(4)) / 40.0 }
+  settings = Settings { ..car, slope_limit: 0.125 + F64(rng.below(4)) / 40.0 }
 
   // Ridges and furrows, whose sides are right at the limit.
   (bearing, period) = (tau * rng.float(), 1.0 + 20.0 * rng.float())

@@ -5,36 +5,21 @@ import roadsplit {
   Body, Counts, Direction, Motion, PathAnswer, Point, Problem, Settings, Vector, split,
   split_with_paths,
 }
-import ./paths { describe, open_direction, path, post, road, through }
-
-const sedan = Body {
-  lowest: Vector { x: -1.0, y: -0.9, z: 0.2 },
-  highest: Vector { x: 3.7, y: 0.9, z: 1.5 },
+import ./fixtures {
+  around, around_zero, at, car, car_with_body, driving_at, numbered, path, post, random_motion,
+  road, sedan, through,
 }
+import ./paths { describe, open_direction }
 
-pub const bodiless = Settings {
-  scanner: Vector { x: 1.2, z: 1.8 },
-  slope_limit: 0.15,
-  step_allowance: 0.15,
-  headroom: 2.5,
-}
-
-pub const car = Settings { ..bodiless, body: sedan }
-const ahead = through([(2.5, 0.0), (42.5, 0.0)])
+const from_bumper = through([(2.5, 0.0), (42.5, 0.0)])
 const over_hood = through([(0.0, 0.0), (40.0, 0.0)])
 const hood: List<Point> = [at(2.0, 0.0, -0.8), at(2.4, 0.0, -0.85)]
-
-pub fn at(x: F32, y: F32, z: F32, time: F32 = 0.0) -> Point { Point { x, y, z, time, id: 0 } }
-
-fn numbered(sweep: [Point]) -> List<Point> {
-  List.filled_by(sweep.size, index => Point { ..sweep[index], id: u32(index) })
-}
 
 pub data Outcome {
   counts: Counts,
   points: List<Point>,
   directions: List<Direction>,
-  answers: List<PathAnswer>,  // For `ahead` and `over_hood`.
+  answers: List<PathAnswer>,  // For `from_bumper` and `over_hood`.
 }
 
 // Makes both calls, which have to agree.
@@ -46,7 +31,7 @@ pub fn ask(
 ) -> Outcome {
   var points = copy sweep, directions = List.filled(wedge_count, Direction {})
   var answers = List.filled(2, PathAnswer {})
-  asked = [path(ahead), path(over_hood)]
+  asked = [path(from_bumper), path(over_hood)]
   counts = split_with_paths(settings, motion, edit points, edit directions, asked, edit answers)
 
   var plain_points = copy sweep, plain_directions = List.filled(wedge_count, Direction {})
@@ -56,14 +41,14 @@ pub fn ask(
 }
 
 test "with no body, the hood blocks the way" {
-  seen = ask(bodiless, road() + hood)
+  seen = ask(car, road() + hood)
   expect seen.counts.obstacle == 2 and seen.counts.own == 0
   expect seen.directions[0] == Direction { verdict: :blocked, obstacle_distance: 2.0 }
   expect describe(seen.answers[0]) == "unknown 0.00"
 }
 
 test "with a body, the hood blocks nothing, even a path that covers it" {
-  seen = ask(car, road() + hood)
+  seen = ask(car_with_body, road() + hood)
   expect seen.counts == Counts { ground: 20_520, obstacle: 0, overhead: 0, own: 2 }
   expect seen.directions == [open_direction; 360]
   expect seen.answers.map(describe) == ["clear 40.00", "clear 40.00"]
@@ -71,7 +56,7 @@ test "with a body, the hood blocks nothing, even a path that covers it" {
 
 test "the car's own returns come back last, in their order" {
   sweep = [hood[0], at(9.0, 0.0, 3.0), at(11.0, 0.0, -1.8), hood[1], at(13.0, 0.0, -0.8)]
-  seen = ask(car, numbered(sweep))
+  seen = ask(car_with_body, numbered(sweep))
   expect seen.points.map(point => point.id) == [2, 4, 1, 0, 3]
   expect seen.counts == Counts { ground: 1, obstacle: 1, overhead: 1, own: 2 }
   expect seen.directions[0]
@@ -89,43 +74,43 @@ test "a return on a face is the car's own" {
     at(2.0, 0.9, -0.8),
     at(2.0, 0.0, -0.3),
   )
-  expect ask(car, road() + [added]).counts == one_own
+  expect ask(car_with_body, road() + [added]).counts == one_own
 }
 
 test "a return a millimeter outside is an obstacle" {
   added =
     each(at(2.501, 0.0, -1.0), at(-2.201, 0.0, -1.0), at(2.0, 0.901, -0.8), at(2.0, 0.0, -0.299))
-  expect ask(car, road() + [added]).counts == one_obstacle
+  expect ask(car_with_body, road() + [added]).counts == one_obstacle
 }
 
 test "the road under the body is ground" {
-  expect ask(car, road() + [at(2.0, 0.0, -1.8)]).counts.ground == 20_521
+  expect ask(car_with_body, road() + [at(2.0, 0.0, -1.8)]).counts.ground == 20_521
 }
 
 test "the body is from the car's origin, and not from the scanner" {
-  off_center = Settings { ..car, scanner: Vector { x: 1.2, y: 0.5, z: 1.8 } }
+  off_center = Settings { ..car_with_body, scanner: Vector { x: 1.2, y: 0.5, z: 1.8 } }
   expect ask(off_center, road() + [at(2.0, -1.3, -0.8)]).counts == one_own
   expect ask(off_center, road() + [at(2.0, 0.5, -0.8)]).counts == one_obstacle
 }
 
 test "a post still blocks a path, even just off the bumper" {
-  far = ask(car, road() + hood + post(20.5, 1.0))
+  far = ask(car_with_body, road() + hood + post(20.5, 1.0))
   expect describe(far.answers[0]) == "blocked 17.47, obstacle 18.00"
 
-  near = ask(car, road() + hood + post(2.8, 0.0))
+  near = ask(car_with_body, road() + hood + post(2.8, 0.0))
   expect near.directions[0] == Direction { verdict: :blocked, obstacle_distance: 2.8 }
   expect describe(near.answers[0]) == "blocked 0.00, obstacle 0.30"
 }
 
 test "a direction with only the car's own returns is unknown" {
-  seen = ask(car, hood)
+  seen = ask(car_with_body, hood)
   expect seen.directions == [Direction {}; 360] and seen.answers == [PathAnswer {}; 2]
 }
 
 test "a return is the car's own by where it was measured, and comes back corrected" {
   // The car has since driven 2 m, which leaves the first behind the body and the second inside it.
   sweep = [at(-2.0, 0.0, -0.8, time: -0.125), at(4.0, 0.0, -0.8, time: -0.125)]
-  seen = ask(car, sweep, Motion { velocity: Vector { x: 16.0 } })
+  seen = ask(car_with_body, sweep, driving_at(16.0))
   expect seen.counts == Counts { ground: 0, obstacle: 1, overhead: 0, own: 1 }
   expect seen.points == [at(2.0, 0.0, -0.8, time: -0.125), at(-4.0, 0.0, -0.8, time: -0.125)]
 }
@@ -151,7 +136,7 @@ pub fn expect_refusal(
     motion,
     edit points,
     edit directions,
-    [path(ahead)],
+    [path(from_bumper)],
     edit answers,
   ) fails problem
   expect bits_of(points) == bits_of(sweep) and directions == [Direction {}; 360]
@@ -159,7 +144,7 @@ pub fn expect_refusal(
 }
 
 fn reaching(x: F64, z: F64 = 1.5) -> Settings {
-  Settings { ..car, body: Body { ..sedan, highest: Vector { ..sedan.highest, x, z } } }
+  Settings { ..car_with_body, body: Body { ..sedan, highest: Vector { ..sedan.highest, x, z } } }
 }
 
 test "a bad body is refused after the other settings and the motion, and before the points" {
@@ -167,7 +152,7 @@ test "a bad body is refused after the other settings and the motion, and before 
   sweep = road() + hood + [at(0.0, 0.0, 0.0)]
   expect_refusal(:bad_body, bad, road() + hood)
   expect_refusal(:bad_body, bad, sweep)
-  expect_refusal(:bad_motion, bad, sweep, Motion { velocity: Vector { x: F64.nan() } })
+  expect_refusal(:bad_motion, bad, sweep, driving_at(F64.nan()))
   expect_refusal(:bad_headroom, Settings { ..bad, headroom: 0.0 }, sweep)
 }
 
@@ -175,13 +160,13 @@ test "a body can reach 30 m" { expect ask(reaching(30.0), road() + hood).counts.
 
 test "a bad point inside the body is refused, by its index in the whole sweep" {
   bad = each(at(0.0, 0.0, 0.0), at(2.0, 0.0, -0.8, time: F32.nan()), at(2.0, 0.0, -0.8, time: 1e6))
-  motion = Motion { velocity: Vector { x: 16.0 } }
+  motion = driving_at(16.0)
   expect_refusal(:bad_point(2), reaching(3.7, z: 2.0), hood + [bad], motion)
 }
 
 test "so is one that's too far away once it's corrected" {
-  motion = Motion { velocity: Vector { x: 2e6 } }
-  expect_refusal(:bad_point(2), car, hood + [at(2.0, 0.0, -0.8, time: 1.0)], motion)
+  motion = driving_at(2e6)
+  expect_refusal(:bad_point(2), car_with_body, hood + [at(2.0, 0.0, -0.8, time: 1.0)], motion)
 }
 
 fn in_meters(millimeters: [Int]) -> Vector {
@@ -192,16 +177,6 @@ fn in_meters(millimeters: [Int]) -> Vector {
   }
 }
 
-fn around_zero(most: F64, edit rng: random.Rng) -> F64 { most * (2.0 * rng.float() - 1.0) }
-
-fn near(center: Vector, most: F64, edit rng: random.Rng) -> Vector {
-  Vector {
-    x: center.x + around_zero(most, edit rng),
-    y: center.y + around_zero(most, edit rng),
-    z: center.z + around_zero(most, edit rng),
-  }
-}
-
 // The body and the places are drawn in whole millimeters, which say what's inside. The library gets
 // them moved by less than half of one.
 test "all else is as it would be without the car's own returns, however it moves" (seed: u64) {
@@ -209,15 +184,12 @@ test "all else is as it would be without the car's own returns, however it moves
   lowest = [-rng.below(3000), -rng.below(1500), rng.below(600) - 100]
   highest = lowest.map(face => face + 1 + rng.below(6000))
   body = Body {
-    lowest: near(in_meters(lowest), 0.00049, edit rng),
-    highest: near(in_meters(highest), 0.00049, edit rng),
+    lowest: around(in_meters(lowest), 0.00049, edit rng),
+    highest: around(in_meters(highest), 0.00049, edit rng),
   }
 
-  scanner = near(Vector { z: 2.0 }, 1.5, edit rng)
-  motion = Motion {
-    velocity: near(Vector {}, 40.0, edit rng),
-    turn_rate: near(Vector {}, 1.5, edit rng),
-  }
+  scanner = around(Vector { z: 2.0 }, 1.5, edit rng)
+  motion = random_motion(edit rng)
 
   var sweep = List<Point>(), others = List<Point>(), own_ids = List<u32>()
   for id in 0..rng.below(200) {
@@ -231,7 +203,7 @@ test "all else is as it would be without the car's own returns, however it moves
       )
     }
 
-    Vector { x, y, z } = near(in_meters(place), 0.00049, edit rng)
+    Vector { x, y, z } = around(in_meters(place), 0.00049, edit rng)
     point = Point {
       x: F32(x - scanner.x),
       y: F32(y - scanner.y),
@@ -249,8 +221,8 @@ test "all else is as it would be without the car's own returns, however it moves
   }
 
   wedge_count = 1 + rng.below(4)
-  seen = ask(Settings { ..car, scanner, body }, sweep, motion, wedge_count)
-  without = ask(Settings { ..bodiless, scanner }, others, motion, wedge_count)
+  seen = ask(Settings { ..car_with_body, scanner, body }, sweep, motion, wedge_count)
+  without = ask(Settings { ..car, scanner }, others, motion, wedge_count)
   expect seen.counts == Counts { ..without.counts, own: own_ids.size }
   expect seen.points[..others.size] == without.points
   expect seen.points[others.size..].map(point => point.id) == own_ids

@@ -4,9 +4,10 @@
 import math { tau }
 import random
 import roadsplit {
-  Direction, Motion, Path, PathAnswer, Point, Settings, Vector, Waypoint, split_with_paths,
+  Direction, Motion, Path, PathAnswer, Point, Settings, Waypoint, split_with_paths,
 }
 import vectors { Vec2 }
+import ./fixtures { above_road, car, post }
 
 type Vec = Vec2<F64>
 
@@ -141,9 +142,7 @@ fn random_place(edit rng: random.Rng, size: F64, decimals: Int) -> Vec {
   Vec { x: rng.float(), y: rng.float() }.map(part => (size * (2.0 * part - 1.0)).round_to(decimals))
 }
 
-fn point_at(place: Vec, z: F32) -> Point {
-  Point { x: F32(place.x), y: F32(place.y), z, time: 0.0, id: 0 }
-}
+fn point_at(place: Vec, height: F64) -> Point { above_road(place.x, place.y, height) }
 
 // Level road, with gaps, early ends, posts and signs.
 fn random_sweep(edit rng: random.Rng, wedge_count: Int, decimals: Int) -> List<Point> {
@@ -153,24 +152,17 @@ fn random_sweep(edit rng: random.Rng, wedge_count: Int, decimals: Int) -> List<P
     center = toward(F64(wedge) * tau / F64(wedge_count))
     end = if rng.below(rarity) == 0 { rng.below(14) } else { 20 }
     for meters in 1..=end {
-      if rng.below(20) > 0 { points.push(point_at(center.scale(F64(meters)), -2.0)) }
+      if rng.below(20) > 0 { points.push(point_at(center.scale(F64(meters)), 0.0)) }
     }
   }
 
   for _ in 0..rng.below(4) {
     place = random_place(edit rng, 12.0, decimals)
-    for z in [F32(-1.5), F32(-1.0)] { points.push(point_at(place, z)) }
-    points.push(point_at(random_place(edit rng, 12.0, decimals), 3.0))
+    points.append(post(place.x, place.y))
+    points.push(point_at(random_place(edit rng, 12.0, decimals), 5.0))
   }
 
   points
-}
-
-const car = Settings {
-  scanner: Vector { z: 2.0 },
-  slope_limit: 0.15,
-  step_allowance: 0.15,
-  headroom: 2.5,
 }
 
 data Trial { scene: Scene, waypoints: List<Vec>, width: F64, answer: PathAnswer }

@@ -1,49 +1,11 @@
 // Asks about paths on a level road, with a few things on it or missing from it.
 
 import roadsplit {
-  Direction, Motion, Path, PathAnswer, Point, Problem, Settings, Vector, Waypoint, split,
-  split_with_paths,
+  Direction, Motion, Path, PathAnswer, Point, Problem, Settings, Waypoint, split, split_with_paths,
 }
-
-const car = Settings {
-  scanner: Vector { z: 1.8 },
-  slope_limit: 0.15,
-  step_allowance: 0.15,
-  headroom: 2.5,
+import ./fixtures {
+  above_road, ahead, bend, car, driving_at, path, post, road, road_without, through,
 }
-
-pub fn through(corners: [(F64, F64)]) -> List<Waypoint> {
-  corners.map(((x, y)) => Waypoint { x, y })
-}
-
-const ahead = through([(3.0, 0.0), (43.0, 0.0)])
-const bend = through([(3.0, 0.0), (20.0, 0.0), (20.0, 20.0)])
-
-pub fn path(waypoints: [Waypoint], width: F64 = 2.0, longest_gap: F64 = 5.0) -> Path {
-  Path { waypoints, width, longest_gap }
-}
-
-pub fn above_road(x: F64, y: F64, height: F64) -> Point {
-  Point { x: F32(x), y: F32(y), z: F32(height - 1.8), time: 0.0, id: 0 }
-}
-
-pub fn post(x: F64, y: F64) -> List<Point> { [above_road(x, y, 0.5), above_road(x, y, 1.0)] }
-
-// A return at each whole degree and meter, unless it's left out.
-fn road_without(is_left_out: fn(Int, Int) -> Bool) -> List<Point> {
-  var points = List<Point>()
-  for degrees in 0..360 {
-    bearing = F64(degrees).to_radians()
-    for meters in 4..=60 {
-      if is_left_out(degrees, meters) { continue }
-      points.push(above_road(F64(meters) * bearing.cos(), F64(meters) * bearing.sin(), 0.0))
-    }
-  }
-
-  points
-}
-
-pub fn road() -> List<Point> { road_without((_, _) => false) }
 
 // Returns the answers and the first direction. All but the answers has to be as `split` leaves it.
 pub fn ask(
@@ -142,7 +104,7 @@ test "a hole in one wheel's way blocks a path" {
 
 test "a path goes by the corrected points" {
   measured = post(22.5, 1.0).map(point => Point { ..point, time: -0.125 })
-  expect ask(road() + measured, [path(ahead)], Motion { velocity: Vector { x: 16.0 } }).0
+  expect ask(road() + measured, [path(ahead)], driving_at(16.0)).0
     == ["blocked 16.97, obstacle 17.50"]
 }
 

@@ -4,6 +4,7 @@
 import math { tau }
 import random
 import roadsplit { Counts, Direction, Motion, Point, Settings, Vector, split }
+import ./fixtures { around, around_zero, car, random_motion }
 
 type Truth = ground | obstacle | overhead
 type Feature = nothing | box | car | beam | bridge | wall
@@ -124,24 +125,11 @@ fn plus(start: Vector, factor: F64, step: Vector) -> Vector {
   }
 }
 
-fn around_zero(most: F64, edit rng: random.Rng) -> F64 { most * (2.0 * rng.float() - 1.0) }
-
-fn random_vector(most: F64, edit rng: random.Rng) -> Vector {
-  Vector {
-    x: around_zero(most, edit rng),
-    y: around_zero(most, edit rng),
-    z: around_zero(most, edit rng),
-  }
-}
-
 test "streets come back as they were built, however the car moves" (seed: u64) {
   var rng = random.new(seed), hits = List<Hit>()
-  scanner = plus(Vector { z: 2.0 }, 1.0, random_vector(1.5, edit rng))
-  settings = Settings { scanner, slope_limit: 0.15, step_allowance: 0.15, headroom: 2.5 }
-  motion = Motion {
-    velocity: random_vector(40.0, edit rng),
-    turn_rate: random_vector(1.5, edit rng),
-  }
+  scanner = around(Vector { z: 2.0 }, 1.5, edit rng)
+  settings = Settings { ..car, scanner }
+  motion = random_motion(edit rng)
 
   // Each wedge has a street, whose returns are spread over nearly all of its width.
   var streets = List<List<Mark>>()
