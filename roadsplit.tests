@@ -1,4 +1,5 @@
 import random
+import ./tests/calls { Outcome, ask, blocked, clear_for, expect_refusal, unknown }
 import ./tests/fixtures { above_road, car, driving_at, numbered }
 
 // A road ahead with a box on it, a road to the left, and only a sign behind.
@@ -18,16 +19,10 @@ test "a sweep is corrected, regrouped and measured" {
   expect counts == Counts { ground: 2, obstacle: 1, overhead: 1 }
   expect points.map(point => point.id) == [2, 3, 1, 0]
   expect points[2] == Point { x: 10.0, y: 0.0, z: -0.8, time: -0.125, id: 1 }
-  expect directions == [
-    Direction { verdict: :blocked, clear_distance: 6.0, obstacle_distance: 10.0 },
-    Direction { verdict: :clear, clear_distance: 20.0 },
-    Direction { verdict: :unknown },
-    Direction { verdict: :unknown },
-  ]
+  expect directions == [blocked(6.0, 10.0), clear_for(20.0), unknown, unknown]
 }
 
-const stale = Direction { verdict: :clear, clear_distance: 50.0 }
-const unknown = Direction { verdict: :unknown, clear_distance: 0.0, obstacle_distance: none }
+const stale = clear_for(50.0)
 
 test "an empty sweep leaves nothing clear" {
   var points = List<Point>(), directions = [stale; 2]
@@ -36,21 +31,13 @@ test "an empty sweep leaves nothing clear" {
   expect directions == [unknown; 2]
 }
 
-fn expect_refusal(problem: Problem, settings: Settings, motion: Motion, sweep: [Point]) {
-  var points = copy sweep, directions = [stale; 2]
-  expect split(settings, motion, edit points, edit directions) fails problem
-  expect points.map(point => (point.id, point.x.bits()))
-    == sweep.map(point => (point.id, point.x.bits()))
-  expect directions == [unknown; 2]
-}
-
 test "bad settings are refused" {
   bad = each(-0.1, F64.nan(), F64.infinity())
-  expect_refusal(:bad_scanner, Settings { ..car, scanner: Vector { z: bad } }, Motion {}, street())
-  expect_refusal(:bad_slope_limit, Settings { ..car, slope_limit: bad }, Motion {}, street())
-  expect_refusal(:bad_step_allowance, Settings { ..car, step_allowance: bad }, Motion {}, street())
-  expect_refusal(:bad_headroom, Settings { ..car, headroom: bad }, Motion {}, street())
-  expect_refusal(:bad_headroom, Settings { ..car, headroom: 0.15 }, Motion {}, street())
+  expect_refusal(:bad_scanner, street(), settings: Settings { ..car, scanner: Vector { z: bad } })
+  expect_refusal(:bad_slope_limit, street(), settings: Settings { ..car, slope_limit: bad })
+  expect_refusal(:bad_step_allowance, street(), settings: Settings { ..car, step_allowance: bad })
+  expect_refusal(:bad_headroom, street(), settings: Settings { ..car, headroom: bad })
+  expect_refusal(:bad_headroom, street(), settings: Settings { ..car, headroom: 0.15 })
 }
 
 test "settings are accepted up to their limits, and no further" {
@@ -62,25 +49,19 @@ test "settings are accepted up to their limits, and no further" {
     expect split(settings, Motion {}, edit points, edit directions) succeeds
   }
 
-  expect_refusal(
-    :bad_slope_limit,
-    Settings { ..car, slope_limit: 1000.000001 },
-    Motion {},
-    street(),
-  )
-  expect_refusal(:bad_slope_limit, Settings { ..car, slope_limit: -0.000001 }, Motion {}, street())
-  expect_refusal(
-    :bad_step_allowance,
-    Settings { ..car, step_allowance: -0.001 },
-    Motion {},
-    street(),
-  )
-  expect_refusal(:bad_headroom, Settings { ..car, headroom: 1e6 + 0.001 }, Motion {}, street())
+  for (problem, settings) in [
+    (Problem.bad_slope_limit, Settings { ..car, slope_limit: 1000.000001 }),
+    (Problem.bad_slope_limit, Settings { ..car, slope_limit: -0.000001 }),
+    (Problem.bad_step_allowance, Settings { ..car, step_allowance: -0.001 }),
+    (Problem.bad_headroom, Settings { ..car, headroom: 1e6 + 0.001 }),
+  ] {
+    expect_refusal(problem, street(), settings: settings)
+  }
 }
 
 test "a scanner that's on the road, or nowhere, is refused" {
   scanner = each(Vector {}, Vector { x: F64.nan(), z: 2.0 }, Vector { y: F64.infinity(), z: 2.0 })
-  expect_refusal(:bad_scanner, Settings { ..car, scanner }, Motion {}, street())
+  expect_refusal(:bad_scanner, street(), settings: Settings { ..car, scanner })
 }
 
 test "a scanner can be up to 1,000 km above the road, and no higher" {
@@ -88,13 +69,13 @@ test "a scanner can be up to 1,000 km above the road, and no higher" {
   expect split_ahead([(10.0, 0.0)], accepted) == ([:ground], clear_for(10.0))
 
   sweep = points_ahead([(10.0, 0.0)], refused)
-  expect_refusal(:bad_scanner, Settings { ..car, scanner: Vector { z: refused } }, Motion {}, sweep)
+  expect_refusal(:bad_scanner, sweep, settings: Settings { ..car, scanner: Vector { z: refused } })
 }
 
 test "bad motion is refused" {
   bad = Vector { y: each(F64.nan(), F64.infinity()) }
-  expect_refusal(:bad_motion, car, Motion { velocity: bad }, street())
-  expect_refusal(:bad_motion, car, Motion { turn_rate: bad }, street())
+  expect_refusal(:bad_motion, street(), motion: Motion { velocity: bad })
+  expect_refusal(:bad_motion, street(), motion: Motion { turn_rate: bad })
 }
 
 test "a point that isn't a measurement is refused by its index" {
@@ -107,24 +88,16 @@ test "a point that isn't a measurement is refused by its index" {
   )
 
   motion = each(Motion {}, Motion { velocity: Vector { x: 16.0 }, turn_rate: Vector { z: 0.3 } })
-  expect_refusal(:bad_point(4), car, motion, street() + [bad])
+  expect_refusal(:bad_point(4), street() + [bad], motion: motion)
 }
 
 test "the first bad point is the one that's named" {
   far = Point { x: 2e6, y: 0.0, z: 0.0, time: 0.0, id: 4 }
   placeholder = Point { ..far, x: 0.0 }
-  expect_refusal(
-    :bad_point(4),
-    car,
-    Motion {},
-    street() + each([far, placeholder], [placeholder, far]),
-  )
+  expect_refusal(:bad_point(4), street() + each([far, placeholder], [placeholder, far]))
 }
 
-test "there has to be a direction" {
-  var points = street(), directions = List<Direction>()
-  expect split(car, Motion {}, edit points, edit directions) fails :no_directions
-}
+test "there has to be a direction" { expect_refusal(:no_directions, street(), wedge_count: 0) }
 
 test "no numbers at all make it panic or lose a point" (motion: Motion, sweep: List<Point>) {
   var points = copy sweep, directions = [stale; 3]
@@ -156,8 +129,7 @@ fn points_ahead(returns: [(F64, F64)], scanner_height: F64) -> List<Point> {
 
 fn split_points(sweep: [Point], scanner_height: F64, motion: Motion) -> (List<Class>, Direction) {
   settings = Settings { ..car, scanner: Vector { z: scanner_height } }
-  var points = copy sweep, directions = [Direction {}; 360]
-  counts = split(settings, motion, edit points, edit directions)
+  Outcome { counts, points, directions, .. } = ask(sweep, [], settings, motion)
   var classes = List.filled(points.size, Class.obstacle)
   for point in points.first_items(counts.ground) { classes[point.id] = :ground }
   for point in points.last_items(counts.overhead) { classes[point.id] = :overhead }
@@ -169,7 +141,7 @@ fn beyond_a_car(returns: [(F64, F64)]) -> List<Class> {
   approach: List<(F64, F64)> = [(10.0, 0.0), (14.0, 0.0), (15.0, 0.5), (15.0, 1.4)]
   (classes, ahead) = split_ahead(approach + returns)
   expect classes[..approach.size] == [:ground, :ground, :obstacle, :obstacle]
-  expect ahead == Direction { verdict: :blocked, clear_distance: 14.0, obstacle_distance: 15.0 }
+  expect ahead == blocked(14.0, 15.0)
   classes[approach.size..]
 }
 
@@ -207,13 +179,13 @@ test "a bridge has to clear a climb that's expected to go on, though the road be
 test "with no ground, the hidden road starts under the car" {
   (classes, ahead) = split_ahead([(3.0, 1.0), (20.0, 5.5), (20.0, 5.501)])
   expect classes == [:obstacle, :obstacle, :overhead]
-  expect ahead == Direction { verdict: :blocked, clear_distance: 0.0, obstacle_distance: 3.0 }
+  expect ahead == blocked(0.0, 3.0)
 }
 
 test "a gantry beyond the last ground is overhead if no obstacle comes first" {
   (classes, ahead) = split_ahead([(30.0, 0.0), (80.0, 5.0)])
   expect classes == [:ground, :overhead]
-  expect ahead == Direction { verdict: :clear, clear_distance: 30.0 }
+  expect ahead == clear_for(30.0)
 }
 
 test "two returns at the same range and height have one class, whichever comes first" {
@@ -226,14 +198,8 @@ test "a far bumper isn't ground under a gantry, any more than in the open" {
   bumper_and_window: List<(F64, F64)> = [(30.0, 0.0), (40.0, 0.4), (42.0, 1.2)]
   (classes, ahead) = split_ahead(bumper_and_window + [(41.5, 6.0)])
   expect classes == [:ground, :obstacle, :obstacle, :overhead]
-  expect ahead == Direction { verdict: :blocked, clear_distance: 30.0, obstacle_distance: 40.0 }
+  expect ahead == blocked(30.0, 40.0)
   expect ahead == split_ahead(bumper_and_window).1
-}
-
-fn clear_for(clear_distance: F32) -> Direction { Direction { verdict: :clear, clear_distance } }
-
-fn blocked(clear_distance: F32, obstacle_distance: F32) -> Direction {
-  Direction { verdict: :blocked, clear_distance, obstacle_distance }
 }
 
 test "a stopped car blocks its direction if one beam hits it and the next passes under it" {
@@ -299,9 +265,7 @@ test "no direction is clear through something that the road was seen under" (see
 
 test "a steep rise from one wedge to the next isn't seen" {
   // These are 20 cm apart, and the second is a meter higher.
-  var points = [above_road(20.0, 0.1, 0.0), above_road(20.0, 0.3, 1.0)]
-  var directions = [Direction {}; 360]
-  expect split(car, Motion {}, edit points, edit directions).ground == 2
+  expect ask([above_road(20.0, 0.1, 0.0), above_road(20.0, 0.3, 1.0)]).counts.ground == 2
 }
 
 test "a car that only one beam hits is ground, if no beam is seen to pass under it" {

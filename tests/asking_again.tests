@@ -1,30 +1,19 @@
 // Asks about a sweep a second time, in the two ways that README.md shows.
 
 import random
-import roadsplit {
-  Counts, Direction, Motion, PathAnswer, Point, Settings, Vector, split_with_paths,
-}
-import ./body { Outcome }
+import roadsplit { Counts, Motion, Point, Vector }
+import ./calls { Outcome, ask }
 import ./fixtures {
   ahead, around, around_zero, at, car, car_with_body, driving_at, path, post, road,
-}
-import ./paths { describe }
-
-fn ask(settings: Settings, motion: Motion, sweep: [Point], wedge_count: Size = 360) -> Outcome {
-  var points = copy sweep, directions = List.filled(wedge_count, Direction {})
-  var answers: List<PathAnswer> = [PathAnswer {}]
-  asked = [path(ahead)]
-  counts = split_with_paths(settings, motion, edit points, edit directions, asked, edit answers)
-  Outcome { counts, points, directions, answers }
 }
 
 // Returns the first call's outcome, which both ways have to give again.
 fn ask_repeatedly(motion: Motion, sweep: [Point], wedge_count: Size = 360) -> Outcome {
-  first = ask(car_with_body, motion, sweep, wedge_count)
-  expect ask(car_with_body, motion, sweep, wedge_count) == first
+  first = ask(sweep, [path(ahead)], car_with_body, motion, wedge_count)
+  expect ask(sweep, [path(ahead)], car_with_body, motion, wedge_count) == first
 
   others = first.points[..sweep.size - first.counts.own]
-  expect ask(car, Motion {}, others, wedge_count)
+  expect ask(others, [path(ahead)], car, Motion {}, wedge_count)
     == Outcome { ..first, counts: Counts { ..first.counts, own: 0 }, points: others }
   first
 }
@@ -33,9 +22,9 @@ test "a post stays in its place, unless the corrected points are passed as if th
   measured = (post(21.5, 0.0) + [at(2.4, 0.0, -0.8)]).map(point => Point { ..point, time: 0.05 })
   first = ask_repeatedly(driving_at(20.0), road() + measured)
   expect first.counts == Counts { ground: 20_520, obstacle: 2, overhead: 0, own: 1 }
-  expect describe(first.answers[0]) == "blocked 19.00, obstacle 19.50"
+  expect first.described()[0] == "blocked 19.00, obstacle 19.50"
 
-  corrected_twice = ask(car_with_body, driving_at(20.0), first.points[..20_522])
+  corrected_twice = ask(first.points[..20_522], [path(ahead)], car_with_body, driving_at(20.0))
   expect corrected_twice.answers[0].obstacle_distance == 20.5
 }
 

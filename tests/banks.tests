@@ -2,9 +2,9 @@
 
 import math { tau }
 import random
-import roadsplit { Counts, Direction, Motion, Path, Point, Settings, split }
+import roadsplit { Counts, Direction, Motion, Point, Settings, split }
+import ./calls { answer_for, ask }
 import ./fixtures { above_road, ahead, car, path, post, road, through }
-import ./paths { ask }
 
 const turn = through([(3.0, 0.0), (45.0, 0.0), (45.0, 20.0)])
 
@@ -14,33 +14,26 @@ fn grid(height_at: fn(F64, F64) -> F64) -> List<Point> {
 
 fn bank(grade: F64) -> List<Point> { grid((_, y) => grade * max(y - 2.0, 0.0)) }
 
-fn answers(sweep: [Point], asked: [Path]) -> List<Text> { ask(sweep, asked).0 }
-
-fn counts_of(sweep: [Point]) -> Counts {
-  var points = copy sweep, directions = [Direction {}; 360]
-  split(car, Motion {}, edit points, edit directions)
-}
-
 test "a path up or down a steep bank is blocked, and one beside it isn't" {
-  expect answers(bank(each(0.3, -0.3)), [path(turn), path(ahead)])
+  expect ask(bank(each(0.3, -0.3)), [path(turn), path(ahead)]).described()
     == ["blocked 46.70, obstacle 46.70", "clear 40.00"]
 }
 
 test "much of that bank is still ground" {
-  expect counts_of(bank(0.3)) == Counts { ground: 13_753, obstacle: 3749, overhead: 3018 }
+  expect ask(bank(0.3)).counts == Counts { ground: 13_753, obstacle: 3749, overhead: 3018 }
 }
 
 test "a path up a gentle bank is clear" {
-  expect answers(bank(0.14), [path(turn)]) == ["clear 62.00"]
+  expect answer_for(bank(0.14), path(turn)) == "clear 62.00"
 }
 
 test "a post before the bank comes first" {
-  expect answers(bank(0.3) + post(30.5, 0.0), [path(turn)]) == ["blocked 27.00, obstacle 27.50"]
+  expect answer_for(bank(0.3) + post(30.5, 0.0), path(turn)) == "blocked 27.00, obstacle 27.50"
 }
 
 test "a path is blocked by ground that leans too far sideways" {
-  expect answers(grid((_, y) => 0.3 * y), [path(ahead)]) == ["blocked 0.88, obstacle 0.88"]
-  expect answers(grid((_, y) => 0.14 * y), [path(ahead)]) == ["clear 40.00"]
+  expect answer_for(grid((_, y) => 0.3 * y), path(ahead)) == "blocked 0.88, obstacle 0.88"
+  expect answer_for(grid((_, y) => 0.14 * y), path(ahead)) == "clear 40.00"
 }
 
 test "two returns that aren't seen are too steep if both are covered, and over the slope limit" {
@@ -51,22 +44,22 @@ test "two returns that aren't seen are too steep if both are covered, and over t
   )
 
   sweep = [above_road(20.0, 0.5, 0.0), above_road(22.0, y, each(height, -height))]
-  expect counts_of(sweep).ground == 2
-  expect answers(sweep, [path(ahead)])[0] == expected
+  expect ask(sweep).counts.ground == 2
+  expect answer_for(sweep, path(ahead)) == expected
 }
 
 test "two returns that are abreast also have to differ by more than a step" {
   (height, expected) = each((0.151, "blocked 0.00, obstacle 17.00"), (0.15, "unknown 0.00"))
   y = each(0.2, -0.2)
   sweep = [above_road(20.0, y, 0.0), above_road(20.0, -y, height)]
-  expect counts_of(sweep).ground == 2
-  expect answers(sweep, [path(ahead, 0.5)])[0] == expected
+  expect ask(sweep).counts.ground == 2
+  expect answer_for(sweep, path(ahead, 0.5)) == expected
 }
 
 // These are exactly 15% apart, but their heights round to 0 and 301 mm.
 test "rounding doesn't make ground that's right at the slope limit too steep" {
   sweep = [above_road(20.0, -1.001, 0.0004), above_road(20.0, 1.001, 0.3007)]
-  expect answers(sweep, [path(ahead, 2.002)]) == ["unknown 0.00"]
+  expect answer_for(sweep, path(ahead, 2.002)) == "unknown 0.00"
 }
 
 // A wedge is taken to be level from side to side, so it makes obstacles of some of a hillside.
@@ -98,6 +91,6 @@ test "ground that's within the slope limit in every direction blocks no path" (s
   })
 
   asked = routes.map(waypoints => path(waypoints, 0.001 + 4.0 * rng.float()))
-  (given, _) = ask(only_ground(sweep, settings), asked, settings: settings)
-  expect given.all(answer => not answer.starts_with("blocked"))
+  seen = ask(only_ground(sweep, settings), asked, settings)
+  expect seen.answers.all(answer => answer.verdict is not :blocked)
 }

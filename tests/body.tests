@@ -1,66 +1,38 @@
 // Splits sweeps in which the scanner sees the car's own body.
 
 import random
-import roadsplit {
-  Body, Counts, Direction, Motion, PathAnswer, Point, Problem, Settings, Vector, split,
-  split_with_paths,
-}
+import roadsplit { Body, Counts, Motion, Path, Point, Settings, Vector }
+import ./calls { ask, blocked, clear_for, expect_refusal, unknown, unknown_path }
 import ./fixtures {
   around, around_zero, at, car, car_with_body, driving_at, numbered, path, post, random_motion,
   road, sedan, through,
 }
-import ./paths { describe, open_direction }
 
 const from_bumper = through([(2.5, 0.0), (42.5, 0.0)])
 const over_hood = through([(0.0, 0.0), (40.0, 0.0)])
+const paths: List<Path> = [path(from_bumper), path(over_hood)]
 const hood: List<Point> = [at(2.0, 0.0, -0.8), at(2.4, 0.0, -0.85)]
 
-pub data Outcome {
-  counts: Counts,
-  points: List<Point>,
-  directions: List<Direction>,
-  answers: List<PathAnswer>,  // For `from_bumper` and `over_hood`.
-}
-
-// Makes both calls, which have to agree.
-pub fn ask(
-  settings: Settings,
-  sweep: [Point],
-  motion: Motion = Motion {},
-  wedge_count: Size = 360,
-) -> Outcome {
-  var points = copy sweep, directions = List.filled(wedge_count, Direction {})
-  var answers = List.filled(2, PathAnswer {})
-  asked = [path(from_bumper), path(over_hood)]
-  counts = split_with_paths(settings, motion, edit points, edit directions, asked, edit answers)
-
-  var plain_points = copy sweep, plain_directions = List.filled(wedge_count, Direction {})
-  expect counts == split(settings, motion, edit plain_points, edit plain_directions)
-  expect points == plain_points and directions == plain_directions
-  Outcome { counts, points, directions, answers }
-}
-
 test "with no body, the hood blocks the way" {
-  seen = ask(car, road() + hood)
+  seen = ask(road() + hood, paths, car)
   expect seen.counts.obstacle == 2 and seen.counts.own == 0
-  expect seen.directions[0] == Direction { verdict: :blocked, obstacle_distance: 2.0 }
-  expect describe(seen.answers[0]) == "unknown 0.00"
+  expect seen.directions[0] == blocked(0.0, 2.0)
+  expect seen.described()[0] == "unknown 0.00"
 }
 
 test "with a body, the hood blocks nothing, even a path that covers it" {
-  seen = ask(car_with_body, road() + hood)
+  seen = ask(road() + hood, paths, car_with_body)
   expect seen.counts == Counts { ground: 20_520, obstacle: 0, overhead: 0, own: 2 }
-  expect seen.directions == [open_direction; 360]
-  expect seen.answers.map(describe) == ["clear 40.00", "clear 40.00"]
+  expect seen.directions == [clear_for(60.0); 360]
+  expect seen.described() == ["clear 40.00", "clear 40.00"]
 }
 
 test "the car's own returns come back last, in their order" {
   sweep = [hood[0], at(9.0, 0.0, 3.0), at(11.0, 0.0, -1.8), hood[1], at(13.0, 0.0, -0.8)]
-  seen = ask(car_with_body, numbered(sweep))
+  seen = ask(numbered(sweep), paths, car_with_body)
   expect seen.points.map(point => point.id) == [2, 4, 1, 0, 3]
   expect seen.counts == Counts { ground: 1, obstacle: 1, overhead: 1, own: 2 }
-  expect seen.directions[0]
-    == Direction { verdict: :blocked, clear_distance: 11.0, obstacle_distance: 13.0 }
+  expect seen.directions[0] == blocked(11.0, 13.0)
 }
 
 const one_own = Counts { ground: 20_520, obstacle: 0, overhead: 0, own: 1 }
@@ -74,73 +46,45 @@ test "a return on a face is the car's own" {
     at(2.0, 0.9, -0.8),
     at(2.0, 0.0, -0.3),
   )
-  expect ask(car_with_body, road() + [added]).counts == one_own
+  expect ask(road() + [added], paths, car_with_body).counts == one_own
 }
 
 test "a return a millimeter outside is an obstacle" {
   added =
     each(at(2.501, 0.0, -1.0), at(-2.201, 0.0, -1.0), at(2.0, 0.901, -0.8), at(2.0, 0.0, -0.299))
-  expect ask(car_with_body, road() + [added]).counts == one_obstacle
+  expect ask(road() + [added], paths, car_with_body).counts == one_obstacle
 }
 
 test "the road under the body is ground" {
-  expect ask(car_with_body, road() + [at(2.0, 0.0, -1.8)]).counts.ground == 20_521
+  expect ask(road() + [at(2.0, 0.0, -1.8)], paths, car_with_body).counts.ground == 20_521
 }
 
 test "the body is from the car's origin, and not from the scanner" {
   off_center = Settings { ..car_with_body, scanner: Vector { x: 1.2, y: 0.5, z: 1.8 } }
-  expect ask(off_center, road() + [at(2.0, -1.3, -0.8)]).counts == one_own
-  expect ask(off_center, road() + [at(2.0, 0.5, -0.8)]).counts == one_obstacle
+  expect ask(road() + [at(2.0, -1.3, -0.8)], paths, off_center).counts == one_own
+  expect ask(road() + [at(2.0, 0.5, -0.8)], paths, off_center).counts == one_obstacle
 }
 
 test "a post still blocks a path, even just off the bumper" {
-  far = ask(car_with_body, road() + hood + post(20.5, 1.0))
-  expect describe(far.answers[0]) == "blocked 17.47, obstacle 18.00"
+  far = ask(road() + hood + post(20.5, 1.0), paths, car_with_body)
+  expect far.described()[0] == "blocked 17.47, obstacle 18.00"
 
-  near = ask(car_with_body, road() + hood + post(2.8, 0.0))
-  expect near.directions[0] == Direction { verdict: :blocked, obstacle_distance: 2.8 }
-  expect describe(near.answers[0]) == "blocked 0.00, obstacle 0.30"
+  near = ask(road() + hood + post(2.8, 0.0), paths, car_with_body)
+  expect near.directions[0] == blocked(0.0, 2.8)
+  expect near.described()[0] == "blocked 0.00, obstacle 0.30"
 }
 
 test "a direction with only the car's own returns is unknown" {
-  seen = ask(car_with_body, hood)
-  expect seen.directions == [Direction {}; 360] and seen.answers == [PathAnswer {}; 2]
+  seen = ask(hood, paths, car_with_body)
+  expect seen.directions == [unknown; 360] and seen.answers == [unknown_path; 2]
 }
 
 test "a return is the car's own by where it was measured, and comes back corrected" {
   // The car has since driven 2 m, which leaves the first behind the body and the second inside it.
   sweep = [at(-2.0, 0.0, -0.8, time: -0.125), at(4.0, 0.0, -0.8, time: -0.125)]
-  seen = ask(car_with_body, sweep, driving_at(16.0))
+  seen = ask(sweep, paths, car_with_body, driving_at(16.0))
   expect seen.counts == Counts { ground: 0, obstacle: 1, overhead: 0, own: 1 }
   expect seen.points == [at(2.0, 0.0, -0.8, time: -0.125), at(-4.0, 0.0, -0.8, time: -0.125)]
-}
-
-fn bits_of(points: [Point]) -> List<[u32; 4]> {
-  points.map(point => [point.x.bits(), point.y.bits(), point.z.bits(), point.time.bits()])
-}
-
-pub fn expect_refusal(
-  problem: Problem,
-  settings: Settings,
-  sweep: [Point],
-  motion: Motion = Motion {},
-) {
-  var points = copy sweep, directions = [open_direction; 360]
-  expect split(settings, motion, edit points, edit directions) fails problem
-  expect bits_of(points) == bits_of(sweep) and directions == [Direction {}; 360]
-
-  directions.fill(open_direction)
-  var answers = [PathAnswer { verdict: :clear, clear_distance: 40.0 }]
-  expect split_with_paths(
-    settings,
-    motion,
-    edit points,
-    edit directions,
-    [path(from_bumper)],
-    edit answers,
-  ) fails problem
-  expect bits_of(points) == bits_of(sweep) and directions == [Direction {}; 360]
-  expect answers == [PathAnswer {}]
 }
 
 fn reaching(x: F64, z: F64 = 1.5) -> Settings {
@@ -150,23 +94,25 @@ fn reaching(x: F64, z: F64 = 1.5) -> Settings {
 test "a bad body is refused after the other settings and the motion, and before the points" {
   bad = reaching(each(F64.nan(), -2.0, -0.9996, 30.001))
   sweep = road() + hood + [at(0.0, 0.0, 0.0)]
-  expect_refusal(:bad_body, bad, road() + hood)
-  expect_refusal(:bad_body, bad, sweep)
-  expect_refusal(:bad_motion, bad, sweep, driving_at(F64.nan()))
-  expect_refusal(:bad_headroom, Settings { ..bad, headroom: 0.0 }, sweep)
+  expect_refusal(:bad_body, road() + hood, paths, bad)
+  expect_refusal(:bad_body, sweep, paths, bad)
+  expect_refusal(:bad_motion, sweep, paths, bad, driving_at(F64.nan()))
+  expect_refusal(:bad_headroom, sweep, paths, Settings { ..bad, headroom: 0.0 })
 }
 
-test "a body can reach 30 m" { expect ask(reaching(30.0), road() + hood).counts.own == 2 }
+test "a body can reach 30 m" {
+  expect ask(road() + hood, paths, reaching(30.0)).counts.own == 2
+}
 
 test "a bad point inside the body is refused, by its index in the whole sweep" {
   bad = each(at(0.0, 0.0, 0.0), at(2.0, 0.0, -0.8, time: F32.nan()), at(2.0, 0.0, -0.8, time: 1e6))
   motion = driving_at(16.0)
-  expect_refusal(:bad_point(2), reaching(3.7, z: 2.0), hood + [bad], motion)
+  expect_refusal(:bad_point(2), hood + [bad], paths, reaching(3.7, z: 2.0), motion)
 }
 
 test "so is one that's too far away once it's corrected" {
-  motion = driving_at(2e6)
-  expect_refusal(:bad_point(2), car_with_body, hood + [at(2.0, 0.0, -0.8, time: 1.0)], motion)
+  sweep = hood + [at(2.0, 0.0, -0.8, time: 1.0)]
+  expect_refusal(:bad_point(2), sweep, paths, car_with_body, driving_at(2e6))
 }
 
 fn in_meters(millimeters: [Int]) -> Vector {
@@ -221,8 +167,8 @@ test "all else is as it would be without the car's own returns, however it moves
   }
 
   wedge_count = 1 + rng.below(4)
-  seen = ask(Settings { ..car_with_body, scanner, body }, sweep, motion, wedge_count)
-  without = ask(Settings { ..car, scanner }, others, motion, wedge_count)
+  seen = ask(sweep, paths, Settings { ..car_with_body, scanner, body }, motion, wedge_count)
+  without = ask(others, paths, Settings { ..car, scanner }, motion, wedge_count)
   expect seen.counts == Counts { ..without.counts, own: own_ids.size }
   expect seen.points[..others.size] == without.points
   expect seen.points[others.size..].map(point => point.id) == own_ids

@@ -3,10 +3,9 @@
 
 import math { tau }
 import random
-import roadsplit {
-  Direction, Motion, Path, PathAnswer, Point, Settings, Waypoint, split_with_paths,
-}
+import roadsplit { Direction, Path, PathAnswer, Point, Settings, Waypoint }
 import vectors { Vec2 }
+import ./calls { Outcome, ask }
 import ./fixtures { above_road, car, post }
 
 type Vec = Vec2<F64>
@@ -190,10 +189,10 @@ fn random_trial(edit rng: random.Rng, settings: Settings = car, has_bank: Bool =
   waypoints = places.map(place => Waypoint { x: place.x, y: place.y })
   width = max(0.001, (6.0 * rng.float()).round_to(decimals))
   path = Path { waypoints, width, longest_gap: F64(2 + rng.below(3)) }
-  var points = random_sweep(edit rng, wedge_count, decimals)
-  if has_bank { add_bank(edit points, edit rng) }
-  var directions = List.filled(wedge_count, Direction {}), answers = [PathAnswer {}]
-  counts = split_with_paths(settings, Motion {}, edit points, edit directions, [path], edit answers)
+  var sweep = random_sweep(edit rng, wedge_count, decimals)
+  if has_bank { add_bank(edit sweep, edit rng) }
+  Outcome { counts, points, directions, answers } =
+    ask(sweep, [path], settings, wedge_count: wedge_count)
   scene = Scene {
     ground: points[..counts.ground],
     obstacles: points[counts.ground..counts.ground + counts.obstacle].map(position),

@@ -1,48 +1,22 @@
 // Asks about paths on a level road, with a few things on it or missing from it.
 
-import roadsplit {
-  Direction, Motion, Path, PathAnswer, Point, Problem, Settings, Waypoint, split, split_with_paths,
-}
+import roadsplit { Direction, Motion, Point, Settings, Waypoint, split_with_paths }
+import ./calls { answer_for, ask, clear_for, clear_path, expect_refusal, unknown_path }
 import ./fixtures {
   above_road, ahead, bend, car, driving_at, path, post, road, road_without, through,
 }
-
-// Returns the answers and the first direction. All but the answers has to be as `split` leaves it.
-pub fn ask(
-  sweep: [Point],
-  paths: [Path],
-  motion: Motion = Motion {},
-  settings: Settings = car,
-) -> (List<Text>, Direction) {
-  var points = copy sweep, directions = [Direction {}; 360]
-  var answers = List.filled(paths.size, PathAnswer {})
-  counts = split_with_paths(settings, motion, edit points, edit directions, paths, edit answers)
-
-  var plain_points = copy sweep, plain_directions = [Direction {}; 360]
-  expect counts == split(settings, motion, edit plain_points, edit plain_directions)
-  expect points == plain_points and directions == plain_directions
-  (answers.map(describe), directions[0])
-}
-
-fn answer(sweep: [Point], waypoints: [Waypoint]) -> Text { ask(sweep, [path(waypoints)]).0[0] }
-
-pub fn describe(given: PathAnswer) -> Text {
-  obstacle = given.obstacle_distance.map(meters => ", obstacle {F64(meters).to_fixed(2)}") else ""
-  "{given.verdict.name} {F64(given.clear_distance).to_fixed(2)}{obstacle}"
-}
-
-pub const open_direction = Direction { verdict: :clear, clear_distance: 60.0 }
 
 test "a path on open road is clear to its end, or as far as the road is seen" {
   repeating = through([(3.0, 0.0), (13.0, 0.0), (13.0, 0.0), (43.0, 0.0)])
   reversing = through([(-3.0, 0.0), (-13.0, 0.0)])
   too_far = through([(3.0, 0.0), (80.0, 0.0)])
-  expect ask(road(), [path(ahead), path(repeating), path(bend), path(reversing), path(too_far)]).0
+  paths = [path(ahead), path(repeating), path(bend), path(reversing), path(too_far)]
+  expect ask(road(), paths).described()
     == ["clear 40.00", "clear 40.00", "clear 37.00", "clear 10.00", "unknown 56.99"]
 }
 
 test "a sign over a path leaves it clear" {
-  expect answer(road() + [above_road(20.5, 0.0, 3.0)], ahead) == "clear 40.00"
+  expect answer_for(road() + [above_road(20.5, 0.0, 3.0)], path(ahead)) == "clear 40.00"
 }
 
 test "a low lintel whose edge no beam hits is overhead, until the headroom has the beams' spacing" {
@@ -50,88 +24,66 @@ test "a low lintel whose edge no beam hits is overhead, until the headroom has t
   (headroom, obstacles, expected) =
     each((2.5, 0, "clear 40.00"), (2.77, 1, "blocked 21.00, obstacle 21.20"))
   settings = Settings { ..car, headroom }
-  expect ask(sweep, [path(ahead)], settings: settings).0[0] == expected
-
-  var points = sweep, directions = [Direction {}; 360]
-  counts = split(settings, Motion {}, edit points, edit directions)
-  expect counts.obstacle == obstacles and counts.overhead == 2 - obstacles
+  seen = ask(sweep, [path(ahead)], settings)
+  expect seen.described() == [expected]
+  expect seen.counts.obstacle == obstacles and seen.counts.overhead == 2 - obstacles
 }
 
-test "with no returns, a path is unknown" { expect answer([], ahead) == "unknown 0.00" }
+test "with no returns, a path is unknown" { expect answer_for([], path(ahead)) == "unknown 0.00" }
 
 test "a post on a path's edge blocks it, though straight ahead is clear" {
-  (answers, first) = ask(road() + post(20.5, 1.0), [path(ahead)])
-  expect answers == ["blocked 16.97, obstacle 17.50"]
-  expect first == open_direction
+  seen = ask(road() + post(20.5, 1.0), [path(ahead)])
+  expect seen.described() == ["blocked 16.97, obstacle 17.50"]
+  expect seen.directions[0] == clear_for(60.0)
 }
 
 test "a post close beside a path makes it unknown" {
-  expect answer(road() + post(20.5, 1.1), ahead) == "unknown 16.97"
-  expect answer(road() + post(20.5, 1.5), ahead) == "clear 40.00"
+  expect answer_for(road() + post(20.5, 1.1), path(ahead)) == "unknown 16.97"
+  expect answer_for(road() + post(20.5, 1.5), path(ahead)) == "clear 40.00"
 }
 
 test "a post beyond a bend blocks only the path that goes straight on" {
-  expect ask(road() + post(30.5, 0.0), [path(bend), path(ahead)]).0
+  expect ask(road() + post(30.5, 0.0), [path(bend), path(ahead)]).described()
     == ["clear 37.00", "blocked 27.00, obstacle 27.50"]
 }
 
 test "a bend's outside corner is round" {
-  expect answer(road() + post(20.6, -0.6), bend) == "blocked 16.98, obstacle 17.00"
-  expect answer(road() + post(20.8, -0.8), bend) == "unknown 16.98"
+  expect answer_for(road() + post(20.6, -0.6), path(bend)) == "blocked 16.98, obstacle 17.00"
+  expect answer_for(road() + post(20.8, -0.8), path(bend)) == "unknown 16.98"
 }
 
 test "where both legs cover a post, the first counts" {
-  expect answer(road() + post(19.5, 0.7), bend) == "blocked 15.98, obstacle 16.50"
+  expect answer_for(road() + post(19.5, 0.7), path(bend)) == "blocked 15.98, obstacle 16.50"
 }
 
 test "a path isn't clear across a direction with no returns, but can be blocked beyond it" {
   sweep = road_without((degrees, _) => degrees == 30)
-  expect ask(sweep, [path(ahead), path(bend)]).0 == ["clear 40.00", "unknown 27.75"]
-  expect answer(sweep + post(20.0, 19.0), bend) == "blocked 27.75, obstacle 36.00"
+  expect ask(sweep, [path(ahead), path(bend)]).described() == ["clear 40.00", "unknown 27.75"]
+  expect answer_for(sweep + post(20.0, 19.0), path(bend)) == "blocked 27.75, obstacle 36.00"
 }
 
 test "each path trusts only its own longest gap" {
   paths = [5.0, 4.999, 3.999].map(longest_gap => path(ahead, longest_gap: longest_gap))
-  (answers, first) = ask(road_without((_, meters) => 21 <= meters <= 24), paths)
-  expect answers == ["clear 40.00", "unknown 16.97", "unknown 0.00"]
-  expect first == open_direction
+  seen = ask(road_without((_, meters) => 21 <= meters <= 24), paths)
+  expect seen.described() == ["clear 40.00", "unknown 16.97", "unknown 0.00"]
+  expect seen.directions[0] == clear_for(60.0)
 }
 
 test "a hole in one wheel's way blocks a path" {
   sweep = road_without((degrees, meters) => degrees == 2 and 21 <= meters <= 22)
-  expect answer(sweep + [above_road(22.5, 0.8, -0.5)], ahead) == "blocked 16.98, obstacle 19.50"
+  expect answer_for(sweep + [above_road(22.5, 0.8, -0.5)], path(ahead))
+    == "blocked 16.98, obstacle 19.50"
 }
 
 test "a path goes by the corrected points" {
   measured = post(22.5, 1.0).map(point => Point { ..point, time: -0.125 })
-  expect ask(road() + measured, [path(ahead)], driving_at(16.0)).0
+  expect ask(road() + measured, [path(ahead)], motion: driving_at(16.0)).described()
     == ["blocked 16.97, obstacle 17.50"]
 }
 
 test "there needn't be any paths" {
-  (answers, first) = ask(road() + post(20.5, 1.0), [])
-  expect answers.is_empty() and first == open_direction
-}
-
-// The directions and the answers are reused from a call in which they were all clear.
-fn expect_refusal(problem: Problem, sweep: [Point], paths: [Path], answer_count: Size = 2) {
-  var points = road(), directions = [Direction {}; 360]
-  var answers = List.filled(answer_count, PathAnswer {})
-  good = answers.map(_ => path(ahead))
-  _ = split_with_paths(car, Motion {}, edit points, edit directions, good, edit answers)
-  expect answers.all(each => each.verdict is :clear)
-
-  points = copy sweep
-  expect split_with_paths(
-    car,
-    Motion {},
-    edit points,
-    edit directions,
-    paths,
-    edit answers,
-  ) fails problem
-  expect points == sweep and directions == [Direction {}; 360]
-  expect answers.all(each => describe(each) == "unknown 0.00")
+  seen = ask(road() + post(20.5, 1.0), [])
+  expect seen.answers.is_empty() and seen.directions[0] == clear_for(60.0)
 }
 
 test "the first bad path refuses the sweep, unless that has a problem of its own" {
@@ -151,7 +103,7 @@ test "the first bad path refuses the sweep, unless that has a problem of its own
 }
 
 test "there has to be one answer for each path" {
-  expect_refusal(:wrong_answer_count, post(20.5, 1.0) + road(), [path(ahead)], each(0, 2))
+  expect_refusal(:wrong_answer_count, post(20.5, 1.0) + road(), answer_count: each(0, 2))
 }
 
 test "with no returns, no path is clear, however large or small" (
@@ -163,7 +115,7 @@ test "with no returns, no path is clear, however large or small" (
   waypoints = corners.map(((x, y)) => Waypoint { x: unit * F64(x), y: unit * F64(y) })
   paths = [path(waypoints, unit * F64(width))]
   var points = List<Point>(), directions = List.filled(Int(wedge_count) + 1, Direction {})
-  var answers = [PathAnswer { verdict: :clear, clear_distance: 9.0 }]
+  var answers = [clear_path]
   _ = split_with_paths(
     car,
     Motion {},
@@ -175,5 +127,5 @@ test "with no returns, no path is clear, however large or small" (
     expect problem == :bad_path(0)
   }
 
-  expect answers == [PathAnswer {}]
+  expect answers == [unknown_path]
 }
