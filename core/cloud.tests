@@ -1,12 +1,8 @@
 import random
-import ./route { Path, Route, Waypoint, lay_out }
+import ./fixtures { random_in_square, route_of, straight_corners }
+import ./route { Route }
 
 fn point_at(x: F64, y: F64) -> Point { Point { x: F32(x), y: F32(y), z: -1.0, time: 0.0, id: 0 } }
-
-fn route_of(corners: [(F64, F64)], width: F64) -> Route {
-  waypoints = corners.map(((x, y)) => Waypoint { x, y })
-  lay_out(Path { waypoints, width, longest_gap: 5.0 }) else panic("the path is valid")
-}
 
 fn first_of(points: [Point], route: Route) -> Along? {
   Cloud.new(points, 1.8, route.bounds()).first_on(route.pieces)
@@ -14,8 +10,8 @@ fn first_of(points: [Point], route: Route) -> Along? {
 
 test "the first obstacle that's covered is found" {
   points = [point_at(5.0, 1.1), point_at(8.0, 0.0), point_at(7.0, 0.0), point_at(9e5, 0.0)]
-  expect first_of(points, route_of([(3.0, 0.0), (43.0, 0.0)], 2.0)) == some(40_000)
-  expect first_of(points, route_of([(3.0, 0.0), (6.5, 0.0)], 2.0)) is none
+  expect first_of(points, route_of(straight_corners)) == some(40_000)
+  expect first_of(points, route_of([(3.0, 0.0), (6.5, 0.0)])) is none
 }
 
 test "an obstacle is found as far out as a path can reach" {
@@ -27,10 +23,11 @@ test "the search finds what trying every obstacle on every piece does" (seed: u6
   var rng = random.new(seed)
   size = F64(1 + rng.below(100))
   points = List.filled_by(rng.below(3 * district_size), _ => {
-    point_at(size * (rng.float() - 0.5), size * (rng.float() - 0.5))
+    (x, y) = random_in_square(size, edit rng)
+    point_at(x, y)
   })
 
-  corners = List.filled_by(4, _ => (size * (rng.float() - 0.5), size * (rng.float() - 0.5)))
+  corners = List.filled_by(4, _ => random_in_square(size, edit rng))
   route = route_of(corners, 0.001 + size * rng.float().powi(12))
   (pieces, obstacles) = (route.pieces, Cloud.new(points, 1.8, route.bounds()))
   places = points.filter_map(place_of)

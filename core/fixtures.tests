@@ -1,7 +1,8 @@
-// Limits and profiles that the tests of several modules use.
+// Limits, profiles and routes that the tests of several modules use.
 
 import random
 import ./profile { Limits, Sample }
+import ./route { Path, Route, Waypoint, lay_out }
 
 pub const road_limits = Limits { slope: 150_000, step: 150, headroom: 2500, scanner_height: 1800 }
 
@@ -50,4 +51,21 @@ pub fn small_profile(edit rng: random.Rng) -> List<Sample> {
   }
 
   samples.sorted_by(sample => (sample.range, sample.height))
+}
+
+// Lays out a path through some corners, in meters. Returns none if it's a bad one.
+pub fn try_route(corners: [(F64, F64)], width: F64 = 2.0, longest_gap: F64 = 5.0) -> Route? {
+  waypoints = corners.map(((x, y)) => Waypoint { x, y })
+  lay_out(Path { waypoints, width, longest_gap })
+}
+
+pub fn route_of(corners: [(F64, F64)], width: F64 = 2.0) -> Route {
+  try_route(corners, width) else panic("the path is valid")
+}
+
+pub const straight_corners: List<(F64, F64)> = [(3.0, 0.0), (43.0, 0.0)]
+
+// A place in a square of this size, with the scanner at its center.
+pub fn random_in_square(size: F64, edit rng: random.Rng) -> (F64, F64) {
+  (size * (rng.float() - 0.5), size * (rng.float() - 0.5))
 }

@@ -1,12 +1,10 @@
-import ./route { Path, Waypoint, lay_out }
+import ./fixtures { route_of, straight_corners }
 
 // Each wedge is seen for its own number of meters. Returns millimeters along a path that's 2 m
 // wide.
 fn first_unseen(reaches: [Int], corners: [(F64, F64)]) -> Int? {
-  waypoints = corners.map(((x, y)) => Waypoint { x, y })
-  laid = lay_out(Path { waypoints, width: 2.0, longest_gap: 5.0 }) else panic("the path is valid")
   view = View.new(reaches.map(meters => Sight.new([], [], 1000 * meters)))
-  view.first_unseen(laid).map(ticks => (ticks + 5) / 10)
+  view.first_unseen(route_of(corners)).map(ticks => (ticks + 5) / 10)
 }
 
 // One of many wedges has a shorter reach than the rest.
@@ -16,7 +14,7 @@ fn one_short(wedge_count: Size, short: Size, reach: Int) -> List<Int> {
 
 test "the sides of a path go out of sight before its middle" {
   reaches = List.filled(each(1, 2, 3, 4, 360), 10)
-  expect first_unseen(reaches, [(3.0, 0.0), (43.0, 0.0)]) == some(6950)
+  expect first_unseen(reaches, straight_corners) == some(6950)
   expect first_unseen(reaches, [(0.0, 3.0), (0.0, -43.0)]) == some(12_950)
   expect first_unseen(reaches, [(3.0, 0.0), (-9.949, 0.0)]) is none
 }
@@ -37,7 +35,7 @@ test "two wedges meet abreast of the scanner" {
 }
 
 test "a sliver is found, however thin" {
-  expect first_unseen(one_short(100_000, 7, 20), [(3.0, 0.0), (43.0, 0.0)]) == some(17_000)
+  expect first_unseen(one_short(100_000, 7, 20), straight_corners) == some(17_000)
   expect first_unseen(one_short(100_000, 50_000, 0), [(-5.0, 3.0), (-5.0, -3.0)]) == some(3000)
 }
 
