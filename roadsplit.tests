@@ -1,6 +1,8 @@
 import random
 import ./tests/calls { Outcome, ask, blocked, clear_for, expect_refusal, unknown }
-import ./tests/fixtures { above_road, car, driving_at, numbered }
+import ./tests/fixtures { above_road, at, car, driving_at, numbered }
+
+fn with_scanner_at(height: F64) -> Settings { Settings { ..car, scanner: Vector { z: height } } }
 
 // A road ahead with a box on it, a road to the left, and only a sign behind.
 fn street() -> List<Point> {
@@ -33,7 +35,7 @@ test "an empty sweep leaves nothing clear" {
 
 test "bad settings are refused" {
   bad = each(-0.1, F64.nan(), F64.infinity())
-  expect_refusal(:bad_scanner, street(), settings: Settings { ..car, scanner: Vector { z: bad } })
+  expect_refusal(:bad_scanner, street(), settings: with_scanner_at(bad))
   expect_refusal(:bad_slope_limit, street(), settings: Settings { ..car, slope_limit: bad })
   expect_refusal(:bad_step_allowance, street(), settings: Settings { ..car, step_allowance: bad })
   expect_refusal(:bad_headroom, street(), settings: Settings { ..car, headroom: bad })
@@ -59,6 +61,13 @@ test "settings are accepted up to their limits, and no further" {
   }
 }
 
+test "a slope limit or a step allowance that rounds to 0 is 0" {
+  (slope_limit, step_allowance) = each((-0.0000001, -0.0001), (0.0, 0.0))
+  settings = Settings { ..car, slope_limit, step_allowance }
+  expect split_ahead([(10.0, 0.0), (20.0, 0.0), (30.0, 0.001)], settings)
+    == ([:ground, :ground, :obstacle], blocked(20.0, 30.0))
+}
+
 test "a scanner that's on the road, or nowhere, is refused" {
   scanner = each(Vector {}, Vector { x: F64.nan(), z: 2.0 }, Vector { y: F64.infinity(), z: 2.0 })
   expect_refusal(:bad_scanner, street(), settings: Settings { ..car, scanner })
@@ -66,10 +75,10 @@ test "a scanner that's on the road, or nowhere, is refused" {
 
 test "a scanner can be up to 1,000 km above the road, and no higher" {
   (accepted, refused) = each((0.0001, 1.001e6), (1e6, 1e6 + 0.001))
-  expect split_ahead([(10.0, 0.0)], accepted) == ([:ground], clear_for(10.0))
+  expect split_ahead([(10.0, 0.0)], with_scanner_at(accepted)) == ([:ground], clear_for(10.0))
 
-  sweep = points_ahead([(10.0, 0.0)], refused)
-  expect_refusal(:bad_scanner, sweep, settings: Settings { ..car, scanner: Vector { z: refused } })
+  sweep = points_ahead([(10.0, 0.0)], with_scanner_at(refused))
+  expect_refusal(:bad_scanner, sweep, settings: with_scanner_at(refused))
 }
 
 test "bad motion is refused" {
@@ -113,22 +122,19 @@ test "no numbers at all make it panic or lose a point" (motion: Motion, sweep: L
 
 // Splits returns that are straight ahead of a parked car, each given as a distance and a height
 // above the road. Returns their classes, in the order given, and what's said of that direction.
-fn split_ahead(returns: [(F64, F64)], scanner_height: F64 = 1.8) -> (List<Class>, Direction) {
-  split_points(points_ahead(returns, scanner_height), scanner_height, Motion {})
+fn split_ahead(returns: [(F64, F64)], settings: Settings = car) -> (List<Class>, Direction) {
+  split_points(points_ahead(returns, settings), settings)
 }
 
-fn points_ahead(returns: [(F64, F64)], scanner_height: F64) -> List<Point> {
-  var points = List<Point>()
-  for id, (distance, height) in returns {
-    z = F32(height - scanner_height)
-    points.push(Point { x: F32(distance), y: 0.0, z, time: 0.0, id: u32(id) })
-  }
-
-  points
+fn points_ahead(returns: [(F64, F64)], settings: Settings = car) -> List<Point> {
+  numbered(returns.map(((range, height)) => at(F32(range), 0.0, F32(height - settings.scanner.z))))
 }
 
-fn split_points(sweep: [Point], scanner_height: F64, motion: Motion) -> (List<Class>, Direction) {
-  settings = Settings { ..car, scanner: Vector { z: scanner_height } }
+fn split_points(
+  sweep: [Point],
+  settings: Settings = car,
+  motion: Motion = Motion {},
+) -> (List<Class>, Direction) {
   Outcome { counts, points, directions, .. } = ask(sweep, [], settings, motion)
   var classes = List.filled(points.size, Class.obstacle)
   for point in points.first_items(counts.ground) { classes[point.id] = :ground }
@@ -211,18 +217,18 @@ test "a stopped car blocks its direction if one beam hits it and the next passes
 
 test "a beam has to pass more than a step below, from wherever the scanner is" {
   (scanner, at_step, past_step) = each((1.8, 0.45, 0.451), (3.0, 0.65, 0.651))
-  expect split_ahead([(40.0, 0.0), (50.0, at_step), (60.0, 0.0)], scanner)
+  expect split_ahead([(40.0, 0.0), (50.0, at_step), (60.0, 0.0)], with_scanner_at(scanner))
     == ([:ground, :ground, :ground], clear_for(60.0))
-  expect split_ahead([(40.0, 0.0), (50.0, past_step), (60.0, 0.0)], scanner)
+  expect split_ahead([(40.0, 0.0), (50.0, past_step), (60.0, 0.0)], with_scanner_at(scanner))
     == ([:ground, :obstacle, :ground], blocked(40.0, 50.0))
 }
 
 test "a beam goes from the scanner at time 0 to the corrected return" {
   (height, class, ahead) =
     each((0.45, Class.ground, clear_for(60.0)), (0.451, Class.obstacle, blocked(40.0, 50.0)))
-  measured = points_ahead([(42.0, 0.0), (52.0, height), (62.0, 0.0)], 1.8)
+  measured = points_ahead([(42.0, 0.0), (52.0, height), (62.0, 0.0)])
   sweep = measured.map(point => Point { ..point, time: -0.125 })
-  expect split_points(sweep, 1.8, driving_at(16.0)) == ([:ground, class, :ground], ahead)
+  expect split_points(sweep, car, driving_at(16.0)) == ([:ground, class, :ground], ahead)
 }
 
 test "a bridge after a crest isn't ground if the road is seen under it" {
@@ -240,9 +246,9 @@ test "a reflection from under a puddle leaves the level road before it as ground
 }
 
 test "a beam in the next wedge doesn't pass under a car" {
-  var sweep = points_ahead([(47.0, 0.0), (60.0, 0.85), (67.0, 0.0)], 1.8)
+  var sweep = points_ahead([(47.0, 0.0), (60.0, 0.85), (67.0, 0.0)])
   sweep[2].y = 1.2
-  expect split_points(sweep, 1.8, Motion {}) == ([:ground, :ground, :ground], clear_for(60.0))
+  expect split_points(sweep) == ([:ground, :ground, :ground], clear_for(60.0))
 }
 
 test "no direction is clear through something that the road was seen under" (seed: u64) {
@@ -256,7 +262,7 @@ test "no direction is clear through something that the road was seen under" (see
   var returns: List<(F64, F64)> = [(distance, height), (distance * scanner / (scanner - gap), 0.0)]
   for _ in 0..rng.below(4) { returns.push((1.0 + 2.0 * distance * rng.float(), 0.0)) }
 
-  (classes, ahead) = split_ahead(returns, scanner)
+  (classes, ahead) = split_ahead(returns, with_scanner_at(scanner))
   expect classes[0] == :obstacle and classes[1..].all(class => class == :ground)
   expect ahead.obstacle_distance == F32(distance) and ahead.clear_distance <= F32(distance)
 }
@@ -288,4 +294,18 @@ test "noise in the range of a face can decide whether what's before it is ground
   (top_range, clear) = each((45.99, F32(36.0)), (46.01, F32(46.0)))
   (_, ahead) = split_ahead([(36.0, 0.0), (43.0, 0.65), (46.0, 1.05), (top_range, 1.6)])
   expect ahead.verdict == :blocked and ahead.clear_distance == clear
+}
+
+test "a sheer drop is ground if its edge's shadow makes it gentle between returns" {
+  expect split_ahead([(8.0, 0.0), (9.5, 0.0), (13.0, -0.5)])
+    == ([:ground, :ground, :ground], clear_for(13.0))
+  expect split_ahead([(8.0, 0.0), (9.5, 0.0), (12.8, -0.5)])
+    == ([:ground, :ground, :obstacle], blocked(9.5, 12.8))
+}
+
+test "a far wall leaves its direction clear if its beams are more than the headroom apart" {
+  expect split_ahead([(50.0, 0.0), (112.0, 0.5), (112.0, 3.001)])
+    == ([:ground, :ground, :overhead], clear_for(112.0))
+  expect split_ahead([(50.0, 0.0), (112.0, 0.5), (112.0, 3.0)])
+    == ([:ground, :obstacle, :overhead], blocked(50.0, 112.0))
 }

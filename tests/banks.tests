@@ -2,9 +2,9 @@
 
 import math { tau }
 import random
-import roadsplit { Counts, Direction, Motion, Point, Settings, split }
+import roadsplit { Counts, Direction, Motion, Point, Settings, Vector, split }
 import ./calls { answer_for, ask }
-import ./fixtures { above_road, ahead, car, path, post, road, through }
+import ./fixtures { above_road, ahead, at, bend, car, driving_at, path, post, road, through }
 
 const turn = through([(3.0, 0.0), (45.0, 0.0), (45.0, 20.0)])
 
@@ -54,6 +54,35 @@ test "two returns that are abreast also have to differ by more than a step" {
   sweep = [above_road(20.0, y, 0.0), above_road(20.0, -y, height)]
   expect ask(sweep).counts.ground == 2
   expect answer_for(sweep, path(ahead, 0.5)) == expected
+}
+
+test "two returns are compared once they're corrected" {
+  (time, expected) = each((F32(-0.05), "blocked 0.00, obstacle 19.00"), (F32(-0.1), "unknown 0.00"))
+  sweep = [above_road(21.0, 0.5, 0.0, time), above_road(23.0, -0.5, 0.61, -0.05)]
+  seen = ask(sweep, [path(ahead)], motion: driving_at(20.0))
+  expect seen.counts.ground == 2 and seen.described() == [expected]
+}
+
+test "each path compares two returns by its own width, and in its own order" {
+  sweep = [above_road(20.0, 0.5, 0.0), above_road(22.0, -0.5, 0.61)]
+  back = ahead.reversed()
+  seen = ask(sweep, [path(ahead), path(ahead, 2.2), path(back)])
+  expect seen.counts.ground == 2
+  expect seen.described()
+    == ["blocked 0.00, obstacle 19.00", "unknown 0.00", "blocked 0.00, obstacle 23.00"]
+}
+
+test "two returns in the outside of a bend are abreast" {
+  (height, expected) = each((0.31, "blocked 0.00, obstacle 17.00"), (0.29, "unknown 0.00"))
+  seen = ask([above_road(20.5, -0.2, 0.0), above_road(20.2, -0.7, height)], [path(bend)])
+  expect seen.counts.ground == 2 and seen.described() == [expected]
+}
+
+// These round to 0 and 151 mm. With the scanner's height rounded first, the second would be 150.
+test "a return's height is rounded once, after the scanner's is added" {
+  settings = Settings { ..car, scanner: Vector { z: 1.8004 } }
+  seen = ask([at(20.0, 0.2, -1.8), at(20.0, -0.2, -1.6497)], [path(ahead, 0.5)], settings)
+  expect seen.counts.ground == 2 and seen.described() == ["blocked 0.00, obstacle 17.00"]
 }
 
 // These are exactly 15% apart, but their heights round to 0 and 301 mm.
