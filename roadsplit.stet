@@ -6,17 +6,21 @@ pub module
 // A panic would abort the C++ program, so each index and sum has to be proved.
 must only panic explicitly
 
-import ./core/body as bodies { Hull, to_hull }
+import ./core/body as bodies { Hull }
 import ./core/clearance { Clearance }
 import ./core/grouping { is_regrouping, regroup }
 import ./core/motion as motions
 import ./core/paths as answering { Scene, answer_all, stops_at_obstacles, stops_at_steep_ground }
 import ./core/point as laser
-import ./core/profile { Class, Limits, max_slope, slope_scale }
+import ./core/problem as problems
+import ./core/profile { Class, Limits }
 import ./core/route { Route, lay_out }
-import ./core/units { is_in_meters, is_nearest_millimeter, to_length, to_meters }
-import ./core/wedges { Spot, Survey, is_within, keeps_rules, lists_wedges, locate, survey }
+import ./core/settings as car { are_valid, are_valid_once_rounded, check_body, hull_of, to_limits }
+import ./core/units { is_in_meters, to_meters }
+import ./core/wedges { Spot, Survey, is_within, keeps_rules, locate, survey }
 
+pub type Settings = car.Settings
+pub type Problem = problems.Problem
 pub type Point = laser.Point
 pub type Vector = motions.Vector
 pub type Motion = motions.Motion
@@ -27,22 +31,6 @@ pub type Waypoint = route.Waypoint
 pub type Path = route.Path
 pub type PathAnswer = answering.PathAnswer
 
-// What the car is like. Lengths are in meters.
-pub data Settings {
-  // Where the scanner is, from the car's origin. That's on the road, so z is the scanner's height.
-  scanner: Vector,
-  // The steepest ground, as rise over run: 0.15 is 15%.
-  slope_limit: F64,
-  // The tallest sudden rise that's still ground. It has to cover the scanner's noise too.
-  step_allowance: F64,
-  // The room that the car needs above the ground. Only what's higher can be overhead. The beams can
-  // miss a bridge's lowest part, so add the beams' spacing at the range that matters. For 64 beams
-  // over 40 degrees, that's 27 cm at 24 m.
-  headroom: F64,
-  // The car's own body, if the scanner can see it. With none, no return is the car's own.
-  body: Body? = none,
-}
-
 // What was seen in one wedge. Distances are horizontal, in meters from the scanner.
 pub data Direction {
   verdict: Verdict = :unknown,
@@ -51,32 +39,6 @@ pub data Direction {
   // The distance to the nearest obstacle, if the direction is blocked.
   obstacle_distance: F32? = none,
 }
-
-pub type Problem =
-  // There has to be at least one direction.
-  | no_directions
-  // The scanner's position has to be finite, and above the road by at most 1,000 km.
-  | bad_scanner
-  // The slope limit has to be from 0 to 1,000.
-  | bad_slope_limit
-  // The step allowance has to be from 0 to 1,000 km.
-  | bad_step_allowance
-  // The headroom has to be more than the step allowance, and at most 1,000 km.
-  | bad_headroom
-  // The motion has to be finite.
-  | bad_motion
-  // The index of the first point that isn't finite, is at (0, 0, 0), has a time more than 1 s from
-  // 0, or is over 1,000 km away once it's corrected.
-  | bad_point(Size)
-  // There has to be one answer for each path.
-  | wrong_answer_count
-  // The index of the first bad path. Its numbers have to be finite. Once they're rounded, it needs
-  // two waypoints, and a width and a gap above 0. Those two, its length and each waypoint's
-  // distance from the scanner have to be at most 1 km.
-  | bad_path(Size)
-  // The body's numbers have to be finite. Once they're rounded, each has to be within 30 m of 0,
-  // and each lowest below its highest. This is checked after the motion, and before the points.
-  | bad_body
 
 // Corrects `points` to time 0, and regroups them in place: ground, obstacles, overhead and then the
 // car's own, each in its original order. Returns the size of each group. Time 0 has to be within
@@ -113,7 +75,7 @@ export fn split(
         and every index, spot in spots {
           locate(others[index], settings.scanner.z, directions.size) == some(spot)
         }
-        and keeps_rules(found, spots, settings.limits())
+        and keeps_rules(found, spots, to_limits(settings))
         and is_regrouping(points, result, others, found.classes, own)
         and found.clearances.size == directions.size
         and every wedge, direction in directions { shows(direction, found.clearances[wedge]) }
@@ -152,7 +114,7 @@ export fn split(
     directions.size > 0 and are_valid_once_rounded(settings, motion)
   }
 
-  claim if succeeds { settings.limits().step < settings.limits().headroom }
+  claim if succeeds { to_limits(settings).step < to_limits(settings).headroom }
 
   // **It never hangs.**
   claim terminates
@@ -160,7 +122,7 @@ export fn split(
   // This comes first, so that a caller who misses a failure can't read the last sweep's distances.
   directions.fill(Direction {})
 
-  (sweep, found) = examine(settings, motion, points, directions.size)
+  Findings { sweep, found, .. } = examine(settings, motion, points, directions.size)
   report_all(found.clearances, edit directions)
   regroup(sweep.others, found.classes, sweep.own, edit points)
 }
@@ -203,7 +165,7 @@ export fn split_with_paths(
       ground: points[..result.ground],
       obstacles: points[result.ground..result.ground + result.obstacle],
       scanner_height: settings.scanner.z,
-      limits: settings.limits(),
+      limits: to_limits(settings),
     }
 
     every at, answer in answers {
@@ -230,10 +192,9 @@ export fn split_with_paths(
   directions.fill(Direction {})
   answers.fill(PathAnswer {})
 
-  (sweep, found) = examine(settings, motion, points, directions.size)
+  Findings { sweep, found, limits } = examine(settings, motion, points, directions.size)
   if answers.size != paths.size { fail :wrong_answer_count }
   routes = lay_out_all(paths)
-  limits = settings.limits()
 
   report_all(found.clearances, edit directions)
   counts = regroup(sweep.others, found.classes, sweep.own, edit points)
@@ -251,27 +212,32 @@ export fn split_with_paths(
 // A sweep's corrected points, with the car's own set aside, and a spot for each of the others.
 data Sweep { own: List<Point>, others: List<Point>, spots: List<Spot> }
 
-// Checks and corrects a sweep, and surveys the points that aren't the car's own.
-fn examine(
-  settings: Settings,
-  motion: Motion,
-  points: [Point],
-  wedge_count: Size,
-) -> (Sweep, Survey) fails Problem {
-  if wedge_count == 0 { fail :no_directions }
-  if not settings.scanner.is_finite() or settings.scanner.z <= 0.0 { fail :bad_scanner }
-  limits = settings.limits()
-  if not motion.is_finite() { fail :bad_motion }
-  if settings.body is not none and settings.hull() is none { fail :bad_body }
+// A sweep, the survey of its points that aren't the car's own, and the limits that it went by.
+data Findings { sweep: Sweep, found: Survey, limits: Limits }
 
-  sweep = correct_and_divide(points, settings, motion, wedge_count)
+// Checks and corrects a sweep, and surveys the points that aren't the car's own. Callers can see
+// the order of the checks, since a refusal names the first problem.
+fn examine(settings: Settings, motion: Motion, points: [Point], wedge_count: Size) -> Findings
+    fails Problem {
+  if wedge_count == 0 { fail :no_directions }
+  limits = to_limits(settings)
+  if not motion.is_finite() { fail :bad_motion }
+  hull = check_body(settings)
+
+  sweep = correct_and_divide(points, settings, hull, motion, wedge_count)
   found = survey(sweep.spots, wedge_count, limits)
-  (sweep, found)
+  Findings { sweep, found, limits }
 }
 
-fn correct_and_divide(raw: [Point], settings: Settings, motion: Motion, wedge_count: Size) -> Sweep
-    fails Problem {
+fn correct_and_divide(
+  raw: [Point],
+  settings: Settings,
+  hull: Hull?,
+  motion: Motion,
+  wedge_count: Size,
+) -> Sweep fails Problem {
   require wedge_count > 0
+  proved require hull == hull_of(settings)
   spec moved = correct_all(raw, settings, motion)
 
   claim if are_measurements(raw, moved, settings, 1e6) { succeeds }
@@ -287,7 +253,7 @@ fn correct_and_divide(raw: [Point], settings: Settings, motion: Motion, wedge_co
   scanner_motion = motion.at(settings.scanner)
   var points = raw.map(point => scanner_motion.correct(point))
   var spots = locate_all(raw, points, settings.scanner.z, wedge_count)
-  hull = settings.hull() else return Sweep { own: [], others: points, spots }
+  body = hull else return Sweep { own: [], others: points, spots }
 
   // The others close up in place, which saves a second copy of the sweep.
   var own = List<Point>(), kept: Size = 0
@@ -301,7 +267,7 @@ fn correct_and_divide(raw: [Point], settings: Settings, motion: Motion, wedge_co
     invariant every later in at..raw.size { identical(points[later], moved[later]) }
     invariant are_located(points, spots, settings, wedge_count)
 
-    if hull.holds(measured, settings.scanner) {
+    if body.holds(measured, settings.scanner) {
       own.push(points[at])
     } else {
       points[kept] = points[at]
@@ -341,7 +307,11 @@ fn locate_all(
   }
 
   claim if succeeds {
-    every point in raw { not point.is_placeholder() }
+    every point in raw { not point.is_placeholder() and -1.0 <= point.time <= 1.0 }
+  }
+
+  claim if succeeds {
+    every point in corrected { is_within(1e6 + 0.001, point, scanner_height) }
   }
 
   claim if fails {
@@ -361,24 +331,6 @@ fn locate_all(
 
   spots
 }
-
-fn Settings.limits(self) -> Limits fails Problem {
-  claim if are_valid(self, Motion {}) { succeeds }
-  claim if succeeds { (F64(result.slope) - @slope_limit * 1e6).abs() <= 0.501 }
-  claim if succeeds { is_nearest_millimeter(result.step, @step_allowance) }
-  claim if succeeds { is_nearest_millimeter(result.headroom, @headroom) }
-  claim if succeeds { is_nearest_millimeter(result.scanner_height, @scanner.z) }
-
-  scanner_height = to_length(@scanner.z) else fail :bad_scanner
-  slope = (@slope_limit * F64(slope_scale)).round().to_int(0, max_slope) else fail :bad_slope_limit
-  step = to_length(@step_allowance) else fail :bad_step_allowance
-  headroom = to_length(@headroom) else fail :bad_headroom
-  if headroom <= step { fail :bad_headroom }
-  Limits { slope, step, headroom, scanner_height }
-}
-
-// Returns none if there's no body, or a bad one.
-fn Settings.hull(self) -> Hull? { to_hull(try @body) }
 
 fn report_all(clearances: [Clearance], edit directions: [Direction]) {
   require clearances.size == directions.size
@@ -454,11 +406,11 @@ pub proof fn own_returns_change_nothing(
   }
 
   prove identical(others_among(others, bodiless), others)
-  prove if examine(settings, motion, sweep, wedge_count) returns (divided, found)
-      and examine(bodiless, motion, others, wedge_count) returns (alone, found_alone) {
-    identical(divided.others, alone.others)
-      and divided.spots == alone.spots
-      and identical(found, found_alone)
+  prove if examine(settings, motion, sweep, wedge_count) returns divided
+      and examine(bodiless, motion, others, wedge_count) returns alone {
+    identical(divided.sweep.others, alone.sweep.others)
+      and divided.sweep.spots == alone.sweep.spots
+      and identical(divided.found, alone.found)
   }
 }
 
@@ -475,40 +427,12 @@ spec fn others_among(raw: [Point], settings: Settings) -> [Point] {
 }
 
 spec fn is_own(measured: Point, settings: Settings) -> Bool {
-  settings.body is some(body)
-    and to_hull(body) is some(hull)
-    and hull.holds(measured, settings.scanner)
+  hull_of(settings) is some(hull) and hull.holds(measured, settings.scanner)
 }
 
 spec fn are_located(points: [Point], spots: [Spot], settings: Settings, wedge_count: Size) -> Bool {
   wedge_count > 0 and spots.size == points.size and every index, spot in spots {
     locate(points[index], settings.scanner.z, wedge_count) == some(spot)
-  }
-}
-
-// The headroom needs 2 mm to be sure that it's still more than the step once both are rounded.
-spec fn are_valid(settings: Settings, motion: Motion) -> Bool {
-  is_real_car(settings.scanner, motion)
-    and settings.scanner.z <= 1e6
-    and 0.0 <= settings.slope_limit <= 1000.0
-    and 0.0 <= settings.step_allowance <= 1e6
-    and settings.step_allowance + 0.002 <= settings.headroom <= 1e6
-    and (if settings.body is some(body) { bodies.is_valid(body) })
-}
-
-// No setting is outside its limits by as much as the unit that it's rounded to.
-spec fn are_valid_once_rounded(settings: Settings, motion: Motion) -> Bool {
-  is_real_car(settings.scanner, motion)
-    and settings.scanner.z < 1e6 + 0.001
-    and -0.000001 < settings.slope_limit < 1000.000001
-    and -0.001 < settings.step_allowance < 1e6 + 0.001
-    and -0.001 < settings.headroom < 1e6 + 0.001
-    and (if settings.body is some(body) { bodies.is_valid_once_rounded(body) })
-}
-
-spec fn is_real_car(scanner: Vector, motion: Motion) -> Bool {
-  scanner.z > 0.0 and every vector in [scanner, motion.velocity, motion.turn_rate] {
-    vector.x.is_finite() and vector.y.is_finite() and vector.z.is_finite()
   }
 }
 
