@@ -6,18 +6,21 @@ pub module
 // A panic would abort the C++ program, so each index and sum has to be proved.
 must only panic explicitly
 
-import ./core/body as bodies { Hull }
-import ./core/clearance { Clearance }
+import ./core/body as bodies
+import ./core/clearance
+import ./core/directions as reporting { report_all, shows }
 import ./core/grouping { is_regrouping, regroup }
 import ./core/motion as motions
 import ./core/paths as answering { Scene, answer_all, stops_at_obstacles, stops_at_steep_ground }
 import ./core/point as laser
 import ./core/problem as problems
 import ./core/profile { Class, Limits }
-import ./core/route { Route, lay_out }
-import ./core/settings as car { are_valid, are_valid_once_rounded, check_body, hull_of, to_limits }
-import ./core/units { is_in_meters, to_meters }
-import ./core/wedges { Spot, Survey, is_within, keeps_rules, locate, survey }
+import ./core/route { lay_out, lay_out_all }
+import ./core/settings as car { are_valid, are_valid_once_rounded, check_body, to_limits }
+import ./core/sweep as sweeps {
+  Sweep, are_measurements, correct_all, correct_and_divide, others_among, own_among,
+}
+import ./core/wedges { Spot, Survey, keeps_rules, locate, survey }
 
 pub type Settings = car.Settings
 pub type Problem = problems.Problem
@@ -26,19 +29,11 @@ pub type Vector = motions.Vector
 pub type Motion = motions.Motion
 pub type Body = bodies.Body
 pub type Verdict = clearance.Verdict
+pub type Direction = reporting.Direction
 pub type Counts = grouping.Counts
 pub type Waypoint = route.Waypoint
 pub type Path = route.Path
 pub type PathAnswer = answering.PathAnswer
-
-// What was seen in one wedge. Distances are horizontal, in meters from the scanner.
-pub data Direction {
-  verdict: Verdict = :unknown,
-  // How far ground was seen before any obstacle. It's 0 if none was.
-  clear_distance: F32 = 0.0,
-  // The distance to the nearest obstacle, if the direction is blocked.
-  obstacle_distance: F32? = none,
-}
 
 // Corrects `points` to time 0, and regroups them in place: ground, obstacles, overhead and then the
 // car's own, each in its original order. Returns the size of each group. Time 0 has to be within
@@ -209,9 +204,6 @@ export fn split_with_paths(
   counts
 }
 
-// A sweep's corrected points, with the car's own set aside, and a spot for each of the others.
-data Sweep { own: List<Point>, others: List<Point>, spots: List<Spot> }
-
 // A sweep, the survey of its points that aren't the car's own, and the limits that it went by.
 data Findings { sweep: Sweep, found: Survey, limits: Limits }
 
@@ -227,128 +219,6 @@ fn examine(settings: Settings, motion: Motion, points: [Point], wedge_count: Siz
   sweep = correct_and_divide(points, settings, hull, motion, wedge_count)
   found = survey(sweep.spots, wedge_count, limits)
   Findings { sweep, found, limits }
-}
-
-fn correct_and_divide(
-  raw: [Point],
-  settings: Settings,
-  hull: Hull?,
-  motion: Motion,
-  wedge_count: Size,
-) -> Sweep fails Problem {
-  require wedge_count > 0
-  proved require hull == hull_of(settings)
-  spec moved = correct_all(raw, settings, motion)
-
-  claim if are_measurements(raw, moved, settings, 1e6) { succeeds }
-  claim if succeeds { are_measurements(raw, moved, settings, 1e6 + 0.001) }
-  claim if succeeds {
-    identical(result.own, correct_all(own_among(raw, settings), settings, motion))
-      and identical(result.others, correct_all(others_among(raw, settings), settings, motion))
-      and result.own.size + result.others.size == raw.size
-      and are_located(result.others, result.spots, settings, wedge_count)
-  }
-
-  // Every point is located, so that a bad one is refused even if it's inside the body.
-  scanner_motion = motion.at(settings.scanner)
-  var points = raw.map(point => scanner_motion.correct(point))
-  var spots = locate_all(raw, points, settings.scanner.z, wedge_count)
-  body = hull else return Sweep { own: [], others: points, spots }
-
-  // The others close up in place, which saves a second copy of the sweep.
-  var own = List<Point>(), kept: Size = 0
-  for at, measured in raw {
-    invariant kept + own.size == at and points.size == raw.size
-    invariant identical(own, correct_all(own_among(raw[..at], settings), settings, motion))
-    invariant identical(
-      points[..kept],
-      correct_all(others_among(raw[..at], settings), settings, motion),
-    )
-    invariant every later in at..raw.size { identical(points[later], moved[later]) }
-    invariant are_located(points, spots, settings, wedge_count)
-
-    if body.holds(measured, settings.scanner) {
-      own.push(points[at])
-    } else {
-      points[kept] = points[at]
-      spots[kept] = spots[at]
-      kept += 1
-    }
-  }
-
-  points.truncate(kept)
-  spots.truncate(kept)
-  Sweep { own, others: points, spots }
-}
-
-fn lay_out_all(paths: [Path]) -> List<Route> fails Problem {
-  claim succeeds == every path in paths { lay_out(path) is not none }
-  claim if succeeds {
-    result.size == paths.size
-      and every index, laid in result { lay_out(paths[index]) == some(laid) }
-  }
-
-  var routes = List<Route>()
-  for index, path in paths { routes.push(lay_out(path) else fail :bad_path(index)) }
-  routes
-}
-
-fn locate_all(
-  raw: [Point],
-  corrected: [Point],
-  scanner_height: F64,
-  wedge_count: Size,
-) -> List<Spot> fails Problem {
-  require raw.size == corrected.size, wedge_count > 0
-  claim if succeeds {
-    result.size == corrected.size and every index, spot in result {
-      locate(corrected[index], scanner_height, wedge_count) == some(spot)
-    }
-  }
-
-  claim if succeeds {
-    every point in raw { not point.is_placeholder() and -1.0 <= point.time <= 1.0 }
-  }
-
-  claim if succeeds {
-    every point in corrected { is_within(1e6 + 0.001, point, scanner_height) }
-  }
-
-  claim if fails {
-    any index, point in corrected {
-      raw[index].is_placeholder()
-        or not raw[index].is_timely()
-        or not is_within(1e6, point, scanner_height)
-    }
-  }
-
-  var spots = List<Spot>()
-  spots.reserve(corrected.size)
-  for index, point in corrected {
-    if raw[index].is_placeholder() or not raw[index].is_timely() { fail :bad_point(index) }
-    spots.push(locate(point, scanner_height, wedge_count) else fail :bad_point(index))
-  }
-
-  spots
-}
-
-fn report_all(clearances: [Clearance], edit directions: [Direction]) {
-  require clearances.size == directions.size
-
-  for wedge, measured in clearances { directions[wedge] = report(measured) }
-}
-
-fn report(measured: Clearance) -> Direction {
-  claim shows(result, measured)
-  claim if measured.obstacle is some(range) and (measured.ground_end else 0) <= range {
-    result.obstacle_distance is some(distance) and result.clear_distance <= distance
-  }
-
-  Direction {
-    verdict: measured.verdict(),
-    clear_distance: measured.ground_end.map(to_meters) else 0.0,
-    obstacle_distance: measured.obstacle.map(to_meters),
-  }
 }
 
 // What `split` leaves and returns, for a claim to compare with.
@@ -412,47 +282,4 @@ pub proof fn own_returns_change_nothing(
       and divided.sweep.spots == alone.sweep.spots
       and identical(divided.found, alone.found)
   }
-}
-
-spec fn correct_all(points: [Point], settings: Settings, motion: Motion) -> [Point] {
-  points.map(point => motion.at(settings.scanner).correct(point))
-}
-
-spec fn own_among(raw: [Point], settings: Settings) -> [Point] {
-  raw.filter(point => is_own(point, settings))
-}
-
-spec fn others_among(raw: [Point], settings: Settings) -> [Point] {
-  raw.filter(point => not is_own(point, settings))
-}
-
-spec fn is_own(measured: Point, settings: Settings) -> Bool {
-  hull_of(settings) is some(hull) and hull.holds(measured, settings.scanner)
-}
-
-spec fn are_located(points: [Point], spots: [Spot], settings: Settings, wedge_count: Size) -> Bool {
-  wedge_count > 0 and spots.size == points.size and every index, spot in spots {
-    locate(points[index], settings.scanner.z, wedge_count) == some(spot)
-  }
-}
-
-// No point is at (0, 0, 0) or more than a second from time 0, and once they're corrected all are
-// finite and within `meters`.
-spec fn are_measurements(raw: [Point], moved: [Point], settings: Settings, meters: F64) -> Bool {
-  every point in raw { point.x != 0.0 or point.y != 0.0 or point.z != 0.0 }
-    and every point in raw { -1.0 <= point.time <= 1.0 }
-    and every point in moved { is_within(meters, point, settings.scanner.z) }
-}
-
-// A direction has a clearance's verdict and distances.
-spec fn shows(direction: Direction, measured: Clearance) -> Bool {
-  is_in_meters(direction.clear_distance, measured.ground_end else 0)
-    and if measured.obstacle is some(range) {
-      direction.verdict is :blocked
-        and direction.obstacle_distance is some(distance)
-        and is_in_meters(distance, range)
-    } else {
-      direction.obstacle_distance is none
-        and direction.verdict == if measured.ground_end is none { :unknown } else { :clear }
-    }
 }

@@ -2,6 +2,7 @@
 
 import ./pieces { Piece }
 import ./plane { Bounds, Distance, Extent, Place, kilometer, nowhere, ticks_per_millimeter }
+import ./problem { Problem }
 import ./profile { Length }
 import ./units { to_height }
 
@@ -23,6 +24,18 @@ pub data Route {
   length: Distance,
   width: Extent,
   longest_gap: Length,  // This is in millimeters, like a return's range.
+}
+
+pub fn lay_out_all(paths: [Path]) -> List<Route> fails Problem {
+  claim succeeds == every path in paths { lay_out(path) is not none }
+  claim if succeeds {
+    result.size == paths.size
+      and every index, laid in result { lay_out(paths[index]) == some(laid) }
+  }
+
+  var routes = List<Route>()
+  for index, path in paths { routes.push(lay_out(path) else fail :bad_path(index)) }
+  routes
 }
 
 // Returns none for a bad path.
