@@ -1,12 +1,16 @@
 // Finds the first ground that's too steep for a route, without looking at most of its returns.
 
-import ./cloud { Cloud, Mark, Volume, cluster_size, district_size }
+import ./cloud { Cloud, Cluster, Mark, is_in_clusters, is_in_districts }
 import ./pieces { Piece, is_no_later, least_along }
 import ./plane { Along, Bounds, Place }
 import ./profile { Limits }
 import ./relief { Outline, Relief }
 import ./route { Route }
 import ./steepness { Footing, Tolerance, first_too_steep }
+
+// A patch has its own copy of its pieces. Keeping any with more than this could copy a long path
+// for every cluster.
+const max_patch_pieces = 32
 
 pub fn first_steep_ground(ground: Cloud, laid: Route, limits: Limits) -> Along? {
   claim every near: Footing, far: Footing {
@@ -36,10 +40,9 @@ pub spec fn is_footing(footing: Footing, marks: [Mark], pieces: [Piece]) -> Bool
 }
 
 // A cluster, and the pieces that may cover any of it.
-type Patch { marks: [Mark], volume: Volume, pieces: List<Piece> }
-  claim every mark in @marks { @volume.holds(mark) }
+type Patch { cluster: Cluster, pieces: List<Piece> }
 
-spec fn Patch.has(self, footing: Footing) -> Bool { is_footing(footing, @marks, @pieces) }
+spec fn Patch.has(self, footing: Footing) -> Bool { is_footing(footing, @cluster.marks, @pieces) }
 
 spec fn is_among(footing: Footing, patches: [Patch], footings: [Footing]) -> Bool {
   footings.has(footing) or any patch in patches { patch.has(footing) }
@@ -51,39 +54,44 @@ fn gather(ground: Cloud, pieces: [Piece], depth: Int) -> (List<Patch>, List<Foot
     if is_footing(footing, ground.marks, pieces) { is_among(footing, result.0, result.1) }
   }
 
-  var flat = List<Patch>(), footings = List<Footing>(), in_district = List<Piece>()
-  for cluster, volume in ground.clusters {
-    invariant every footing: Footing {
-      if is_footing(footing, ground.marks.first_items(cluster * cluster_size), pieces) {
-        is_among(footing, flat, footings)
+  var flat = List<Patch>(), footings = List<Footing>()
+  for done, district in ground.districts {
+    invariant every mark: Mark {
+      if is_in_districts(mark, ground.districts[..done]) {
+        is_gathered(mark, pieces, flat, footings)
       }
     }
 
-    invariant cluster == 0
-      or agree_in(
-        ground.districts[(cluster - 1) * cluster_size / district_size].bounds,
-        in_district,
-        pieces,
-      )
+    in_district = pieces_by(district.bounds, pieces)
+    if in_district.is_empty() { continue }
+    for searched, cluster in district.clusters {
+      invariant every mark: Mark {
+        if is_in_districts(mark, ground.districts[..done])
+            or is_in_clusters(mark, district.clusters[..searched]) {
+          is_gathered(mark, pieces, flat, footings)
+        }
+      }
 
-    at = cluster * cluster_size
-    if at % district_size == 0 {
-      in_district = pieces_by(ground.districts[at / district_size].bounds, pieces)
-    }
+      in_cluster = pieces_by(cluster.bounds, in_district)
+      if in_cluster.is_empty() { continue }
 
-    nearby = pieces_by(volume.bounds, in_district)
-    if nearby.is_empty() { continue }
-    patch = Patch { marks: ground.marks[at..].first_items(cluster_size), volume, pieces: nearby }
-
-    // One with very many pieces isn't kept, since that would copy a long path for every cluster.
-    if volume.heights.depth() <= depth and patch.pieces.size <= cluster_size {
-      flat.push(patch)
-    } else {
-      patch.add_to(edit footings)
+      patch = Patch { cluster, pieces: in_cluster }
+      if cluster.heights.depth() <= depth and patch.pieces.size <= max_patch_pieces {
+        flat.push(patch)
+      } else {
+        patch.add_to(edit footings)
+      }
     }
   }
 
   (flat, footings)
+}
+
+// If the pieces cover the mark, its footing is among these.
+spec fn is_gathered(mark: Mark, pieces: [Piece], patches: [Patch], footings: [Footing]) -> Bool {
+  if least_along(pieces, mark.place) is some(along) {
+    is_among(Footing { along, height: mark.height }, patches, footings)
+  }
 }
 
 fn pieces_by(bounds: Bounds, pieces: [Piece]) -> List<Piece> {
@@ -141,8 +149,8 @@ fn Patch.is_cleared_by(self, side: Relief) -> Bool {
 }
 
 fn Patch.outline_on(self, piece: Piece) -> Outline {
-  (near, far) = piece.stretch_by(@volume.bounds)
-  Outline { near, far, heights: @volume.heights }
+  (near, far) = piece.stretch_by(@cluster.bounds)
+  Outline { near, far, heights: @cluster.heights }
 }
 
 fn Patch.add_to(self, edit footings: List<Footing>) {
@@ -150,7 +158,7 @@ fn Patch.add_to(self, edit footings: List<Footing>) {
     if (old footings).has(footing) or @has(footing) { footings.has(footing) }
   }
 
-  for mark in @marks {
+  for mark in @cluster.marks {
     along = least_along(@pieces, mark.place) else continue
     footings.push(Footing { along, height: mark.height })
   }

@@ -1,4 +1,5 @@
 import random
+import ./cloud { district_size, marks_of }
 import ./fixtures { random_in_square, random_limits, route_of }
 import ./plane { place_of }
 import ./point { Point }
@@ -28,6 +29,7 @@ test "the search finds what trying every return on every piece does" (seed: u64)
     Footing { along, height: try to_height(point.z) }
   })
 
-  expect first_steep_ground(Cloud.new(points, 0.0, laid.bounds()), laid, limits)
+  marks = marks_of(points, 0.0, laid.bounds())
+  expect first_steep_ground(Cloud.new(marks), laid, limits)
     == first_too_steep(footings, Tolerance { limits, width: laid.width })
 }

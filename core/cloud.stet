@@ -1,14 +1,18 @@
 // Finds the returns that a path covers, without trying every return against every piece.
+//
+// The returns are sorted so that neighbors are together, and cut into districts, which are cut into
+// clusters. Each of those has a box around it. A search goes through the districts, then a
+// district's clusters, then a cluster's marks, and skips any box that its pieces can't cover.
 
+import ./heights { HeightRange, no_heights }
 import ./pieces { Piece, earlier, is_no_later }
 import ./plane { Along, Bounds, Place, nowhere, place_of }
 import ./point { Point }
 import ./profile { max_length }
-import ./relief { Band, no_heights }
 import ./units { to_height }
 
-// Clusters and districts are runs of this many marks.
-pub const cluster_size = 32
+// The most marks in each. Only speed depends on these.
+const cluster_size = 32
 pub const district_size = 64 * cluster_size
 
 type Elevation = i32 where -max_length <= it <= max_length
@@ -17,33 +21,38 @@ type Elevation = i32 where -max_length <= it <= max_length
 // small.
 pub data Mark { place: Place, height: Elevation, order: u32 }
 
-// A box around some marks.
-pub data Volume { bounds: Bounds, heights: Band }
+pub type Cluster {
+  pub readonly marks: [Mark],
+  pub readonly bounds: Bounds,
+  pub readonly heights: HeightRange,
+}
+  claim every mark in @marks { @bounds.holds(mark.place) and @heights.holds(mark.height) }
 
-pub spec fn Volume.holds(self, mark: Mark) -> Bool {
-  @bounds.holds(mark.place) and @heights.holds(mark.height)
+pub type District {
+  pub readonly clusters: List<Cluster>,
+  pub readonly bounds: Bounds,
+  heights: HeightRange,
+}
+  claim every mark: Mark {
+    if is_in_clusters(mark, @clusters) { @bounds.holds(mark.place) and @heights.holds(mark.height) }
+  }
+
+pub type Cloud { pub readonly marks: [Mark], pub readonly districts: List<District> }
+  claim every mark in @marks { is_in_districts(mark, @districts) }
+
+pub spec fn is_in_clusters(mark: Mark, clusters: [Cluster]) -> Bool {
+  any cluster in clusters { cluster.marks.has(mark) }
 }
 
-// Some returns, in an order that keeps neighbors together, with a box around each run.
-pub type Cloud {
-  pub readonly marks: List<Mark>,
-  pub readonly clusters: List<Volume>,
-  pub readonly districts: List<Volume>,
-}
-  claim are_bounded(@marks, @clusters, cluster_size)
-  claim are_bounded(@marks, @districts, district_size)
-
-spec fn are_bounded(marks: [Mark], boxes: [Volume], size: Int) -> Bool {
-  size > 0
-    and boxes.size == marks.size.ceil_div(size)
-    and every at, mark in marks { at / size < boxes.size and boxes[at / size].holds(mark) }
+pub spec fn is_in_districts(mark: Mark, districts: [District]) -> Bool {
+  any district in districts { is_in_clusters(mark, district.clusters) }
 }
 
-// Leaves out the points that aren't in `area`.
-pub fn Cloud.new(points: [Point], scanner_height: F64, area: Bounds) -> Cloud {
+// Marks the points that are in `area`, in an order that keeps neighbors together.
+pub fn marks_of(points: [Point], scanner_height: F64, area: Bounds) -> List<Mark> {
   claim every point in points {
     if place_of(point) is some(place) and area.holds(place) {
-      any mark in result.marks {
+      any mark in result {
         mark.place == place and to_height(F64(point.z) + scanner_height) == some(Int(mark.height))
       }
     }
@@ -51,9 +60,7 @@ pub fn Cloud.new(points: [Point], scanner_height: F64, area: Bounds) -> Cloud {
 
   var marks = points.filter_map(point => mark_of(point, scanner_height, area))
   marks.sort_by_int(mark => mark.order)
-  clusters = bound_runs(marks, cluster_size)
-  districts = bound_runs(marks, district_size)
-  Cloud { marks, clusters, districts }
+  marks
 }
 
 fn mark_of(point: Point, scanner_height: F64, area: Bounds) -> Mark? {
@@ -63,7 +70,57 @@ fn mark_of(point: Point, scanner_height: F64, area: Bounds) -> Mark? {
   Mark { place, height: i32(height), order: z_order(place, area) }
 }
 
-// Returns the least distance along of any mark that a piece covers.
+pub fn Cloud.new(marks: [Mark]) -> Cloud {
+  claim result.marks == marks
+
+  Cloud { marks, districts: runs_of(marks, district_size).map(District.new) }
+}
+
+fn District.new(marks: [Mark]) -> District {
+  claim every mark in marks { is_in_clusters(mark, result.clusters) }
+
+  clusters = runs_of(marks, cluster_size).map(Cluster.new)
+  var bounds = nowhere, heights = no_heights
+  for at, cluster in clusters {
+    invariant every done in clusters[..at] {
+      every mark in done.marks { bounds.holds(mark.place) and heights.holds(mark.height) }
+    }
+
+    bounds = bounds.join(cluster.bounds)
+    heights = heights.join(cluster.heights)
+  }
+
+  District { clusters, bounds, heights }
+}
+
+fn Cluster.new(marks: [Mark]) -> Cluster {
+  claim result.marks == marks
+
+  var bounds = nowhere, heights = no_heights
+  for mark in marks {
+    bounds = bounds.join(Bounds { low: mark.place, high: mark.place })
+    heights = heights.join(HeightRange.at(mark.height))
+  }
+
+  Cluster { marks, bounds, heights }
+}
+
+fn runs_of(marks: [Mark], size: Size) -> List<[Mark]> {
+  require size > 0
+  claim every mark in marks {
+    any run in result { run.has(mark) }
+  }
+
+  runs = List.filled_by(marks.size.ceil_div(size), run => marks[run * size..].first_items(size))
+  prove every at, mark in marks {
+    at / size < runs.size and runs[at / size].get(at % size) == some(mark)
+  }
+
+  runs
+}
+
+// Returns the least distance along of any mark that a piece covers. It searches for one piece at a
+// time, so that it can skip all the pieces beyond the first mark that it finds.
 pub fn Cloud.first_on(self, pieces: [Piece]) -> Along? {
   claim every piece in pieces {
     every mark in @marks { is_no_later(result, piece.distance_along(mark.place)) }
@@ -81,57 +138,52 @@ pub fn Cloud.first_on(self, pieces: [Piece]) -> Along? {
 fn Cloud.first_on_piece(self, piece: Piece) -> Along? {
   claim every mark in @marks { is_no_later(result, piece.distance_along(mark.place)) }
 
-  var first: Along? = none, at = 0
-  while at < @marks.size {
-    invariant at >= 0 and every done, mark in @marks {
-      if done < at { is_no_later(first, piece.distance_along(mark.place)) }
+  var first: Along? = none
+  for done, district in @districts {
+    invariant every mark: Mark {
+      if is_in_districts(mark, @districts[..done]) {
+        is_no_later(first, piece.distance_along(mark.place))
+      }
     }
 
-    if at % district_size == 0 and not piece.may_cover(@districts[at / district_size].bounds) {
-      at += district_size
-    } else if at % cluster_size == 0 and not piece.may_cover(@clusters[at / cluster_size].bounds) {
-      at += cluster_size
-    } else {
-      first = earlier(first, piece.distance_along(@marks[at].place))
-      at += 1
+    if not piece.may_cover(district.bounds) { continue }
+    for searched, cluster in district.clusters {
+      invariant every mark: Mark {
+        if is_in_districts(mark, @districts[..done])
+            or is_in_clusters(mark, district.clusters[..searched]) {
+          is_no_later(first, piece.distance_along(mark.place))
+        }
+      }
+
+      if not piece.may_cover(cluster.bounds) { continue }
+      first = earlier(first, cluster.first_on_piece(piece))
     }
   }
 
   first
 }
 
-pub fn Cloud.heights(self) -> Band {
+fn Cluster.first_on_piece(self, piece: Piece) -> Along? {
+  claim every mark in @marks { is_no_later(result, piece.distance_along(mark.place)) }
+
+  var first: Along? = none
+  for mark in @marks { first = earlier(first, piece.distance_along(mark.place)) }
+  first
+}
+
+pub fn Cloud.heights(self) -> HeightRange {
   claim every mark in @marks { result.holds(mark.height) }
 
   var heights = no_heights
   for done, district in @districts {
-    invariant every at, mark in @marks {
-      if at / district_size < done { heights.holds(mark.height) }
+    invariant every mark: Mark {
+      if is_in_districts(mark, @districts[..done]) { heights.holds(mark.height) }
     }
 
     heights = heights.join(district.heights)
   }
 
   heights
-}
-
-fn bound_runs(marks: [Mark], size: Size) -> List<Volume> {
-  require size > 0
-  claim are_bounded(marks, result, size)
-
-  List.filled_by(marks.size.ceil_div(size), run => bound(marks[run * size..].first_items(size)))
-}
-
-fn bound(marks: [Mark]) -> Volume {
-  claim every mark in marks { result.holds(mark) }
-
-  var bounds = nowhere, heights = no_heights
-  for mark in marks {
-    bounds = bounds.join(Bounds { low: mark.place, high: mark.place })
-    heights = heights.join(Band.at(mark.height))
-  }
-
-  Volume { bounds, heights }
 }
 
 // Interleaves the bits of a place's column and row in `area`. Only speed depends on it. The grid is

@@ -5,7 +5,8 @@ import ./route { Route }
 fn point_at(x: F64, y: F64) -> Point { Point { x: F32(x), y: F32(y), z: -1.0, time: 0.0, id: 0 } }
 
 fn first_of(points: [Point], route: Route) -> Along? {
-  Cloud.new(points, 1.8, route.bounds()).first_on(route.pieces)
+  marks = marks_of(points, 1.8, route.bounds())
+  Cloud.new(marks).first_on(route.pieces)
 }
 
 test "the first obstacle that's covered is found" {
@@ -29,7 +30,8 @@ test "the search finds what trying every obstacle on every piece does" (seed: u6
 
   corners = List.filled_by(4, _ => random_in_square(size, edit rng))
   route = route_of(corners, 0.001 + size * rng.float().powi(12))
-  (pieces, obstacles) = (route.pieces, Cloud.new(points, 1.8, route.bounds()))
+  marks = marks_of(points, 1.8, route.bounds())
+  (pieces, obstacles) = (route.pieces, Cloud.new(marks))
   places = points.filter_map(place_of)
   for from in 0..pieces.size {
     distances =

@@ -2,7 +2,7 @@
 
 import ./banks { first_steep_ground }
 import ./clearance { Verdict }
-import ./cloud { Cloud }
+import ./cloud { Cloud, marks_of }
 import ./pieces { covers, earlier, is_no_later, is_past, least_along, nothing_earlier_is_past }
 import ./plane { Along, Bounds, nowhere, place_of, ticks_per_meter }
 import ./point { Point }
@@ -47,8 +47,9 @@ pub fn answer_all(routes: [Route], scene: Scene, found: Survey, edit answers: [P
 
   if routes.is_empty() { return }
   area = area_of(routes)
-  standing = Cloud.new(scene.obstacles, scene.scanner_height, area)
-  ground = Cloud.new(scene.ground, scene.scanner_height, area)
+  obstacle_marks = marks_of(scene.obstacles, scene.scanner_height, area)
+  ground_marks = marks_of(scene.ground, scene.scanner_height, area)
+  (standing, ground) = (Cloud.new(obstacle_marks), Cloud.new(ground_marks))
   seen = View.new(List.filled_by(found.wedges.size, wedge => {
     Sight.new(found.wedges[wedge], found.classes, found.clearances[wedge].ground_end else 0)
   }))

@@ -1,41 +1,25 @@
 // A coarse side view of the ground on a path, which shows that most of it can't be too steep.
 
+import ./heights { HeightRange, no_heights }
 import ./plane { Along, Extent }
-import ./profile { Height, max_length }
 import ./steepness { Footing, Tolerance }
 
-// The heights from one to another.
-pub data Band { lowest: Height, highest: Height }
-
-// This holds no height, and joining it to a band changes nothing.
-pub const no_heights = Band { lowest: max_length, highest: -max_length }
-
-pub fn Band.at(height: Height) -> Band { Band { lowest: height, highest: height } }
-
-pub fn Band.join(self, other: Band) -> Band {
-  Band { lowest: min(@lowest, other.lowest), highest: max(@highest, other.highest) }
-}
-
-pub spec fn Band.holds(self, height: Int) -> Bool { @lowest <= height <= @highest }
-
-pub fn Band.depth(self) -> Int { @highest - @lowest }
-
 // A box around some footings, as seen from the side.
-pub data Outline { near: Along, far: Along, heights: Band }
+pub data Outline { near: Along, far: Along, heights: HeightRange }
 
 pub spec fn Outline.holds(self, footing: Footing) -> Bool {
   @near <= footing.along <= @far and @heights.holds(footing.height)
 }
 
 pub fn Outline.around(footing: Footing) -> Outline {
-  Outline { near: footing.along, far: footing.along, heights: Band.at(footing.height) }
+  Outline { near: footing.along, far: footing.along, heights: HeightRange.at(footing.height) }
 }
 
 // A path in sections of one length.
 pub type Relief {
   section_length: Extent,
   // Each has the heights in it, and those in every other, less what the slope limit allows between.
-  sections: List<Band>,
+  sections: List<HeightRange>,
   // A footing that's within this of all its section's heights isn't too steep with any other.
   room: Int,
 } where sections.size > 0
@@ -75,7 +59,10 @@ pub fn Relief.new(outlines: [Outline], length: Along, tolerance: Tolerance) -> R
 
 // This is true only if the footing isn't too steep with any in the outlines.
 pub fn Relief.clears(self, footing: Footing) -> Bool {
-  @has_room(section_of(footing.along, @section_length, @sections.size), Band.at(footing.height))
+  @has_room(
+    section_of(footing.along, @section_length, @sections.size),
+    HeightRange.at(footing.height),
+  )
 }
 
 pub fn Relief.clears_all(self, outline: Outline) -> Bool {
@@ -92,7 +79,7 @@ pub fn Relief.clears_all(self, outline: Outline) -> Bool {
   true
 }
 
-fn Relief.has_room(self, at: Size, heights: Band) -> Bool {
+fn Relief.has_room(self, at: Size, heights: HeightRange) -> Bool {
   require at < @sections.size
 
   heights.highest - @sections[at].lowest <= @room
@@ -106,17 +93,17 @@ fn section_of(along: Along, section_length: Extent, count: Size) -> Size {
   min(along / section_length, count - 1)
 }
 
-fn draw(outline: Outline, section_length: Extent, edit sections: [Band]) {
+fn draw(outline: Outline, section_length: Extent, edit sections: [HeightRange]) {
   require sections.size > 0
   claim is_drawn(outline, section_length, sections)
-  claim every at, section in sections { section.reaches((old sections)[at], 0) }
+  claim every at, section in sections { reaches(section, (old sections)[at], 0) }
 
   first = section_of(outline.near, section_length, sections.size)
   last = section_of(outline.far, section_length, sections.size)
   for at in first..last + 1 { sections[at] = sections[at].join(outline.heights) }
 }
 
-spec fn is_drawn(outline: Outline, section_length: Extent, sections: [Band]) -> Bool {
+spec fn is_drawn(outline: Outline, section_length: Extent, sections: [HeightRange]) -> Bool {
   every footing: Footing {
     if outline.holds(footing) {
       sections.get(min(footing.along / section_length, sections.size - 1)) is some(section)
@@ -126,34 +113,36 @@ spec fn is_drawn(outline: Outline, section_length: Extent, sections: [Band]) -> 
 }
 
 // Widens each section until it's within `climb` of both its neighbors.
-fn spread(climb: Size, edit sections: [Band]) {
+fn spread(climb: Size, edit sections: [HeightRange]) {
   claim every here, section in sections {
-    every there, other in old sections { section.reaches(other, climb * (here - there).abs()) }
+    every there, other in old sections { reaches(section, other, climb * (here - there).abs()) }
   }
 
-  for at in 1..sections.size { sections[at] = sections[at].beside(sections[at - 1], climb) }
+  for at in 1..sections.size {
+    sections[at] = widened(sections[at], sections[at - 1], climb)
+  }
 
   for at in reverse 1..sections.size {
     invariant every here, section in sections {
       every there, other in old sections {
-        if there <= here or here >= at - 1 { section.reaches(other, climb * (here - there).abs()) }
+        if there <= here or here >= at - 1 { reaches(section, other, climb * (here - there).abs()) }
       }
     }
 
-    sections[at - 1] = sections[at - 1].beside(sections[at], climb)
+    sections[at - 1] = widened(sections[at - 1], sections[at], climb)
   }
 }
 
-fn Band.beside(self, neighbor: Band, climb: Size) -> Band {
-  Band {
-    lowest: min(@lowest, neighbor.lowest + climb),
-    highest: max(@highest, neighbor.highest - climb),
+fn widened(section: HeightRange, neighbor: HeightRange, climb: Size) -> HeightRange {
+  HeightRange {
+    lowest: min(section.lowest, neighbor.lowest + climb),
+    highest: max(section.highest, neighbor.highest - climb),
   }
 }
 
-// Whether it comes within `room` of both ends of another.
-spec fn Band.reaches(self, other: Band, room: Int) -> Bool {
-  @lowest <= other.lowest + room and @highest >= other.highest - room
+// Whether a section comes within `room` of both ends of another.
+spec fn reaches(section: HeightRange, other: HeightRange, room: Int) -> Bool {
+  section.lowest <= other.lowest + room and section.highest >= other.highest - room
 }
 
 // Two footings can be a section closer than their sections are, which the room allows for.
