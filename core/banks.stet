@@ -1,4 +1,16 @@
 // Finds the first ground that's too steep for a route, without looking at most of its returns.
+//
+// The rule needs two steps. Each ground return that the route covers becomes a footing, which is
+// its distance along and its height. Then steepness.stet finds the first footing that's too steep
+// with another. banks.tests does just that, and checks that the stages below give the same answer.
+//
+// 1. Once for all the routes, cloud.stet groups nearby returns into clusters. This is for speed.
+// 2. If all of that ground is nearly level, nothing is too steep. This is for speed.
+// 3. `gather` finds the clusters that the route may cover, and makes their returns into footings.
+//    For speed, it puts that off for a cluster that's nearly flat, and keeps it whole as a patch.
+// 4. relief.stet draws the patches and footings from the side, and rules out those that can't be
+//    too steep with anything. That's usually all of them. This is for speed.
+// 5. The patches that are left become footings too, and steepness.stet applies the rule.
 
 import ./cloud { Cloud, Cluster, Mark, is_in_clusters, is_in_districts }
 import ./pieces { Piece, is_no_later, least_along }
@@ -12,6 +24,12 @@ import ./steepness { Footing, Tolerance, first_too_steep }
 // for every cluster.
 const max_patch_pieces = 32
 
+// A cluster is flat if its heights span at most a third of the rise that's always safe. The relief
+// only knows a patch's lowest and highest, so comparing two can use up two thirds of that rise,
+// which leaves the rest for the slope between them. Deeper patches would often not be ruled out,
+// and shallower ones would be rarer. Only speed depends on this.
+const flatness_divisor = 3
+
 pub fn first_steep_ground(ground: Cloud, laid: Route, limits: Limits) -> Along? {
   claim every near: Footing, far: Footing {
     if is_footing(near, ground.marks, laid.pieces)
@@ -23,11 +41,12 @@ pub fn first_steep_ground(ground: Cloud, laid: Route, limits: Limits) -> Along? 
   }
 
   tolerance = Tolerance { limits, width: laid.width }
-  across = tolerance.rise_over(laid.width)
-  if ground.heights().depth() <= max(across, limits.step) { return none }
 
-  // The relief takes a flat patch as a whole, and two of them still leave it some room.
-  (flat, footings) = gather(ground, laid.pieces, across / 3)
+  // No run is shorter than the route's width, so this much is never too steep.
+  safe_rise = tolerance.rise_over(laid.width)
+  if ground.heights().depth() <= max(safe_rise, limits.step) { return none }
+
+  (flat, footings) = gather(ground, laid.pieces, safe_rise / flatness_divisor)
   side = Relief.new(outlines_of(flat, footings), laid.length, tolerance)
   first_too_steep(not_cleared(side, flat, footings), tolerance)
 }
@@ -39,7 +58,7 @@ pub spec fn is_footing(footing: Footing, marks: [Mark], pieces: [Piece]) -> Bool
   }
 }
 
-// A cluster, and the pieces that may cover any of it.
+// A cluster that hasn't been made into footings, and the pieces that may cover any of it.
 type Patch { cluster: Cluster, pieces: List<Piece> }
 
 spec fn Patch.has(self, footing: Footing) -> Bool { is_footing(footing, @cluster.marks, @pieces) }
@@ -49,6 +68,7 @@ spec fn is_among(footing: Footing, patches: [Patch], footings: [Footing]) -> Boo
 }
 
 // Returns the patches whose heights are within `depth` of each other, and the footings of the rest.
+// It searches for all the pieces at once, since a footing needs the least of their distances along.
 fn gather(ground: Cloud, pieces: [Piece], depth: Int) -> (List<Patch>, List<Footing>) {
   claim every footing: Footing {
     if is_footing(footing, ground.marks, pieces) { is_among(footing, result.0, result.1) }
@@ -62,7 +82,7 @@ fn gather(ground: Cloud, pieces: [Piece], depth: Int) -> (List<Patch>, List<Foot
       }
     }
 
-    in_district = pieces_by(district.bounds, pieces)
+    in_district = pieces_near(district.bounds, pieces)
     if in_district.is_empty() { continue }
     for searched, cluster in district.clusters {
       invariant every mark: Mark {
@@ -72,7 +92,7 @@ fn gather(ground: Cloud, pieces: [Piece], depth: Int) -> (List<Patch>, List<Foot
         }
       }
 
-      in_cluster = pieces_by(cluster.bounds, in_district)
+      in_cluster = pieces_near(cluster.bounds, in_district)
       if in_cluster.is_empty() { continue }
 
       patch = Patch { cluster, pieces: in_cluster }
@@ -94,7 +114,7 @@ spec fn is_gathered(mark: Mark, pieces: [Piece], patches: [Patch], footings: [Fo
   }
 }
 
-fn pieces_by(bounds: Bounds, pieces: [Piece]) -> List<Piece> {
+fn pieces_near(bounds: Bounds, pieces: [Piece]) -> List<Piece> {
   claim agree_in(bounds, result, pieces)
 
   pieces.filter(piece => piece.may_cover(bounds))
@@ -121,6 +141,7 @@ fn outlines_of(patches: [Patch], footings: [Footing]) -> List<Outline> {
   outlines
 }
 
+// Returns the footings that the relief can't rule out, including those in the patches.
 fn not_cleared(side: Relief, patches: [Patch], take footings: List<Footing>) -> List<Footing> {
   claim every footing: Footing {
     if is_among(footing, patches, old footings) { side.clears(footing) or result.has(footing) }

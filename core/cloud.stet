@@ -3,6 +3,7 @@
 // The returns are sorted so that neighbors are together, and cut into districts, which are cut into
 // clusters. Each of those has a box around it. A search goes through the districts, then a
 // district's clusters, then a cluster's marks, and skips any box that its pieces can't cover.
+// The search for obstacles is here, and banks.stet has the one for steep ground.
 
 import ./heights { HeightRange, no_heights }
 import ./pieces { Piece, earlier, is_no_later }

@@ -1,8 +1,16 @@
 // A coarse side view of the ground on a path, which shows that most of it can't be too steep.
+// This is stage 4 of the search that banks.stet lays out, and it's only for speed.
 
 import ./heights { HeightRange, no_heights }
 import ./plane { Along, Extent }
 import ./steepness { Footing, Tolerance }
+
+// Two footings may be anywhere in their sections, so a section's length comes off the run that
+// they're sure to have, which is the path's width. With this many to a width, that loses only 6%.
+const sections_per_width = 16
+
+// A long, narrow path gets longer sections, so that its relief stays small and quick to draw.
+const max_sections = 1024
 
 // A box around some footings, as seen from the side.
 pub data Outline { near: Along, far: Along, heights: HeightRange }
@@ -15,7 +23,7 @@ pub fn Outline.around(footing: Footing) -> Outline {
   Outline { near: footing.along, far: footing.along, heights: HeightRange.at(footing.height) }
 }
 
-// A path in sections of one length.
+// A path in sections of one length, with the heights that each has to be compared with.
 pub type Relief {
   section_length: Extent,
   // Each has the heights in it, and those in every other, less what the slope limit allows between.
@@ -32,8 +40,7 @@ pub fn Relief.new(outlines: [Outline], length: Along, tolerance: Tolerance) -> R
     }
   }
 
-  // Only speed depends on this. A longer section leaves less room.
-  section_length: Extent = 1 + max(tolerance.width / 16, length / 1024)
+  section_length: Extent = 1 + max(tolerance.width / sections_per_width, length / max_sections)
   var sections = List.filled(length / section_length + 1, no_heights)
   for outline in outlines { draw(outline, section_length, edit sections) }
 

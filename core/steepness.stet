@@ -1,4 +1,5 @@
-// Finds the first ground on a path that's too steep for it.
+// Finds the first ground on a path that's too steep for it. This is the rule itself, and the
+// last stage of the search that banks.stet lays out.
 
 import ./pieces { earlier, is_no_later }
 import ./plane { Along, Distance, Shift, ticks_per_millimeter }
