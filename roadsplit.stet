@@ -161,7 +161,7 @@ export fn split_with_paths(
     split_up = Scene {
       ground: points[..result.ground],
       obstacles: points[result.ground..result.ground + result.obstacle],
-      scanner_height: settings.scanner.z,
+      scanner_height_in_meters: settings.scanner.z,
       limits: to_limits(settings),
     }
 
@@ -198,7 +198,7 @@ export fn split_with_paths(
   scene = Scene {
     ground: points[..counts.ground],
     obstacles: points[counts.ground..counts.ground + counts.obstacle],
-    scanner_height: settings.scanner.z,
+    scanner_height_in_meters: settings.scanner.z,
     limits,
   }
 

@@ -3,7 +3,7 @@ import ./cloud { district_size, marks_of }
 import ./fixtures { random_in_square, random_limits, route_of }
 import ./plane { place_of }
 import ./point { Point }
-import ./units { to_height }
+import ./units { to_millimeters }
 
 // A hillside that's near the slope limit, with a few stray returns.
 fn random_hillside(size: F64, limits: Limits, edit rng: random.Rng) -> List<Point> {
@@ -26,7 +26,7 @@ test "the search finds what trying every return on every piece does" (seed: u64)
   footings = points.filter_map(point => {
     place = try place_of(point)
     along = try laid.pieces.filter_map(piece => piece.distance_along(place)).min()
-    Footing { along, height: try to_height(point.z) }
+    Footing { along, height: try to_millimeters(point.z) }
   })
 
   marks = marks_of(points, 0.0, laid.bounds())

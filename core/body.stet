@@ -2,8 +2,8 @@
 
 import ./motion { Vector }
 import ./point { Point }
-import ./profile { Height }
-import ./units { rounding_keeps_order, to_height }
+import ./profile { Millimeters }
+import ./units { rounding_keeps_order, to_millimeters }
 
 // A box around the car, along its axes. Both corners are in meters from the car's origin, and are
 // rounded to the millimeter. Whatever is inside it or on a face is taken for the car.
@@ -16,7 +16,7 @@ const max_reach = 30_000
 pub type Hull { x: Span, y: Span, z: Span }
 
 // Where the body is along one axis, in millimeters.
-data Span { lowest: Height, highest: Height }
+data Span { lowest: Millimeters, highest: Millimeters }
 
 // Returns none for a bad body.
 pub fn to_hull(body: Body) -> Hull? {
@@ -42,13 +42,13 @@ fn to_span(from: F64, to: F64) -> Span? {
   claim if is_valid_span(from, to) { result is not none }
   claim if result is not none { -30.001 < from < to < 30.001 }
 
-  (lowest, highest) = (try to_height(from), try to_height(to))
+  (lowest, highest) = (try to_millimeters(from), try to_millimeters(to))
   proof rounding_keeps_order(to, from)
   if -max_reach <= lowest < highest <= max_reach { Span { lowest, highest } } else { none }
 }
 
 fn Span.holds(self, meters: F64) -> Bool {
-  to_height(meters) is some(place) and @lowest <= place <= @highest
+  to_millimeters(meters) is some(place) and @lowest <= place <= @highest
 }
 
 // **All of the body is the car's own,** and **nothing else is,** but for the rounding of a face and

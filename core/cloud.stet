@@ -10,7 +10,7 @@ import ./pieces { Piece, earlier, is_no_later }
 import ./plane { Along, Bounds, Place, nowhere, place_of }
 import ./point { Point }
 import ./profile { max_length }
-import ./units { to_height }
+import ./units { to_millimeters }
 
 // The most marks in each. Only speed depends on these.
 const cluster_size = 32
@@ -54,7 +54,8 @@ pub fn marks_of(points: [Point], scanner_height: F64, area: Bounds) -> List<Mark
   claim every point in points {
     if place_of(point) is some(place) and area.holds(place) {
       any mark in result {
-        mark.place == place and to_height(F64(point.z) + scanner_height) == some(Int(mark.height))
+        mark.place == place
+          and to_millimeters(F64(point.z) + scanner_height) == some(Int(mark.height))
       }
     }
   }
@@ -67,7 +68,8 @@ pub fn marks_of(points: [Point], scanner_height: F64, area: Bounds) -> List<Mark
 fn mark_of(point: Point, scanner_height: F64, area: Bounds) -> Mark? {
   place = try place_of(point)
   if not area.holds(place) { return none }
-  height = to_height(F64(point.z) + scanner_height) else panic("an accepted point has a height")
+  height =
+    to_millimeters(F64(point.z) + scanner_height) else panic("an accepted point has a height")
   Mark { place, height: i32(height), order: z_order(place, area) }
 }
 

@@ -1,7 +1,7 @@
 // Gives each wedge's clearance to the caller, in meters.
 
 import ./clearance { Clearance, Verdict }
-import ./units { is_in_meters, to_meters }
+import ./units { is_in_meters, millimeters_to_meters }
 
 // What was seen in one wedge. Distances are horizontal, in meters from the scanner.
 pub data Direction {
@@ -26,8 +26,8 @@ fn report(measured: Clearance) -> Direction {
 
   Direction {
     verdict: measured.verdict(),
-    clear_distance: measured.ground_end.map(to_meters) else 0.0,
-    obstacle_distance: measured.obstacle.map(to_meters),
+    clear_distance: measured.ground_end.map(millimeters_to_meters) else 0.0,
+    obstacle_distance: measured.obstacle.map(millimeters_to_meters),
   }
 }
 

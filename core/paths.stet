@@ -4,13 +4,13 @@ import ./banks { first_steep_ground }
 import ./clearance { Verdict }
 import ./cloud { Cloud, marks_of }
 import ./pieces { covers, earlier, is_no_later, is_past, least_along, nothing_earlier_is_past }
-import ./plane { Along, Bounds, nowhere, place_of, ticks_per_meter }
+import ./plane { Along, Bounds, Distance, nowhere, place_of, ticks_to_meters }
 import ./point { Point }
 import ./profile { Limits, is_outward }
 import ./route { Route }
 import ./sight { Sight }
 import ./steepness { Footing, Tolerance }
-import ./units { to_height }
+import ./units { to_millimeters }
 import ./view { View }
 import ./wedges { Survey }
 
@@ -31,7 +31,14 @@ pub data PathAnswer {
 }
 
 // A sweep's corrected ground and obstacles, and what they're judged by.
-pub data Scene { ground: [Point], obstacles: [Point], scanner_height: F64, limits: Limits }
+pub data Scene {
+  ground: [Point],
+  obstacles: [Point],
+  // This is in meters and isn't rounded, unlike the one in `limits`, which is only for beams. A
+  // return's height is rounded once, after this is added, so that it's the same as in its wedge.
+  scanner_height_in_meters: F64,
+  limits: Limits,
+}
 
 // `found` is the survey of the whole sweep.
 pub fn answer_all(routes: [Route], scene: Scene, found: Survey, edit answers: [PathAnswer]) {
@@ -47,8 +54,8 @@ pub fn answer_all(routes: [Route], scene: Scene, found: Survey, edit answers: [P
 
   if routes.is_empty() { return }
   area = area_of(routes)
-  obstacle_marks = marks_of(scene.obstacles, scene.scanner_height, area)
-  ground_marks = marks_of(scene.ground, scene.scanner_height, area)
+  obstacle_marks = marks_of(scene.obstacles, scene.scanner_height_in_meters, area)
+  ground_marks = marks_of(scene.ground, scene.scanner_height_in_meters, area)
   (standing, ground) = (Cloud.new(obstacle_marks), Cloud.new(ground_marks))
   seen = View.new(List.filled_by(found.wedges.size, wedge => {
     Sight.new(found.wedges[wedge], found.classes, found.clearances[wedge].ground_end else 0)
@@ -123,7 +130,7 @@ spec fn is_ground_on(laid: Route, footing: Footing, scene: Scene) -> Bool {
   any point in scene.ground {
     place_of(point) is some(place)
       and least_along(laid.pieces, place) == some(footing.along)
-      and to_height(F64(point.z) + scene.scanner_height) == some(footing.height)
+      and to_millimeters(F64(point.z) + scene.scanner_height_in_meters) == some(footing.height)
   }
 }
 
@@ -135,7 +142,7 @@ spec fn shows_obstacle(answer: PathAnswer, obstacle: Along?) -> Bool {
     and answer.clear_distance <= meters
 }
 
-fn judge(length: Size, obstacle: Along?, unseen: Size?) -> PathAnswer {
+fn judge(length: Distance, obstacle: Along?, unseen: Along?) -> PathAnswer {
   claim shows_obstacle(result, obstacle)
 
   PathAnswer {
@@ -146,9 +153,7 @@ fn judge(length: Size, obstacle: Along?, unseen: Size?) -> PathAnswer {
     } else {
       :unknown
     },
-    clear_distance: to_meters(min(length, min(obstacle else length, unseen else length))),
-    obstacle_distance: obstacle.map(to_meters),
+    clear_distance: ticks_to_meters(min(length, min(obstacle else length, unseen else length))),
+    obstacle_distance: obstacle.map(ticks_to_meters),
   }
 }
-
-fn to_meters(ticks: Size) -> F32 { F32(F64(ticks) / F64(ticks_per_meter)) }

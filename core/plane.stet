@@ -11,11 +11,16 @@ pub const kilometer = 1000 * ticks_per_meter
 // No path covers anything that's this far from the scanner.
 pub const horizon = 2 * kilometer
 
+// All of these are in ticks.
 pub type Distance = Int where 0 <= it <= kilometer
 pub type Extent = Int where 1 <= it <= kilometer
-pub type Along = Int where 0 <= it <= 2 * kilometer  // A piece's start, plus some of its length.
 pub type Coordinate = i32 where -horizon <= it <= horizon
 pub type Shift = Int where -2 * horizon <= it <= 2 * horizon
+
+// A distance along a path, in ticks. It's a piece's start, plus some of its length.
+pub type Along = Int where 0 <= it <= 2 * kilometer
+
+pub fn ticks_to_meters(ticks: Along) -> F32 { F32(F64(ticks) / F64(ticks_per_meter)) }
 
 // This is from the scanner at time 0, with x forward and y to the left.
 pub data Place { x: Coordinate, y: Coordinate }

@@ -8,8 +8,9 @@ pub const max_length = 1_000_000_000
 pub const slope_scale = 1_000_000
 pub const max_slope = 1000 * slope_scale
 
+pub type Millimeters = Int where -max_length <= it <= max_length
+pub type Height = Millimeters
 pub type Length = Int where 0 <= it <= max_length
-pub type Height = Int where -max_length <= it <= max_length
 pub type Difference = Int where -2 * max_length <= it <= 2 * max_length
 pub type Slope = Int where 0 <= it <= max_slope
 

@@ -2,7 +2,7 @@
 // This is stage 4 of the search that banks.stet lays out, and it's only for speed.
 
 import ./heights { HeightRange, no_heights }
-import ./plane { Along, Extent }
+import ./plane { Along, Distance, Extent }
 import ./steepness { Footing, Tolerance }
 
 // Two footings may be anywhere in their sections, so a section's length comes off the run that
@@ -33,7 +33,7 @@ pub type Relief {
 } where sections.size > 0
 
 // The outlines have to hold every footing on the path.
-pub fn Relief.new(outlines: [Outline], length: Along, tolerance: Tolerance) -> Relief {
+pub fn Relief.new(outlines: [Outline], length: Distance, tolerance: Tolerance) -> Relief {
   claim every outline in outlines {
     every drawn: Footing, other: Footing {
       if outline.holds(drawn) and result.clears(other) { not tolerance.is_too_steep(drawn, other) }

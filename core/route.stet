@@ -3,8 +3,8 @@
 import ./pieces { Piece }
 import ./plane { Bounds, Distance, Extent, Place, kilometer, nowhere, ticks_per_millimeter }
 import ./problem { Problem }
-import ./profile { Length }
-import ./units { to_height }
+import ./profile { Length, Millimeters }
+import ./units { to_millimeters }
 
 // A place to drive through, in meters from the scanner at time 0: x forward and y to the left.
 pub data Waypoint { x: F64, y: F64 }
@@ -18,12 +18,12 @@ pub data Path {
   longest_gap: F64,
 }
 
-// A valid path.
+// A valid path. All but its longest gap is in ticks.
 pub data Route {
   pieces: List<Piece>,  // Its legs in order, with a bend between each two.
   length: Distance,
   width: Extent,
-  longest_gap: Length,  // This is in millimeters, like a return's range.
+  longest_gap: Length,  // This is in millimeters, since it's compared with returns' ranges.
 }
 
 pub fn lay_out_all(paths: [Path]) -> List<Route> fails Problem {
@@ -40,9 +40,10 @@ pub fn lay_out_all(paths: [Path]) -> List<Route> fails Problem {
 
 // Returns none for a bad path.
 pub fn lay_out(path: Path) -> Route? {
-  width = try to_extent(path.width)
+  width = (try to_path_millimeters(path.width)) * ticks_per_millimeter
+  longest_gap = try to_path_millimeters(path.longest_gap)
+  if width <= 0 or longest_gap <= 0 { return none }
   half_width = width / 2
-  longest_gap = (try to_extent(path.longest_gap)) / ticks_per_millimeter
 
   // The lengths are added up as floats, since rounding each of many short legs would add up too.
   var pieces = List<Piece>(), origin = try to_place(try path.waypoints.first()), total = 0.0
@@ -85,22 +86,18 @@ pub spec fn Route.is_within(self, area: Bounds) -> Bool {
 }
 
 fn to_place(waypoint: Waypoint) -> Place? {
-  (x, y) = (try to_ticks(waypoint.x), try to_ticks(waypoint.y))
+  x = (try to_path_millimeters(waypoint.x)) * ticks_per_millimeter
+  y = (try to_path_millimeters(waypoint.y)) * ticks_per_millimeter
   if x * x + y * y > kilometer * kilometer { return none }
   Place { x: i32(x), y: i32(y) }
 }
 
-fn to_extent(meters: F64) -> Extent? {
-  ticks = try to_ticks(meters)
-  if ticks > 0 { ticks } else { none }
-}
+// Rounds one of a path's numbers. Returns none if it isn't finite, or is then over 1 km.
+fn to_path_millimeters(meters: F64) -> Millimeters? {
+  claim if result is some(rounded) { rounded.abs() * ticks_per_millimeter <= kilometer }
 
-// Rounds to the millimeter. Returns none for a number that isn't finite, or is then over 1 km.
-fn to_ticks(meters: F64) -> Int? {
-  claim if result is some(ticks) { -kilometer <= ticks <= kilometer }
-
-  ticks = (try to_height(meters)) * ticks_per_millimeter
-  if ticks.abs() <= kilometer { ticks } else { none }
+  rounded = try to_millimeters(meters)
+  if rounded.abs() * ticks_per_millimeter <= kilometer { rounded } else { none }
 }
 
 fn to_distance(ticks: F64) -> Distance? {

@@ -1,4 +1,5 @@
 import ./fixtures { route_of, straight_corners, try_route }
+import ./plane { Along }
 
 const bend_corners: List<(F64, F64)> = [(3.0, 0.0), (20.0, 0.0), (20.0, 20.0)]
 
@@ -46,7 +47,7 @@ test "many short legs add up to their true length" {
 }
 
 // Returns a place's distance along by each piece that covers it. All three are in ticks.
-fn distances_along(corners: [(F64, F64)], x: Int, y: Int) -> List<Size> {
+fn distances_along(corners: [(F64, F64)], x: Int, y: Int) -> List<Along> {
   route_of(corners).pieces.filter_map(piece => piece.distance_along(Place { x: i32(x), y: i32(y) }))
 }
 

@@ -4,7 +4,7 @@ import ./body as bodies { Body, Hull, to_hull }
 import ./motion { Motion, Vector }
 import ./problem { Problem }
 import ./profile { Limits, max_slope, slope_scale }
-import ./units { is_nearest_millimeter, to_length }
+import ./units { is_nearest_millimeter, to_unsigned_millimeters }
 
 // What the car is like. Lengths are in meters.
 pub data Settings {
@@ -36,11 +36,11 @@ pub fn to_limits(settings: Settings) -> Limits fails Problem {
   }
 
   if not settings.scanner.is_finite() or settings.scanner.z <= 0.0 { fail :bad_scanner }
-  scanner_height = to_length(settings.scanner.z) else fail :bad_scanner
+  scanner_height = to_unsigned_millimeters(settings.scanner.z) else fail :bad_scanner
   slope = (settings.slope_limit * F64(slope_scale)).round().to_int(0, max_slope)
     else fail :bad_slope_limit
-  step = to_length(settings.step_allowance) else fail :bad_step_allowance
-  headroom = to_length(settings.headroom) else fail :bad_headroom
+  step = to_unsigned_millimeters(settings.step_allowance) else fail :bad_step_allowance
+  headroom = to_unsigned_millimeters(settings.headroom) else fail :bad_headroom
   if headroom <= step { fail :bad_headroom }
   Limits { slope, step, headroom, scanner_height }
 }

@@ -1,26 +1,31 @@
-// Converts between a caller's meters and a profile's whole millimeters.
+// Converts between a caller's meters and whole millimeters. Places and distances on a path are in a
+// third unit, the tick, which plane.stet defines.
 
-import ./profile { Height, Length, max_length }
+import ./profile { Length, Millimeters, max_length }
 
-pub fn to_height(meters: F64) -> Height? {
+// Rounds to the nearest. Returns none for a number that isn't finite, or is then over 1,000 km.
+pub fn to_millimeters(meters: F64) -> Millimeters? {
   claim if meters.abs() <= 1e6 { result is not none }
-  claim if result is some(height) {
-    meters.abs() <= 1e6 + 0.001 and is_nearest_millimeter(height, meters)
+  claim if result is some(rounded) {
+    meters.abs() <= 1e6 + 0.001 and is_nearest_millimeter(rounded, meters)
   }
 
   (meters * 1000.0).round().to_int(-max_length, max_length)
 }
 
-pub fn to_length(meters: F64) -> Length? { Length.of(try to_height(meters)) }
+// This also returns none for a number that's below 0 once it's rounded.
+pub fn to_unsigned_millimeters(meters: F64) -> Length? { Length.of(try to_millimeters(meters)) }
 
-pub fn to_meters(millimeters: Length) -> F32 {
+pub fn millimeters_to_meters(millimeters: Length) -> F32 {
   claim is_in_meters(result, millimeters)
 
   F32(F64(millimeters) / 1000.0)
 }
 
 pub proof fn rounding_keeps_order(less: F64, more: F64) {
-  claim if less <= more and to_height(less) is some(low) and to_height(more) is some(high) {
+  claim if less <= more
+      and to_millimeters(less) is some(low)
+      and to_millimeters(more) is some(high) {
     low <= high
   }
 
@@ -31,7 +36,7 @@ pub proof fn rounding_keeps_order(less: F64, more: F64) {
 }
 
 // The extra thousandth is for the rounding of this test's own arithmetic.
-pub spec fn is_nearest_millimeter(millimeters: Height, meters: F64) -> Bool {
+pub spec fn is_nearest_millimeter(millimeters: Millimeters, meters: F64) -> Bool {
   (F64(millimeters) - meters * 1e3).abs() <= 0.501
 }
 

@@ -4,7 +4,7 @@
 import math { tau }
 import vectors { Vec2 }
 import ./pieces { Piece, margin }
-import ./plane { Offset, ticks_per_millimeter }
+import ./plane { Along, Offset, ticks_per_millimeter }
 import ./route { Route }
 import ./sight { Sight }
 import ./wedges { wedge_at }
@@ -36,7 +36,7 @@ pub fn View.new(take sights: List<Sight>) -> View {
 }
 
 // Returns the distance along at which a route starts to cover places that aren't seen, if it does.
-pub fn View.first_unseen(self, route: Route) -> Size? {
+pub fn View.first_unseen(self, route: Route) -> Along? {
   reaches = @sights.map(sight => F64(sight.reach(route.longest_gap) * ticks_per_millimeter))
   for piece in route.pieces {
     if @first_unseen_on(piece, reaches) is some(distance) { return distance }
@@ -46,7 +46,7 @@ pub fn View.first_unseen(self, route: Route) -> Size? {
 }
 
 // This turns everything about the scanner, so that the piece heads along the x axis.
-fn View.first_unseen_on(self, piece: Piece, reaches: [F64]) -> Size? {
+fn View.first_unseen_on(self, piece: Piece, reaches: [F64]) -> Along? {
   require reaches.size == @edges.size
 
   length = to_vec(piece.heading).length()

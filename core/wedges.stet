@@ -7,7 +7,7 @@ import ./ground { classify }
 import ./point { Point }
 import ./profile { Class, Limits, Sample, is_in_order, under_car }
 import ./rules { is_drivable, towers_over }
-import ./units { is_nearest_millimeter, to_height, to_length }
+import ./units { is_nearest_millimeter, to_millimeters, to_unsigned_millimeters }
 
 // Where a point is: its wedge, and its place in that wedge's profile.
 pub data Spot { wedge: Size, sample: Sample }
@@ -30,8 +30,8 @@ pub fn locate(point: Point, scanner_height: F64, wedge_count: Size) -> Spot? {
   }
 
   (x, y) = (F64(point.x), F64(point.y))
-  range = try to_length((x * x + y * y).sqrt())
-  height = try to_height(F64(point.z) + scanner_height)
+  range = try to_unsigned_millimeters((x * x + y * y).sqrt())
+  height = try to_millimeters(F64(point.z) + scanner_height)
 
   // Adding 0 turns -0 into 0. A zero's sign can change when a point is passed again, and its wedge
   // mustn't.
