@@ -4,7 +4,7 @@
 // aimed lowest stands for them all, and one walk inward is enough.
 
 import ./profile { Limits, Sample, is_outward }
-import ./rules { beam_passes_under, has_beam_under }
+import ./terms { beam_passes_under, has_beam_under }
 
 // Says for each sample whether a beam passes under it.
 pub fn find_undercut(samples: [Sample], limits: Limits) -> List<Bool> {

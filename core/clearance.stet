@@ -2,7 +2,7 @@
 
 import ./exact
 import ./profile { Class, Length, Limits, Sample, is_outward, last_ground, under_car }
-import ./rules { are_near }
+import ./terms { are_near }
 
 pub type Verdict =
   // Neither ground nor an obstacle was seen. This is first so that zeroed memory says it.

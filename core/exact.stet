@@ -1,10 +1,10 @@
-// Says exactly what the answer is for one wedge, where rules.stet says what it must never be. This
-// is never run, and calls none of the code that it judges.
+// Defines the answer for one wedge: each return's class, and the clearance. rules.stet has the
+// rules that this answer keeps. This is never run, and calls none of the code that it judges.
 
 import ./clearance { Clearance }
 import ./expected { Passed }
 import ./profile { Class, Limits, Sample, under_car }
-import ./rules { are_near, is_drivable, towers_over }
+import ./terms { are_near, is_drivable, towers_over }
 
 // The class of each sample.
 pub spec fn classes_of(samples: [Sample], limits: Limits) -> [Class] {
@@ -22,7 +22,7 @@ pub spec fn over_next_ground(samples: [Sample], classes: [Class], limits: Limits
 
   range_list(0, samples.size).map(at => {
     is_low =
-      not rules.next_ground_is_below(samples, classes, at, samples[at].height - limits.headroom)
+      not terms.next_ground_is_below(samples, classes, at, samples[at].height - limits.headroom)
     if classes[at] is :overhead and is_low { Class.obstacle } else { classes[at] }
   })
 }
@@ -32,37 +32,10 @@ pub spec fn over_hidden_road(samples: [Sample], classes: [Class], limits: Limits
   require classes.size == samples.size
 
   range_list(0, samples.size).map(at => {
-    may_be_low = rules.is_road_hidden(samples[at], samples, classes, limits)
-      and not rules.clears_steepest_road(samples[at], samples, classes, limits)
+    may_be_low = terms.is_road_hidden(samples[at], samples, classes, limits)
+      and not terms.clears_steepest_road(samples[at], samples, classes, limits)
     if classes[at] is :overhead and may_be_low { Class.obstacle } else { classes[at] }
   })
-}
-
-// A return with ground farther out is overhead exactly when it's more than the headroom above the
-// ground before it, the ground after it and the expected ground.
-pub spec fn bridges_are_overhead(samples: [Sample], classes: [Class], limits: Limits) -> Bool {
-  require classes.size == samples.size
-
-  every at, sample in samples {
-    has_room_under = sample.height - ground_before(at, samples, classes).height > limits.headroom
-      and rules.next_ground_is_below(samples, classes, at, sample.height - limits.headroom)
-      and clears_expected_ground(sample, limits.headroom, samples, limits)
-
-    if rules.has_ground_beyond(sample, samples, classes) {
-      (classes[at] is :overhead) == has_room_under
-    }
-  }
-}
-
-// No ground that a beam passes under is more than a step above the expected ground.
-pub spec fn no_ground_floats(samples: [Sample], classes: [Class], limits: Limits) -> Bool {
-  require classes.size == samples.size
-
-  every at, sample in samples {
-    if classes[at] is :ground and rules.has_beam_under(sample, samples, limits) {
-      not clears_expected_ground(sample, limits.step, samples, limits)
-    }
-  }
 }
 
 // Whether `sample` is more than `margin` above the ground that's expected on first reaching it.
@@ -110,7 +83,7 @@ pub spec fn next_class(samples: [Sample], earlier: [Class], limits: Limits) -> C
   is_doubtful = expected.is_above(sample, limits.step, open_ground)
     and (passed.ends_in_obstacle(limits)
       or is_foot_of_face(sample, samples[at + 1..], limits)
-      or rules.has_beam_under(sample, samples, limits))
+      or terms.has_beam_under(sample, samples, limits))
 
   if has_room_under { :overhead } else if is_steep or is_doubtful { :obstacle } else { :ground }
 }

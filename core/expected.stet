@@ -2,7 +2,7 @@
 // trend.stet, which is proved to follow it.
 
 import ./profile { Limits, Sample, under_car }
-import ./rules { are_near }
+import ./terms { are_near }
 
 // The ground and the obstacles that have been passed on the way out, nearest first.
 pub spec data Passed { ground: List<Sample> = [], obstacles: List<Sample> = [] }

@@ -9,6 +9,7 @@ import ./profile {
 import ./rises { find_raised }
 import ./rules
 import ./trend { Trend }
+import ./terms
 
 // Returns the class of each sample.
 pub fn classify(samples: [Sample], limits: Limits) -> List<Class> {
@@ -21,7 +22,7 @@ pub fn classify(samples: [Sample], limits: Limits) -> List<Class> {
 
   // **No beam passes under a rise in the ground.**
   claim if is_in_order(samples) {
-    exact.no_ground_floats(samples, result, limits)
+    rules.no_ground_floats(samples, result, limits)
       and rules.barriers_over_level_road_are_obstacles(samples, result, limits)
   } by {
     consequences.undercut_returns_follow_rule(samples, limits)
@@ -39,7 +40,7 @@ pub fn classify(samples: [Sample], limits: Limits) -> List<Class> {
   claim result == exact.classes_of(samples, limits)
 
   // **Open road is ground.**
-  claim if rules.is_open_road(samples, limits) {
+  claim if terms.is_open_road(samples, limits) {
     every class in result { class is :ground }
   } by {
     consequences.open_road_has_no_obstacle(samples.size, samples, limits)
@@ -47,7 +48,7 @@ pub fn classify(samples: [Sample], limits: Limits) -> List<Class> {
 
   // **A bridge is overhead.**
   claim if is_in_order(samples) {
-    exact.bridges_are_overhead(samples, result, limits)
+    rules.bridges_are_overhead(samples, result, limits)
       and rules.bridges_over_level_road_are_overhead(samples, result, limits)
   } by {
     consequences.bridges_follow_rule(samples, limits)
@@ -82,7 +83,7 @@ fn follow_ground(samples: [Sample], limits: Limits) -> List<Class> {
       trail.last == samples[last_at] and classes[last_at] is :ground
     }
 
-    invariant rules.has_no_ground(classes, last_at + 1, at)
+    invariant terms.has_no_ground(classes, last_at + 1, at)
     invariant trend.is_valid(if at > 0 { samples[at - 1].range } else { 0 }, limits)
     invariant trend.passed == exact.passed_in(samples, classes)
     invariant classes == exact.outward_classes(at, samples, limits)
@@ -122,7 +123,7 @@ fn follow_ground(samples: [Sample], limits: Limits) -> List<Class> {
     prove trend.is_behind_obstacle() == trend.passed.ends_in_obstacle(limits)
     prove raised[at]
       or trail.drops_steeply_to(sample, limits) == any near, earlier in classes {
-        earlier is :ground and not rules.is_drivable(samples[near], sample, limits)
+        earlier is :ground and not terms.is_drivable(samples[near], sample, limits)
       }
 
     prove class == exact.next_class(samples, classes, limits) by {
@@ -177,7 +178,7 @@ fn recheck_overhead(samples: [Sample], limits: Limits, edit classes: [Class]) {
     invariant classes[at..] == exact.over_next_ground(samples, old classes, limits)[at..]
     invariant every height: Height {
       (height > needed_height)
-        == rules.next_ground_is_below(samples, old classes, at, height - limits.headroom)
+        == terms.next_ground_is_below(samples, old classes, at, height - limits.headroom)
     }
 
     match classes[at] {

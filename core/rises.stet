@@ -6,7 +6,7 @@
 // nearer than its foot.
 
 import ./profile { Height, Limits, Sample, is_outward, max_length, slope_scale }
-import ./rules { towers_over }
+import ./terms { towers_over }
 
 // Says for each sample whether it towers over another.
 pub fn find_raised(samples: [Sample], limits: Limits) -> List<Bool> {

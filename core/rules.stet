@@ -1,38 +1,15 @@
-// The terms that the claims about one wedge are stated in. They call none of the code that they
-// judge. In each, `classes` has the class of each of the first samples.
+// The rules that one wedge's classes keep: first what must never happen, and then what always must.
+// They call none of the code that they judge. In each, `classes` has the class of each of the first
+// samples.
 
-import ./profile { Class, Limits, Sample, slope_scale, under_car }
-
-// Whether `top` is too steeply above `foot`, which is nearer or at most a short run beyond.
-pub spec fn towers_over(top: Sample, foot: Sample, limits: Limits) -> Bool {
-  rise = top.height - foot.height
-  run = top.range - foot.range
-  rise > limits.step
-    and rise * slope_scale > limits.slope * run
-    and limits.slope * -run <= limits.step * slope_scale
+import ./exact { clears_expected_ground, ground_before }
+import ./profile { Class, Limits, Sample, under_car }
+import ./terms {
+  clears_steepest_road, has_beam_under, has_ground_beyond, has_no_ground, is_drivable,
+  is_level_before, is_road_hidden, next_ground_is_below, towers_over,
 }
 
-// Whether a car could go either way between two samples without breaking the limits.
-pub spec fn is_drivable(a: Sample, b: Sample, limits: Limits) -> Bool {
-  rise = (a.height - b.height).abs()
-  rise <= limits.step or rise * slope_scale <= limits.slope * (a.range - b.range).abs()
-}
-
-// Whether two returns are within a short run of each other.
-pub spec fn are_near(a: Sample, b: Sample, limits: Limits) -> Bool {
-  limits.slope * (a.range - b.range).abs() <= limits.step * slope_scale
-}
-
-// Whether the line from the scanner to `far` is more than a step below `near`, on its way there.
-// Both heights are multiplied by the range of `far`, so that nothing is rounded.
-pub spec fn beam_passes_under(far: Sample, near: Sample, limits: Limits) -> Bool {
-  beam = limits.scanner_height * far.range + (far.height - limits.scanner_height) * near.range
-  near.range < far.range and beam < (near.height - limits.step) * far.range
-}
-
-pub spec fn has_beam_under(sample: Sample, samples: [Sample], limits: Limits) -> Bool {
-  any far in samples { beam_passes_under(far, sample, limits) }
-}
+// ---- What must never happen ----
 
 // No ground towers over any return, of whatever class.
 pub spec fn no_ground_towers(samples: [Sample], classes: [Class], limits: Limits) -> Bool {
@@ -50,6 +27,17 @@ pub spec fn ground_is_drivable(samples: [Sample], classes: [Class], limits: Limi
       is_drivable(under_car, samples[far], limits) and every near in 0..far {
         if classes[near] is :ground { is_drivable(samples[near], samples[far], limits) }
       }
+    }
+  }
+}
+
+// No ground that a beam passes under is more than a step above the expected ground.
+pub spec fn no_ground_floats(samples: [Sample], classes: [Class], limits: Limits) -> Bool {
+  require classes.size == samples.size
+
+  every at, sample in samples {
+    if classes[at] is :ground and has_beam_under(sample, samples, limits) {
+      not clears_expected_ground(sample, limits.step, samples, limits)
     }
   }
 }
@@ -86,21 +74,6 @@ pub spec fn overhead_clears_ground_after(
   }
 }
 
-pub spec fn next_ground_is_below(
-  samples: [Sample],
-  classes: [Class],
-  from: Int,
-  height: Int,
-) -> Bool {
-  require from >= 0, classes.size <= samples.size
-
-  every far in from..classes.size {
-    if classes[far] is :ground and has_no_ground(classes, from, far) {
-      samples[far].height < height
-    }
-  }
-}
-
 // Where the road is hidden, there's room under what's overhead however that road climbs.
 pub spec fn overhead_clears_hidden_road(
   samples: [Sample],
@@ -114,46 +87,20 @@ pub spec fn overhead_clears_hidden_road(
   }
 }
 
-// Whether `sample` is more than a short run beyond an obstacle, with no ground farther out.
-pub spec fn is_road_hidden(
-  sample: Sample,
-  samples: [Sample],
-  classes: [Class],
-  limits: Limits,
-) -> Bool {
-  require classes.size <= samples.size
+// ---- What always must ----
 
-  is_behind_obstacle = any at, class in classes {
-    class is :obstacle
-      and limits.slope * (sample.range - samples[at].range) > limits.step * slope_scale
+// A return with ground farther out is overhead exactly when it's more than the headroom above the
+// ground before it, the ground after it and the expected ground.
+pub spec fn bridges_are_overhead(samples: [Sample], classes: [Class], limits: Limits) -> Bool {
+  require classes.size == samples.size
+
+  every at, sample in samples {
+    has_room_under = sample.height - ground_before(at, samples, classes).height > limits.headroom
+      and next_ground_is_below(samples, classes, at, sample.height - limits.headroom)
+      and clears_expected_ground(sample, limits.headroom, samples, limits)
+
+    if has_ground_beyond(sample, samples, classes) { (classes[at] is :overhead) == has_room_under }
   }
-
-  is_behind_obstacle and every at, class in classes {
-    if class is :ground { samples[at].range <= sample.range }
-  }
-}
-
-// Whether `sample` is more than the headroom above a road that climbs at the slope limit from the
-// last ground. If there's none, that road starts under the car.
-pub spec fn clears_steepest_road(
-  sample: Sample,
-  samples: [Sample],
-  classes: [Class],
-  limits: Limits,
-) -> Bool {
-  require classes.size <= samples.size
-
-  (not has_no_ground(classes, 0, classes.size) or clears_climb(sample, under_car, limits))
-    and every at, class in classes {
-      if class is :ground and has_no_ground(classes, at + 1, classes.size) {
-        clears_climb(sample, samples[at], limits)
-      }
-    }
-}
-
-spec fn clears_climb(sample: Sample, start: Sample, limits: Limits) -> Bool {
-  road = start.height * slope_scale + limits.slope * (sample.range - start.range)
-  sample.height * slope_scale > road + limits.headroom * slope_scale
 }
 
 // After level road, what's more than the headroom above that road and the ground beyond is
@@ -193,42 +140,9 @@ pub spec fn barriers_over_level_road_are_obstacles(
   }
 }
 
-// Whether all the ground before an index is as high as the road under the car.
-pub spec fn is_level_before(at: Int, samples: [Sample], classes: [Class]) -> Bool {
-  require at <= classes.size <= samples.size
-
-  every near in 0..at {
-    if classes[near] is :ground { samples[near].height == 0 }
-  }
-}
-
-pub spec fn has_ground_beyond(sample: Sample, samples: [Sample], classes: [Class]) -> Bool {
-  require classes.size <= samples.size
-
-  any at, class in classes { class is :ground and samples[at].range > sample.range }
-}
-
-// Whether a car could go between any two returns, or to any from where it stands, none is more
-// than the headroom above the one before, and no beam passes under any.
-pub spec fn is_open_road(samples: [Sample], limits: Limits) -> Bool {
-  every at, sample in samples {
-    before = samples.get(at - 1) else under_car
-    sample.height - before.height <= limits.headroom
-      and is_drivable(under_car, sample, limits)
-      and every other in samples { is_drivable(other, sample, limits) }
-      and not has_beam_under(sample, samples, limits)
-  }
-}
-
 // A return that's at the same range and height as the one before it has the same class.
 pub spec fn repeats_share_class(samples: [Sample], classes: [Class]) -> Bool {
   every at in 1..classes.size {
     if samples[at] == samples[at - 1] { classes[at] == classes[at - 1] }
   }
-}
-
-pub spec fn has_no_ground(classes: [Class], from: Int, to: Int) -> Bool {
-  require from >= 0, to <= classes.size
-
-  every at in from..to { classes[at] is not :ground }
 }

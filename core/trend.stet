@@ -2,7 +2,7 @@
 
 import ./expected { Passed }
 import ./profile { Length, Limits, Sample, is_outward, max_length, under_car }
-import ./rules { are_near }
+import ./terms { are_near }
 
 // The grade is measured over at least 5 m, so that a curb doesn't look like a hill.
 const grade_baseline = 5000

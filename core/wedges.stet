@@ -6,8 +6,9 @@ import ./exact
 import ./ground { classify }
 import ./point { Point }
 import ./profile { Class, Limits, Sample, is_in_order, under_car }
-import ./rules { is_drivable, towers_over }
+import ./rules
 import ./units { is_nearest_millimeter, to_millimeters, to_unsigned_millimeters }
+import ./terms { is_drivable, is_open_road, towers_over }
 
 // Where a point is: its wedge, and its place in that wedge's profile.
 pub data Spot { wedge: Size, sample: Sample }
@@ -201,17 +202,17 @@ spec fn keeps_profile_rules(
 
   require classes.size == samples.size
 
-  no_ground_floats = exact.no_ground_floats(samples, classes, limits)
+  no_ground_floats = rules.no_ground_floats(samples, classes, limits)
     and rules.barriers_over_level_road_are_obstacles(samples, classes, limits)
 
   nothing_low_is_overhead = rules.overhead_clears_ground_before(samples, classes, limits)
     and rules.overhead_clears_ground_after(samples, classes, limits)
     and rules.overhead_clears_hidden_road(samples, classes, limits)
 
-  bridges_are_overhead = exact.bridges_are_overhead(samples, classes, limits)
+  bridges_are_overhead = rules.bridges_are_overhead(samples, classes, limits)
     and rules.bridges_over_level_road_are_overhead(samples, classes, limits)
 
-  open_road_is_clear = if rules.is_open_road(samples, limits) {
+  open_road_is_clear = if is_open_road(samples, limits) {
     clearance == Clearance { ground_end: samples.last()?.range, obstacle: none }
       and every class in classes { class is :ground }
   }
