@@ -54,12 +54,12 @@ fn Span.holds(self, meters: F64) -> Bool {
 // **All of the body is the car's own,** and **nothing else is,** but for the rounding of a face and
 // of a return, which is half a millimeter each.
 pub proof fn holds_just_the_body(body: Body, measured: Point, scanner: Vector) {
-  claim if to_hull(body) is some(hull) and is_within(0.0, body, measured, scanner) {
+  claim if to_hull(body) is some(hull) and is_in_padded_body(0.0, body, measured, scanner) {
     hull.holds(measured, scanner)
   }
 
   claim if to_hull(body) is some(hull) and hull.holds(measured, scanner) {
-    is_within(0.00101, body, measured, scanner)
+    is_in_padded_body(0.00101, body, measured, scanner)
   }
 
   holds_just_the_span(body.lowest.x, body.highest.x, F64(measured.x) + scanner.x)
@@ -78,7 +78,7 @@ proof fn holds_just_the_span(from: F64, to: F64, meters: F64) {
 }
 
 // Whether a return is at most `margin` meters beyond each face, with nothing rounded.
-spec fn is_within(margin: F64, body: Body, measured: Point, scanner: Vector) -> Bool {
+spec fn is_in_padded_body(margin: F64, body: Body, measured: Point, scanner: Vector) -> Bool {
   body.lowest.x - margin <= F64(measured.x) + scanner.x <= body.highest.x + margin
     and body.lowest.y - margin <= F64(measured.y) + scanner.y <= body.highest.y + margin
     and body.lowest.z - margin <= F64(measured.z) + scanner.z <= body.highest.z + margin

@@ -13,13 +13,13 @@ pub data Counts {
 }
 
 // The points that have one class, in their original order.
-pub spec fn members(points: [Point], classes: [Class], wanted: Class) -> [Point] {
+pub spec fn points_of_class(points: [Point], classes: [Class], wanted: Class) -> [Point] {
   last = points.last() else return []
-  earlier = members(points[..points.size - 1], classes, wanted)
+  earlier = points_of_class(points[..points.size - 1], classes, wanted)
   if classes.get(points.size - 1) == some(wanted) { earlier + [last] } else { earlier }
 }
 
-// `grouped` is the members of each class in turn and then `own`, and `counts` says where they meet.
+// `grouped` is the points of each class in turn and then `own`, and `counts` says where they meet.
 pub spec fn is_regrouping(
   grouped: [Point],
   counts: Counts,
@@ -31,9 +31,12 @@ pub spec fn is_regrouping(
   own_from = overhead_from + counts.overhead
   classes.size == points.size
     and own_from + counts.own == grouped.size
-    and identical(grouped[..counts.ground], members(points, classes, :ground))
-    and identical(grouped[counts.ground..overhead_from], members(points, classes, :obstacle))
-    and identical(grouped[overhead_from..own_from], members(points, classes, :overhead))
+    and identical(grouped[..counts.ground], points_of_class(points, classes, :ground))
+    and identical(
+      grouped[counts.ground..overhead_from],
+      points_of_class(points, classes, :obstacle),
+    )
+    and identical(grouped[overhead_from..own_from], points_of_class(points, classes, :overhead))
     and identical(grouped[own_from..], own)
 }
 
@@ -44,24 +47,24 @@ pub fn regroup(points: [Point], classes: [Class], own: [Point], edit grouped: [P
   // **Each point once, in order.**
   claim is_regrouping(grouped, result, points, classes, own)
 
-  proof members_add_up(points, classes)
-  ground = copy_members(points, classes, :ground, edit grouped)
-  obstacle = copy_members(points, classes, :obstacle, edit grouped[ground..])
-  overhead = copy_members(points, classes, :overhead, edit grouped[ground + obstacle..])
+  proof classes_add_up(points, classes)
+  ground = copy_class(points, classes, :ground, edit grouped)
+  obstacle = copy_class(points, classes, :obstacle, edit grouped[ground..])
+  overhead = copy_class(points, classes, :overhead, edit grouped[ground + obstacle..])
   grouped[points.size..].copy_from(own)
   Counts { ground, obstacle, overhead, own: own.size }
 }
 
 // Copies one class's points to the start of `into`, and returns how many there were.
-fn copy_members(points: [Point], classes: [Class], wanted: Class, edit into: [Point]) -> Size {
+fn copy_class(points: [Point], classes: [Class], wanted: Class, edit into: [Point]) -> Size {
   require classes.size == points.size
-  proved require members(points, classes, wanted).size <= into.size
-  claim result <= into.size and identical(into[..result], members(points, classes, wanted))
+  proved require points_of_class(points, classes, wanted).size <= into.size
+  claim result <= into.size and identical(into[..result], points_of_class(points, classes, wanted))
 
   var count: Size = 0
   for at, point in points {
     invariant count <= into.size
-      and identical(into[..count], members(points[..at], classes, wanted))
+      and identical(into[..count], points_of_class(points[..at], classes, wanted))
 
     if classes[at] == wanted {
       proof prefix_has_no_more(points, classes, wanted, at + 1)
@@ -73,19 +76,20 @@ fn copy_members(points: [Point], classes: [Class], wanted: Class, edit into: [Po
   count
 }
 
-proof fn members_add_up(points: [Point], classes: [Class]) {
+proof fn classes_add_up(points: [Point], classes: [Class]) {
   require points.size <= classes.size
-  claim members(points, classes, :ground).size
-      + members(points, classes, :obstacle).size
-      + members(points, classes, :overhead).size
+  claim points_of_class(points, classes, :ground).size
+      + points_of_class(points, classes, :obstacle).size
+      + points_of_class(points, classes, :overhead).size
     == points.size
 
-  if points.size > 0 { members_add_up(points[..points.size - 1], classes) }
+  if points.size > 0 { classes_add_up(points[..points.size - 1], classes) }
 }
 
 proof fn prefix_has_no_more(points: [Point], classes: [Class], wanted: Class, end: Int) {
   require 0 <= end <= points.size
-  claim members(points[..end], classes, wanted).size <= members(points, classes, wanted).size
+  claim points_of_class(points[..end], classes, wanted).size
+    <= points_of_class(points, classes, wanted).size
 
   if end < points.size {
     prefix_has_no_more(points[..points.size - 1], classes, wanted, end)

@@ -82,7 +82,7 @@ pub fn answer_all(routes: [Route], scene: Scene, found: Survey, edit answers: [P
 }
 
 fn area_of(routes: [Route]) -> Bounds {
-  claim every each in routes { each.is_within(result) }
+  claim every each in routes { each.fits_in(result) }
 
   var area = nowhere
   for each in routes { area = area.join(each.bounds()) }

@@ -70,14 +70,15 @@ pub fn lay_out(path: Path) -> Route? {
 
 // A box around all that the route covers.
 pub fn Route.bounds(self) -> Bounds {
-  claim @is_within(result)
+  claim @fits_in(result)
 
   var area = nowhere
   for piece in @pieces { area = area.join(piece.bounds()) }
   area
 }
 
-pub spec fn Route.is_within(self, area: Bounds) -> Bool {
+// Whether all that the route covers is in the box.
+pub spec fn Route.fits_in(self, area: Bounds) -> Bool {
   every piece in @pieces {
     every place: Place {
       if piece.distance_along(place) is not none { area.holds(place) }

@@ -5,7 +5,7 @@ import ./motion { Motion }
 import ./point { Point }
 import ./problem { Problem }
 import ./settings as car { Settings, hull_of }
-import ./wedges { Spot, is_within, locate }
+import ./wedges { Spot, is_no_farther_than, locate }
 
 // A sweep's corrected points, with the car's own set aside, and a spot for each of the others.
 pub data Sweep { own: List<Point>, others: List<Point>, spots: List<Spot> }
@@ -80,14 +80,14 @@ fn locate_all(
   }
 
   claim if succeeds {
-    every point in corrected { is_within(1e6 + 0.001, point, scanner_height) }
+    every point in corrected { is_no_farther_than(1e6 + 0.001, point, scanner_height) }
   }
 
   claim if fails {
     any index, point in corrected {
       raw[index].is_placeholder()
         or not raw[index].is_timely()
-        or not is_within(1e6, point, scanner_height)
+        or not is_no_farther_than(1e6, point, scanner_height)
     }
   }
 
@@ -133,5 +133,5 @@ pub spec fn are_measurements(
 ) -> Bool {
   every point in raw { point.x != 0.0 or point.y != 0.0 or point.z != 0.0 }
     and every point in raw { -1.0 <= point.time <= 1.0 }
-    and every point in moved { is_within(meters, point, settings.scanner.z) }
+    and every point in moved { is_no_farther_than(meters, point, settings.scanner.z) }
 }

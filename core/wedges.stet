@@ -23,9 +23,9 @@ pub data Survey {
 pub fn locate(point: Point, scanner_height: F64, wedge_count: Size) -> Spot? {
   require wedge_count > 0
   claim if result is some(spot) { spot.wedge < wedge_count }
-  claim if is_within(1e6, point, scanner_height) { result is not none }
+  claim if is_no_farther_than(1e6, point, scanner_height) { result is not none }
   claim if result is some(spot) {
-    is_within(1e6 + 0.001, point, scanner_height)
+    is_no_farther_than(1e6 + 0.001, point, scanner_height)
       and is_nearest_millimeter(spot.sample.range, range_of(point))
       and is_nearest_millimeter(spot.sample.height, F64(point.z) + scanner_height)
   }
@@ -41,7 +41,7 @@ pub fn locate(point: Point, scanner_height: F64, wedge_count: Size) -> Spot? {
 }
 
 // Whether a point's range and height are both at most `meters`. That's false if either is NaN.
-pub spec fn is_within(meters: F64, point: Point, scanner_height: F64) -> Bool {
+pub spec fn is_no_farther_than(meters: F64, point: Point, scanner_height: F64) -> Bool {
   0.0 <= range_of(point) <= meters and (F64(point.z) + scanner_height).abs() <= meters
 }
 
