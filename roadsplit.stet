@@ -16,7 +16,7 @@ import ./core/motion as motions
 import ./core/paths as answering { Scene, answer_all, stops_at_obstacles, stops_at_steep_ground }
 import ./core/point as laser
 import ./core/problem as problems
-import ./core/profile { Class, Limits }
+import ./core/profile { Limits }
 import ./core/route { lay_out, lay_out_all }
 import ./core/settings as car { are_valid, are_valid_once_rounded, check_body, to_limits }
 import ./core/sweep as sweeps {
@@ -59,13 +59,9 @@ export fn split(
   spec own = correct_all(own_among(old points, settings), settings, motion)
   spec others = correct_all(others_among(old points, settings), settings, motion)
 
-  // **Each point once, in order.**
-  claim if succeeds {
-    any classes: List<Class> { is_regrouping(points, result, others, classes, own) }
-  }
-
-  // **The groups and the distances keep every wedge's rules,** on steep ground, clear stretches,
-  // what a beam passes under, headroom, bridges and open road.
+  // **Each point comes back once, in order, and the groups and the distances keep every wedge's
+  // rules,** on steep ground, clear stretches, what a beam passes under, headroom, bridges and open
+  // road.
   claim if succeeds {
     any spots: List<Spot>, found: Survey {
       spots.size == others.size

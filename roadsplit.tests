@@ -1,4 +1,5 @@
 import random
+import ./core/profile { Class }
 import ./tests/calls { Outcome, ask, blocked, clear_for, expect_refusal, unknown }
 import ./tests/fixtures { above_road, at, car, driving_at, numbered }
 
