@@ -1,5 +1,10 @@
 // Splits one sweep of a spinning laser scanner into ground, obstacles, overhead structures and the
 // car's own body.
+//
+// The work is done in core/. settings.stet checks the settings, and sweep.stet corrects the points.
+// wedges.stet classes each wedge's points with ground.stet, and measures it with clearance.stet.
+// Then directions.stet and grouping.stet fill in the caller's arrays. route.stet lays out each
+// path, and paths.stet answers it.
 
 pub module
 

@@ -5,11 +5,12 @@ pub type Problem =
   | no_directions
   // The scanner's position has to be finite, and above the road by at most 1,000 km.
   | bad_scanner
-  // The slope limit has to be from 0 to 1,000.
+  // The slope limit has to be from 0 to 1,000, once it's rounded to the millionth.
   | bad_slope_limit
-  // The step allowance has to be from 0 to 1,000 km.
+  // The step allowance has to be from 0 to 1,000 km, once it's rounded to the millimeter.
   | bad_step_allowance
-  // The headroom has to be more than the step allowance, and at most 1,000 km.
+  // The headroom has to be more than the step allowance, and at most 1,000 km, once both are
+  // rounded to the millimeter.
   | bad_headroom
   // The motion has to be finite.
   | bad_motion
