@@ -288,6 +288,26 @@ static void a_longer_gap_sees_farther() {
   }
 }
 
+// This test and the next have limits that README.md gives.
+static void a_path_is_clear_over_a_sheer_drop() {
+  const sim::Scene scene = {.road = {{-200, 0}, {11.2, 0}, {11.201, -0.5}, {200, -0.5}}, .boxes = {}};
+  CHECK(ask(scene, {}, {path({{2.5, 0}, {27.5, 0}}, 6)})[0].verdict == roadsplit_Verdict_clear);
+}
+
+static void slopes_go_by_the_axes_of_the_car() {
+  const auto verdict_with_nose_up = [](double degrees) {
+    const double sine = std::sin(degrees * sim::pi / 180), cosine = std::cos(degrees * sim::pi / 180);
+    sim::Scene scene = ramp(11.2, 0.16);
+    for (sim::Knot &knot : scene.road) {
+      knot = {knot.x * cosine + knot.z * sine, knot.z * cosine - knot.x * sine};
+    }
+    return ask(scene, {}, {path({{2.5, 0}, {27.5, 0}}, 6)})[0].verdict;
+  };
+
+  CHECK(verdict_with_nose_up(0) == roadsplit_Verdict_blocked);
+  CHECK(verdict_with_nose_up(2) == roadsplit_Verdict_clear);
+}
+
 // The first path is as long as any can be, and has as many legs. The rest are as wide.
 static void a_million_waypoints_and_thousands_of_paths_fit_in_one_call() {
   Waypoints shuffling;
@@ -359,6 +379,8 @@ int main() {
   a_tree_beyond_a_bend_leaves_the_path_clear();
   more_directions_see_past_a_person_beside_the_path();
   a_longer_gap_sees_farther();
+  a_path_is_clear_over_a_sheer_drop();
+  slopes_go_by_the_axes_of_the_car();
   a_million_waypoints_and_thousands_of_paths_fit_in_one_call();
   just_the_returns_from_the_car_are_its_own();
   the_hood_blocks_nothing_but_still_hides_the_road();
