@@ -1,14 +1,16 @@
 # roadsplit
 
-A library for C++ that splits one sweep of a spinning laser scanner into **ground**, **obstacles**
-and **overhead** structures. One call corrects the points for the car's motion, follows the ground
-outward in each wedge, regroups the array in place, and says how far each direction is clear. A
-second call also says how far the car's own paths are. Given the car's body, both set its **own**
-returns aside.
+This is a library for C++ programs that need to know where a car can drive. It splits one sweep of a
+spinning laser scanner into **ground**, **obstacles** and **overhead** structures. One call corrects
+the points for the car's motion, divides them into wedges around the scanner, follows the ground
+outward in each, and says how far each direction is clear. A second call also says how far the car's
+own paths are clear.
 
-## Using it
+**`clear` is no proof that the road is empty,** so read "What one sweep can't show" before you rely on it.
 
-Put this in example.cpp:
+## Splitting a sweep
+
+Put this in example.cpp, in this folder:
 
 ```cpp
 #include <cstdio>
@@ -32,11 +34,12 @@ int main() {
                                       {directions.data(), directions.size()});
   if (result.kind != roadsplit_CountsOrProblem_ok) return 1;  // result.failed says why.
 
-  // This prints "first obstacle: point 0, clear ahead: 10.0 m".
   std::printf("first obstacle: point %u, clear ahead: %.1f m\n", points[result.ok.ground].id,
               directions[0].clear_distance);
 }
 ```
+
+Then build the library and run it:
 
 ```sh
 stet release roadsplit.stet --lib c -o out
@@ -44,61 +47,62 @@ c++ -std=c++20 -O2 -fvisibility=hidden -Iout example.cpp out/libroadsplit.a -pth
 out/example
 ```
 
-Build hosts/cpp/replay.cpp the same way for a caller that replays a simulated drive.
-out/roadsplit.h describes every field and failure.
+It prints `first obstacle: point 0, clear ahead: 10.0 m`. out/roadsplit.h describes every field, and
+hosts/cpp/replay.cpp is a larger caller that replays a simulated drive. The figures on this page are
+for the settings and the 360 directions above, and for the tests' scanner, which has 64 beams.
 
-- **Points** are in meters from the scanner, with x forward, y left and z up. They come back
-  corrected to time 0, which is an instant of your choice, such as the sweep's end. Ground comes
-  first, then obstacles, then overhead, then the car's own. Leave out beams that had no return.
-  **Both calls take points as they were measured,** so see "Asking again" before you reuse an array.
-- **Times** are in seconds, and **time 0 has to be within 1 s of every point's.** So subtract it from
-  a log's own times. A time that's more than 1 s from 0 refuses the sweep with `bad_point`, even if
-  the car is parked or the return is its own.
+- **Points** are in meters from the scanner, along the car's axes, with x forward, y left and z up.
+  Leave out beams that had no return. The call overwrites the array with the corrected points, so log
+  the raw ones first. Ground comes first, then obstacles, then overhead, then the car's own.
+- **Times** are in seconds from *time 0*, an instant of your choice such as the sweep's end. Points,
+  wedges and distances all come back as from the scanner at that instant. It has to be within 1 s of
+  every point, even if the car is parked or the return is its own, so subtract it from a log's times.
+- **The slope limit and the step allowance,** or *step*, say what can be ground. A rise or a drop is
+  *steep* if it exceeds both. A *short run* is the step divided by the slope limit, which is 1 m here.
 - **The headroom** is the room that the car needs above the ground. **Add the beams' spacing** at the
-  range that matters, since they can miss a bridge's lowest part. For the tests' 64 beams, that's
-  27 cm at 24 m.
+  range that matters, or a bridge that's too low can be clear. At 24 m the beams are 27 cm apart, and
+  miss the lowest 20 cm of a lintel that's 2.3 m up. It's overhead with 2.5 m, and blocks with 2.77 m.
 - **Directions** set the number of wedges. The first is centered straight ahead, and they go round to
-  the left. Each is `unknown`, `clear` or `blocked`. Its `clear_distance` reaches the last ground
-  that was seen before any obstacle, and is 0 if there was none. A blocked one also has an
-  `obstacle_distance`. **Pass the array zeroed, or as a call left it.** An uninitialized one can
-  abort your program.
-- **Calls** keep no state, so threads can make them at once. A sweep of 200,000 points takes about
-  22 ms on one 2.1 GHz core. A call borrows about 90 bytes a point from malloc, or up to 150 if they're
-  all in one wedge, and 50 to 100 a direction. It aborts if it can't.
+  the left. Each is `unknown`, `clear` or `blocked`. Its `clear_distance` reaches the last ground before
+  any obstacle, or is 0 if there's none, and a blocked one also has an `obstacle_distance`. **Pass the
+  array zeroed, or as a call left it,** since an uninitialized one can abort your program.
+- **Rounding** takes ranges, heights, and the lengths in settings and paths to the nearest millimeter,
+  and the slope limit to the nearest millionth.
+- **Calls** keep no state, so threads can make them at once. 200,000 points take about 22 ms on one
+  2.1 GHz core. A call borrows about 90 bytes a point from malloc, or up to 150 if they're all in one
+  wedge, and 50 to 100 a direction. It aborts if it can't.
+
+**A call can't tell that points were corrected, and corrects them again.** At 20 m/s, that can move a
+post from 19.5 m to 20.5 m. To ask again and get the same answers, pass a copy of the raw sweep. Or pass
+the corrected points without the last `result.ok.own` of them, with no motion and no body. The body has
+to go, since the correction can move returns into it or out of it.
 
 ## The car's own body
 
 A scanner on the roof sees the hood and the trunk, which are obstacles unless the settings give a
-body. That's a box along the car's axes, in meters from the car's origin, like the scanner's position:
+body. That's a box along the car's axes, in meters from the car's origin, like the scanner's position.
+To give one, end the example's settings with this line:
 
 ```cpp
-  const roadsplit_Settings car = {
-      .scanner = {1.2, 0, 1.8}, .slope_limit = 0.15, .step_allowance = 0.15, .headroom = 2.5,
       .body = {.is_some = true, .value = {.lowest = {-1, -0.9, 0.2}, .highest = {3.7, 0.9, 1.5}}}};
 ```
 
-A return that was inside the box when it was measured is the car's *own*, however the car moves. The
-faces count as inside, once the box and the return's place from the origin are rounded to the
-millimeter. These returns come back last, corrected like the rest, and `result.ok.own` counts them.
-Every other point, direction and path gets the answer that it would if the sweep didn't have them.
+A return is the car's *own* if it was inside the box or on a face when it was measured, once the box and
+its place from the origin are rounded. It's corrected like the rest, but it's in no wedge and blocks
+nothing. For no body, write `.body = {}`, since `-Wextra` warns if you leave it out. Zero the settings
+first if you fill them in one by one.
 
 - **Anything inside the box is taken for the car,** even a person who leans over the hood, or the road
-  if the box reaches down to it. So it should fit closely. But it has to take in the mirrors and the
-  scanner's noise, since a return that's a millimeter outside can block the way.
-- **The scanner still can't see what the body hides,** such as a child crouched by the bumper. A
-  direction is clear across that road, like any before its first return. So is a path, if its longest
-  gap reaches that return. With the tests' scanner parked and a hood 1 m high, a gap of 5 m sees
-  nothing, and 6 m is enough.
-- **A bad body** refuses the sweep with `bad_body`, which is checked after the other settings and the
-  motion, and before the points. A body is bad if a number isn't finite or, once rounded, one is more
-  than 30 m from 0, or a lowest isn't below its highest.
-- **For no body,** leave it out of the settings' initializer, or write `.body = {}`, which also quiets
-  `-Wextra`'s warning about a missing field. Zero the settings first if you fill them in one by one.
+  if the box reaches it. So it should fit closely. But it has to take in the mirrors and the scanner's
+  noise, since a return that's a millimeter outside can block the way.
+- **The scanner can't see what the body hides,** such as a child crouched by the bumper. A direction is
+  clear across that road, and so is a path whose longest gap reaches the first return. Parked, with a
+  hood 1 m high, a gap of 5 m sees nothing, and 6 m is enough.
 
 ## Asking about paths
 
-A car isn't a wedge. `roadsplit_split_with_paths` does all that `roadsplit_split` does, and also
-answers any number of paths, each on its own. Use it in place of the call above:
+`roadsplit_split_with_paths` does all that `roadsplit_split` does, and also answers any number of
+paths. Pass one answer for each, initialized like the directions. Use this in place of the call above:
 
 ```cpp
   // From the bumper, straight on and then to the left.
@@ -117,99 +121,69 @@ answers any number of paths, each on its own. Use it in place of the call above:
   }
 ```
 
-Waypoints are from the scanner at time 0, like corrected points, and may lead any way. They, the
-width and the gap are rounded to the millimeter, and a waypoint that then repeats the one before is
-skipped. A path *covers* a rectangle of its width along each leg, and a slice of a circle that fills
-the outside of each bend. Its ends are square. A place's *distance along* is from the first waypoint
-to the spot abreast of it, or to the bend's waypoint. If it's covered twice, the least counts.
-
-A place is *seen* if it's no farther from the scanner than its wedge's clear distance. But where
-successive ground returns of a wedge differ in range by more than the path's *longest gap*, nothing
-beyond the nearer is seen. Range 0 counts as the first ground return.
-
-Take any two ground returns that a path covers, seen or not. Their *run* is the difference between
-their distances along, plus the path's width. They're *too steep* if their rounded heights differ by
-more than the step allowance, and by more than the slope limit times their run. The one that's farther
-along then counts as an obstacle, for that path alone. No class, count or direction changes.
-
-| Verdict | When | `clear_distance` |
+| Verdict | When it's given | How far `clear_distance` reaches |
 |-|-|-|
-| `blocked` | It covers an obstacle, seen or not. `obstacle_distance` is the first one's. | To that, or to the first place that isn't seen, if that's sooner |
-| `clear` | It covers no obstacle, and all that it covers is seen. | Its length |
-| `unknown` | Otherwise | To the first place that isn't seen, however thin a sliver |
+| `blocked` | The path covers an obstacle, seen or not. `obstacle_distance` is the first one's. | To that, or to the first place that isn't seen, if that's sooner |
+| `clear` | It covers no obstacle, and all that it covers is seen. | To its end |
+| `unknown` | Neither of those holds. | To the first place that isn't seen, however thin a sliver |
 
-Edges are covered. An answer may be that of a path up to 2 mm larger all round, but never smaller.
-Distances are along the path. They and the runs are right to a centimeter.
+Waypoints are from the scanner at time 0, and may lead any way. One that repeats the one before, once
+rounded, is skipped. A path *covers* a rectangle of its width along each leg, and a slice of a circle
+outside each bend, edges included. Its ends are square. A place's *distance along* is from the first
+waypoint to the spot abreast of it, or to the bend's waypoint. If it's covered twice, the least counts.
+Distances along are right to a centimeter, and an answer may be that of a path up to 2 mm larger all
+round, but never smaller.
 
-- **Start a path at the bumper,** or at the back one to reverse. Its distances are then how far the
-  car can go. One that starts at the scanner also covers the wedges to each side, so a blind spot or
-  an obstacle beside the car can leave it unknown.
-- **Choose the gap** as the longest stretch of road that you'd drive onto with no return from it. A
-  trench or a child can hide in one, so a shorter gap is safer. But returns thin out with range, so
-  it also ends the path sooner. It has to reach the first return too, which is 3.9 m out with the
-  tests' scanner, plus what the car drives in a sweep. Parked on level road, with those 64 beams, a gap
-  of 3 m sees nothing, 5 m sees 28 m from the bumper, 10 m sees 35 m, and 20 m sees 46 m.
-- **Something close beside a path can make it unknown,** since it ends the clear distance of a wedge
-  that the path covers part of. More directions help. A person 20 m ahead and 20 cm from a path's edge
-  leaves it unknown with 360 directions, and clear with 720. But keep to fewer directions than the
-  scanner has columns, since a wedge with no returns isn't seen.
-- **A path can still be clear some meters onto a steep bank,** or along one that it meets at a shallow
-  angle. With a slope limit of 15%, one that's 2 m wide can be clear for 2 m straight up a 30% bank,
-  and farther where returns are sparse.
-- **Pass one answer for each path,** zeroed or as a call left it, like the directions.
-- **A bad path** refuses the sweep, if that has no problem of its own, and `bad_path` is the first
-  one's index. A path is bad if a number isn't finite or, once rounded, it has under two waypoints,
-  its width or gap isn't above 0, or its width, gap, length or a waypoint's distance from the scanner
-  is over 1 km. Any refusal leaves every path unknown, clear for 0, with no obstacle distance.
-- **The cost** of 20 paths of 50 waypoints, with 200,000 points and 360 directions, is up to about
-  40% more time on level road, about half more in a narrow lane, and 20 to 80% more on hills, in any
-  order of the points. On a hill it's about double if each path is 20 m wide or covers every return,
-  and 2.3 times if each drives in circles beside the car. Paths borrow about 60 bytes more a direction,
-  up to 300 a waypoint, and up to about 100 for each point near them.
+A place is *seen* if it's within its wedge's clear distance. But where successive ground returns of a
+wedge differ in range by more than the path's *longest gap*, nothing beyond the nearer is seen. Range 0
+counts as the first ground return.
 
-A path goes by the classes and the clear distances, so it shares all of the limits below.
+Two ground returns that a path covers, seen or not, are *too steep* if the rise between them is steep.
+Their *run* is the difference between their distances along, plus the path's width. The farther one
+then counts as an obstacle, for that path alone.
 
-## Asking again
+- **Start a path at the bumper,** or at the back one to reverse. One that starts at the scanner also
+  covers the wedges to each side, so a blind spot or an obstacle beside the car can leave it unknown.
+- **Choose the gap** as the longest stretch that you'd drive onto with no return from it. A trench or a
+  child can hide in one, so a shorter gap is safer, but it ends the path sooner. It has to reach the
+  first return, which is 3.9 m out plus what the car drives in a sweep. Parked on level road, a gap of
+  3 m sees nothing, 5 m sees 28 m from the bumper, 10 m sees 35 m, and 20 m sees 46 m.
+- **Something close beside a path can make it unknown,** if they share a wedge. A person 20 m ahead and
+  20 cm from its edge does that with 360 directions, but not with 720. Keep to fewer directions than
+  the scanner has columns, since a wedge with no returns isn't seen.
+- **Twenty paths** of 50 waypoints add up to about 40% to the time for 200,000 points on level road,
+  about 50% in a narrow lane, and 20 to 80% on hills. On a hill they about double it if each is 20 m
+  wide or covers every return, and take 2.3 times as long if each circles beside the car. Paths borrow
+  about 60 bytes more a direction, up to 300 a waypoint, and up to about 100 for each point near them.
 
-**A call can't tell that points were corrected, and corrects them again.** Split a sweep at 20 m/s,
-plan a path, and ask about it with the same array and motion, and a post 19.5 m along can be at 20.5 m.
-Either of these ways gives the first call's answers:
+## Which sweeps are refused
 
-```cpp
-  std::vector<roadsplit_Point> raw = points;
-  const auto first = roadsplit_split(&car, &motion, {points.data(), points.size()},
-                                     {directions.data(), directions.size()});
-  if (first.kind != roadsplit_CountsOrProblem_ok) return 1;
+A sweep is accepted if all of these hold, and otherwise the call names the first problem.
 
-  // Pass a copy of the raw sweep, which this corrects in its turn.
-  auto again = roadsplit_split_with_paths(
-      &car, &motion, {raw.data(), raw.size()}, {directions.data(), directions.size()},
-      {&path, 1}, {&answer, 1});
+- There's at least one direction, and the motion is finite.
+- The scanner is at a finite position, above the road by at most 1,000 km.
+- The slope limit is from 0 to 1,000.
+- The step is 0 or more, and the headroom is from 2 mm more than that to 1,000 km.
+- Any body is at least 2 mm each way, with each number within 30 m of 0.
+- Every point has a time from -1 to 1 s, isn't at (0, 0, 0), and is within 1,000 km in range and in
+  height once it's corrected.
+- There's one answer for each path. Once it's rounded, each path has two waypoints or more, and a width
+  and a gap above 0. Those two, its length and each waypoint's range are at most 1 km.
 
-  // Or pass the corrected points without the car's own, with no motion and no body.
-  roadsplit_Settings bodiless = car;
-  bodiless.body = {};
-  const roadsplit_Motion parked = {};
-  again = roadsplit_split_with_paths(
-      &bodiless, &parked, {points.data(), points.size() - first.ok.own},
-      {directions.data(), directions.size()}, {&path, 1}, {&answer, 1});
-```
-
-The body has to go too, since the correction can move the car's own returns out of its box, and
-others into it.
+Rounding makes two exceptions. A number may be past its limit by at most the unit that it's rounded
+to. And either 2 mm may be less, so long as the rounded headroom is more than the rounded step, and
+the body's rounded lowest is below its highest.
 
 ## What one sweep can't show
 
-Slopes are measured between returns, along a wedge, to the millimeter. So a distant object that only
-one beam hits can look like a gentle rise. What gives it away is a beam that passes under it. A
-return's *beam* is the straight line to it, once it's corrected, from the scanner at time 0. It
-*passes under* a nearer return of the same wedge if it's more than the step allowance below it there.
-That return is then ground only if it's at most a step above the expected ground (see NOTES.md).
+These limits apply to paths too, which go by the classes and the clear distances.
 
-**An object that only one beam hits, with no beam seen to pass under it, can still be ground.** And
-the road between two ground returns, and before the first, is taken to be there and empty. These
-distances from the scanner were measured on level road at 20 m/s, with the tests' 64 beams and wedges
-of one degree. Parked, each is about a meter more.
+### Things between the beams
+Slopes are measured between returns, and the road between two ground returns, or before the first, is
+taken to be there and empty. So **an object that only one beam hits can be ground,** unless a beam
+*passes under* it. That's when the line from the scanner at time 0 to a farther return of its wedge is
+more than a step below it. These distances were measured on level road at 20 m/s. Parked,
+each is about a meter more.
 
 | What's ahead | First missed at | Its direction is then clear |
 |-|-|-|
@@ -220,159 +194,125 @@ of one degree. Parked, each is about a meter more.
 | A trench 1 m wide | 6 m | across it |
 | A trench 2 m wide | 11 m | across it |
 
-**A path or a direction can be clear under a bridge that's too low.** With 2.5 m of headroom, take a
-lintel from 2.3 m up at 24.2 m. None of the tests' 64 beams hits its lowest 20 cm, so it's all
-overhead. So add the beams' spacing to the headroom, at the range that matters. For those beams it's
-27 cm at 24 m, and with a headroom of 2.77 m the lintel blocks the path.
+- **A sheer drop can be ground,** since its edge's shadow makes it gentle between returns. A path is
+  clear over one of 0.5 m at 10 m.
+- A far wall whose beams are more than the headroom apart can leave its direction `clear`, up to the wall.
+- Noise can put a far vehicle's obstacle distance some meters beyond its back. For a pickup at 43 m,
+  2 cm in the range of its cab decides between 43 m and 46 m.
 
-Classes go by the rises within a wedge, and never from one to the next. So **a direction can be clear
-up a steep bank** that it crosses at a slant. A 30% bank can have ground points 9 m up it. Only a path
-compares the ground of different wedges.
+### Slopes and banks
+- **Slopes go by the car's own axes, and not by level.** A 16% ramp blocks a level car, and is clear
+  with its nose 2 degrees up.
+- **A direction can be clear up a steep bank** that it crosses at a slant, since classes never compare
+  one wedge with the next. A 30% bank can have ground points 9 m up it.
+- **A path can be clear some meters onto a steep bank,** or along one that it meets at a shallow angle.
+  One that's 2 m wide can be clear for 2 m straight up a 30% bank, and farther where returns are sparse.
+- A wedge is taken to be level from side to side, so wide ones make obstacles of a hill that they cross
+  at a slant. An open 10% hill needs about 180 directions, and a 14% one blocks a few even of 360.
 
-The search for a steep face takes just one return past a short run, which is defined below. So noise
-can put a far vehicle's obstacle distance some meters beyond its back. For a pickup at 43 m, 2 cm in
-the range of its cab decides whether the obstacle is at 43 m or at 46 m.
-
-A wedge is taken to be level from side to side, so wide ones make obstacles of a hill that they cross
-at a slant. An open 10% hill needs about 180 directions, and a 14% one blocks a few even of 360.
-
-Nor can one sweep always tell a car on a hill from a bridge. The road under a return is *hidden* if
-no ground in its wedge is farther out, and the return is more than a *short run* beyond the wedge's
-nearest obstacle. A short run is the step allowance divided by the slope limit (1 m above). Such a
-return is overhead only if it's also more than the headroom above a road that climbs at the slope
-limit from the wedge's last ground, or from under the car if there's none. One that fails just that
-test is an obstacle. This leaves three limits:
+### Hills that look like bridges
+The road under a return is *hidden* if no ground in its wedge is farther out, and the return is more
+than a short run beyond the wedge's nearest obstacle. That road is taken to climb at the slope limit,
+from the wedge's last ground, or from under the car if there's none.
 
 - A real bridge behind an obstacle may be called an obstacle, if no road is seen beyond it.
-- Where no obstacle comes first, a hill that starts beyond the last ground seen can still pass for
-  overhead, and so can whatever stands on it.
-- The road is hidden only from a short run beyond the nearest obstacle. So on a climb, a low bridge
-  within that run can pass for overhead, and so can a part of that obstacle that's low enough to hit.
+- Where no obstacle comes first, a hill that starts beyond the last ground can pass for overhead, and
+  so can whatever stands on it.
+- On a climb, something that's low enough to hit can pass for overhead within a short run of the
+  nearest obstacle, whether it's a bridge or a part of that obstacle.
 
-The road is also expected to go on as it was going, which NOTES.md defines. That can mislead:
+### Road that doesn't go on as expected
+The *expected ground* is the road going on as it was, which NOTES.md defines exactly.
 
 - A bridge after a climb has to clear that climb going on, even if the road beyond it is lower. If it
   doesn't, it's an obstacle, or it may be ground if one beam hits it and none is seen under it.
-- After a crest or on a descent, the expected ground is above the road. What only one beam hits there
-  can be ground even though a beam passes under it, if it's at most a step above the expected ground.
-  Its direction can then be clear through it.
-- A hill may not be followed behind an obstacle, unless 5 m of it were seen before that. Far out,
-  where returns are sparse, that includes hills that start 15 m before the obstacle.
-- A descent is expected to level out, so the lowest return of a car on it may be ground.
-
-Every beam counts, even a false one. A reflection from under a puddle leaves level road before it as
-ground, but can make an obstacle of a climb before it. The rest of that hill may then be obstacles or
-overhead. So may a hill whose crest is above the beam to a far gantry in the same wedge.
+- After a crest or on a descent, the expected ground is above the road. So the lowest return of a car
+  there may be ground. So may something that a beam passes under, and a direction can be clear through it.
+- A hill may not be followed behind an obstacle, unless 5 m of it were seen before that. Far out, where
+  returns are sparse, that includes hills that start 15 m before the obstacle.
+- Every beam counts, even a reflection from under a puddle. That leaves level road before it as ground,
+  but can make an obstacle of a climb, and obstacles or overhead of the rest of that hill. So can the
+  beam to a far gantry, if it's below a hill's crest.
 
 ## What's proved
 
-These rules are proved of both calls, for every sweep. They share four limits:
+These rules are proved of both calls, for every sweep. They're about the points once they're corrected,
+rounded and put in wedges, and about the classes that those get, which can differ from the real ones.
+Only the rules for paths compare one wedge with another.
 
-- They're about the points once they're corrected, in the wedges that they're put in. Those two steps
-  are only tested. The car's own returns are in no wedge.
-- Each wedge is judged alone. Only for paths is anything proved of a rise from one wedge to the next.
-- Ground and obstacles are the points that get those classes. The section above shows how they can
-  differ from the real ones, so `clear` is no proof that the road is empty.
-- Ranges, heights and settings are rounded to the nearest millimeter, and the slope limit to the
-  nearest millionth.
+**Of each wedge's classes:**
 
-A *step* is the step allowance. A *steep* rise or drop is both steeper than the slope limit and taller
-than a step. The *expected ground* is the road going on as it was, which NOTES.md defines.
-
-What never happens:
-
-- No point is lost or repeated. Each comes back with its id and time, in its original order within
-  its group.
-- No ground point is a steep rise above a nearer return in its wedge, or above one up to a short run
-  beyond it. Nor is there a steep rise or drop between two ground points of a wedge, or from the road
-  under the car to one of them.
-- No ground point that a beam passes under is more than a step above the expected ground.
-- A direction with no returns is never clear. It's unknown, with a clear distance of 0.
-- No obstacle in a wedge is nearer than its clear distance, which is 0 or that of a ground point there.
-- No point is overhead unless it's more than the headroom above the last ground before it in its
-  wedge, and the first after it. Where the road is hidden, it's also more than the headroom above one
-  that climbs at the slope limit from the last ground.
-- A refused sweep is untouched, and leaves every direction unknown.
-- No index is out of range, no call runs forever, and no integer overflows. One count of a wedge's
-  returns is the exception: it's checked for overflow on every call. A call can still abort if memory
-  runs out, or if the directions or answers aren't initialized.
-
-What always does:
-
-- A point with ground farther out in its wedge is overhead exactly when it's more than the headroom
-  above all three of the last ground before it, the first after it and the expected ground.
-- After perfectly level ground, a point that a beam passes under is an obstacle if it's more than a
-  step and at most the headroom high. Any point above the headroom is overhead, even behind an
-  obstacle, if the next ground beyond it leaves room too. Both need every nearer ground point of the
-  wedge to be exactly 0 mm high, so with any noise, go by the rules on the expected ground.
+- Every point gets the class that core/exact.stet defines, and two at the same range and height get the
+  same one.
+- No ground is a steep rise above a nearer return, or above one up to a short run beyond it. Nor is
+  there a steep rise or drop between two ground points, or from the road under the car to one of them.
+- No ground that a beam passes under is more than a step above the expected ground.
+- Whatever is overhead is more than the headroom above the last ground before it, the first after it,
+  and any hidden road. A point with ground farther out is overhead exactly when it's more than the
+  headroom above those first two and the expected ground.
+- After ground that's all exactly 0 mm high, a point that a beam passes under is an obstacle if it's
+  more than a step and at most the headroom high. A higher one is overhead, even behind an obstacle, if
+  there's ground beyond it and the first of that leaves room. With any noise, go by the rules above.
 - Open road is all ground, and is clear to its last return. That's a wedge with no steep rise or drop
-  between any two returns, or from the car, no return more than the headroom above the one before,
-  and no beam that passes under a return.
-- A direction is blocked exactly when its wedge has an obstacle, and gives the nearest one's
-  distance. The clear distance reaches the last ground before that, or before a hole beside it. Both
+  between any two returns or from the car, no return more than the headroom above the one before, and
+  no beam that passes under a return.
+
+**Of directions:**
+
+- One with no returns is unknown, with a clear distance of 0.
+- One is blocked exactly when its wedge has an obstacle, and gives the nearest one's distance. Its clear
+  distance is never past that. It reaches the last ground before it, or before a hole beside it. Both
   are right to one part in ten million.
-- Every point gets the class that core/exact.stet defines, and two in a wedge at the same range and
-  height get the same one.
 
-Which sweeps `split` accepts:
+**Of the body:**
 
-- It accepts any sweep that has all of these:
-  - at least one direction, and finite motion
-  - a scanner at a finite position, above the road by at most 1,000 km
-  - a slope limit from 0 to 1,000
-  - a step of 0 or more, and a headroom from 2 mm more than that to 1,000 km
-  - no body, or one that's at least 2 mm each way, with each number within 30 m of 0
-  - every time from -1 to 1 s
-  - no point at (0, 0, 0), and every corrected point within 1,000 km in range and in height.
-- It refuses any sweep that lacks one of them, with two exceptions that rounding decides. A number may
-  be past its limit by at most the unit that it's rounded to. And either 2 mm may be less, so long as
-  the rounded headroom is more than the rounded step, and each lowest is below its highest.
+- A return that's measured inside the box or on a face is the car's own. One that's more than 1.01 mm
+  beyond any face isn't, and with no body none is. This goes by the numbers before they're rounded.
+- Every other point, count, direction and path gets the same answer as from a call with no body and
+  without the car's own returns, when both calls are accepted.
 
-And of the body:
+**Of paths:**
 
-- A return that's measured inside the box, or on a face, is the car's own. One that's more than
-  1.01 mm beyond any face isn't, and with no body none is. These go by the box and the return before
-  they're rounded.
-- Each other point, count, direction and path gets the same answer as from a call with no body and
-  without the car's own returns, when both calls are accepted. So those returns block nothing.
+- Asking about them changes no point, count or direction.
+- If a leg or a bend covers an obstacle, the path is blocked, and neither of its distances is past that
+  obstacle. That's to one part in ten million, with the obstacle rounded to a tenth of a millimeter.
+- The same holds for the farther of two ground returns that are too steep, with their run taken 9 mm
+  longer, and by the distances along that the legs and bends give them.
+- The step that works out how far a wedge is seen never goes past its clear distance, or past the start
+  of a gap that's too long.
 
-And of paths:
+**Of a whole call:**
 
-- Asking about them changes no point, count or direction. `split_with_paths` refuses just what `split`
-  does, a wrong number of answers, and a path that it finds to be bad. A refusal leaves every path
-  unknown, clear for 0, with no obstacle distance.
-- If a leg or a bend covers an obstacle, anywhere across its width, the path is blocked, and neither
-  of its distances is past that obstacle. That's to one part in ten million, with the obstacle rounded
-  to a tenth of a millimeter. Working out each leg's and bend's place, width and distance along from
-  the caller's path is only tested.
-- If a path covers two ground returns that are too steep, with their run taken 9 mm longer, it's
-  blocked, and neither of its distances is past the farther one. That goes by the distances along that
-  the legs and bends give those returns. That those are right to a centimeter is only tested.
-- A wedge is never seen past its clear distance, or past the start of a gap that's too long. That's
-  proved only of the step that works it out, in core/sight.stet. **That a path stops where the road
-  isn't seen is only tested.**
-
-To read the claims, start at `split` in roadsplit.stet and `keeps_rules` in core/wedges.stet. Their
-terms are in core/rules.stet, core/exact.stet and core/expected.stet. For paths, start at
-`split_with_paths`, and `stops_at_obstacles` in core/paths.stet. For the body, read
-`own_returns_change_nothing` in roadsplit.stet, and `holds_just_the_body` in core/body.stet.
+- No point is lost or repeated. Each comes back with its id and time, in its original order within its
+  group.
+- `split` accepts and refuses sweeps as listed above. `split_with_paths` refuses just those, a wrong
+  number of answers, and a path that it finds to be bad.
+- A refused sweep is untouched, and leaves every direction and path unknown, clear for 0, with no
+  obstacle distance.
+- No index is out of range, no call runs forever, and no integer overflows. Three things are checked on
+  every call instead: that one count of a wedge's returns doesn't overflow, that a finite point has a
+  bearing, and that an accepted point has a height.
 
 ## What's only tested
 
-- The motion correction, and so that something that stands still is reported in one place.
-- The choice of a point's wedge. That a finite point has a bearing is checked at run time, and so is
-  that an accepted point has a height.
-- That either way of asking again gives the first call's answers.
-- That the order of the points makes no difference to their classes.
-- That an overhead return with room under it for all of its wedge changes no other class or distance,
-  unless its beam passes under a return.
-- Which problem a refusal names, and which paths are bad.
-- How rounding decides a return within a millimeter outside the body, or a body within 2 mm of a limit.
-- That a path is never clear past road that wasn't seen, and that it's never blocked or cut short
-  without cause. tests/path_model.tests compares its answers with a slow model that clips polygons.
-- That ground within the slope limit in every direction is never too steep for a path.
-- That 20 paths at most double a call's time, in the lanes and on the hills of hosts/cpp/speed.cpp.
-- That core/exact.stet says what NOTES.md does. core/model.tests is written from the notes, and
-  searches for the one answer that they allow. Classes and clear distances also have plain versions.
-- That the rules suit real streets. tests/streets.tests builds streets whose answers it knows, and
-  hosts/cpp/tests.cpp compares the answers with what the beams really hit in ray-cast scenes.
+- The motion is corrected properly, so something that stands still is reported in one place.
+- Each point is put in the right wedge, and the order of the points makes no difference to their classes.
+- **A path stops where the road isn't seen,** and is never blocked or cut short without cause. Its legs
+  and bends are laid out where the caller asked, and their distances are right to a centimeter.
+  tests/path_model.tests compares paths' answers with a slow model.
+- Ground that's within the slope limit in every direction is never too steep for a path.
+- Either way of asking again gives the first call's answers.
+- An overhead return with room under it for all of its wedge changes no other class or distance, unless
+  its beam passes under a return.
+- A refusal names the right problem, and just the bad paths are refused.
+- Rounding rightly decides a return within a millimeter outside the body, and a body within 2 mm of a limit.
+- Twenty paths at most double a call's time, in the lanes and on the hills of hosts/cpp/speed.cpp.
+- core/exact.stet says what NOTES.md does. core/model.tests is written from the notes, and searches for
+  the one answer that they allow.
+- The rules suit real streets, as built by tests/streets.tests and ray-cast by hosts/cpp/tests.cpp.
+
+## Working on it
+
+NOTES.md has the rules that must always hold. Start reading at roadsplit.stet, which has the two calls
+and their claims, and names the module for each step. To check a change, run `stet prove --thorough`
+and then `stet test --thorough --scripts`.

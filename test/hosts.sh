@@ -6,12 +6,12 @@ stet build --lib c roadsplit.stet -o dist/c
 
 compile() {
   c++ -std=c++20 -O2 -Wall -Wextra -Werror -fvisibility=hidden -Idist/c \
-    "hosts/cpp/$1.cpp" dist/c/libroadsplit.a -pthread -o "dist/$1"
+    "$1" dist/c/libroadsplit.a -pthread -o "dist/$(basename "$1" .cpp)"
 }
 
-compile tests
-compile replay
-compile speed
+compile hosts/cpp/tests.cpp
+compile hosts/cpp/replay.cpp
+compile hosts/cpp/speed.cpp
 
 dist/tests
 dist/speed
@@ -21,3 +21,9 @@ dist/replay > dist/replay.txt
 tail -n 3 dist/replay.txt | grep 'straight ahead .* obstacle at 20.8 m'
 tail -n 3 dist/replay.txt | grep 'path in lane .* obstacle at 18.3 m'
 tail -n 3 dist/replay.txt | grep 'passing path  *clear for 25.6 m$'
+
+# README.md's first example prints what the page says that it does.
+awk '/^```/ && inside { exit } inside { print } /^```cpp/ { inside = 1 }' README.md > dist/example.cpp
+compile dist/example.cpp
+printed=$(dist/example)
+grep -F "It prints \`$printed\`." README.md
