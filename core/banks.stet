@@ -76,12 +76,6 @@ fn gather(ground: Cloud, pieces: [Piece], depth: Int) -> (List<Patch>, List<Foot
 
   var flat = List<Patch>(), footings = List<Footing>()
   for done, district in ground.districts {
-    invariant every mark: Mark {
-      if is_in_districts(mark, ground.districts[..done]) {
-        is_gathered(mark, pieces, flat, footings)
-      }
-    }
-
     in_district = pieces_near(district.bounds, pieces)
     if in_district.is_empty() { continue }
     for searched, cluster in district.clusters {

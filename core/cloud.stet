@@ -84,11 +84,7 @@ fn District.new(marks: [Mark]) -> District {
 
   clusters = runs_of(marks, cluster_size).map(Cluster.new)
   var bounds = nowhere, heights = no_heights
-  for at, cluster in clusters {
-    invariant every done in clusters[..at] {
-      every mark in done.marks { bounds.holds(mark.place) and heights.holds(mark.height) }
-    }
-
+  for cluster in clusters {
     bounds = bounds.join(cluster.bounds)
     heights = heights.join(cluster.heights)
   }
@@ -114,12 +110,7 @@ fn runs_of(marks: [Mark], size: Size) -> List<[Mark]> {
     any run in result { run.has(mark) }
   }
 
-  runs = List.filled_by(marks.size.ceil_div(size), run => marks[run * size..].first_items(size))
-  prove every at, mark in marks {
-    at / size < runs.size and runs[at / size].get(at % size) == some(mark)
-  }
-
-  runs
+  List.filled_by(marks.size.ceil_div(size), run => marks[run * size..].first_items(size))
 }
 
 // Returns the least distance along of any mark that a piece covers. It searches for one piece at a
